@@ -1,0 +1,83 @@
+// What a program used between two samples, and which activity that amounts to.
+import json { Json }
+
+// A time since the run began, or a length of time, in milliseconds. The limit is over 30 years.
+pub type Millis = Int where 0 <= it <= 1_000_000_000_000
+
+// Each field adds up all of the program's processes and threads.
+pub data Usage {
+  cpu_ms: Millis,     // time on a processor
+  queued_ms: Millis,  // time ready to run, and waiting for a processor
+  read_bytes: Size,
+  written_bytes: Size,
+  memory_bytes: Size,  // resident at the second sample
+  blocked_threads: Size,  // in uninterruptible sleep at the second sample, as when a disk is busy
+  has_hidden_traffic: Bool,  // Linux refused to show some process's storage traffic
+}
+
+pub Usage is Json
+
+pub const idle = Usage {
+  cpu_ms: 0,
+  queued_ms: 0,
+  read_bytes: 0,
+  written_bytes: 0,
+  memory_bytes: 0,
+  blocked_threads: 0,
+  has_hidden_traffic: false,
+}
+
+pub table Activity | label: Str             | letter: Str {
+  reading          | "reading"              | "R"
+  single_threaded  | "single-threaded work" | "S"
+  parallel         | "parallel work"        | "P"
+  writing          | "writing"              | "W"
+  waiting          | "unexplained waiting"  | "."
+}
+
+// Storage traffic in bytes per millisecond, which is also kB/s.
+const light_traffic = 100
+const heavy_traffic = 20_000
+
+// A thread that's waiting for a processor counts as active, so that eight threads on one core are
+// still parallel work.
+pub fn Usage.active_ms(self) -> Int { @cpu_ms + @queued_ms }
+
+fn Usage.traffic(self) -> Int { @read_bytes + @written_bytes }
+
+// Whether this many tenths of a thread were active, on average.
+fn Usage.has_active_tenths(self, tenths: u8, length: Millis) -> Bool {
+  @active_ms() * 10 >= length * tenths
+}
+
+// `previous` is the activity just before, if that was sampled.
+pub fn Usage.activity(self, length: Millis, previous: Activity?) -> Activity {
+  // It takes clearly more than one thread's time to be parallel work.
+  claim (result == :parallel) == (2 * (@cpu_ms + @queued_ms) >= 3 * length)
+
+  if @has_active_tenths(15, length) { return :parallel }
+
+  transfer: Activity = if @read_bytes >= @written_bytes { :reading } else { :writing }
+  if @traffic() >= heavy_traffic * length { return transfer }
+  if @has_active_tenths(5, length) { return :single_threaded }
+  if @traffic() >= light_traffic * length { return transfer }
+  if @blocked_threads == 0 { return :waiting }
+  if @traffic() > 0 { return transfer }
+
+  // Linux counts bytes when they're handed over, so a long fsync shows no traffic of its own.
+  match previous {
+    some(:reading) => :reading
+    some(:writing) => :writing
+    else => :waiting
+  }
+}
+
+// Whether there's any sign that storage held the program up. A thread that parses its input flat
+// out is reading, but the disk is keeping up with it.
+pub fn Usage.waited_for_storage(self, length: Millis, activity: Activity) -> Bool {
+  match activity {
+    :reading | :writing => @blocked_threads > 0 or not @has_active_tenths(9, length)
+    :single_threaded | :parallel => @blocked_threads > 0 and @traffic() > 0
+    :waiting => false
+  }
+}
