@@ -1,0 +1,53 @@
+// A run as a row of slices, each from one sample to the next.
+import ./usage { Activity, Millis, Usage }
+
+pub data Observation { usage: Usage, activity: Activity }
+
+// `seen` is none if this time wasn't sampled.
+pub data Slice { start: Millis, end: Millis, seen: Observation? } where start < end
+
+pub fn Slice.length(self) -> Millis { @end - @start }
+
+pub fn Slice.is_sampled(self) -> Bool { @seen is not none }
+
+pub fn Slice.shows(self, activity: Activity) -> Bool {
+  @seen is some(seen) and seen.activity == activity
+}
+
+// How long these slices spent on an activity.
+pub fn time_on(slices: [Slice], activity: Activity) -> Int {
+  claim result == exact_time_on(slices, activity)
+
+  slices.sum(slice => if slice.shows(activity) { slice.length() } else { 0 })
+}
+
+pub spec fn exact_time_on(slices: [Slice], activity: Activity) -> Int {
+  slices.sum(slice => if slice.seen?.activity == activity { slice.end - slice.start } else { 0 })
+}
+
+// Each slice begins where the one before it ends.
+pub spec fn are_adjacent(slices: [Slice]) -> Bool {
+  every i in 1..slices.size { slices[i - 1].end == slices[i].start }
+}
+
+pub type Run { pub readonly slices: List<Slice> }
+  claim are_adjacent(@slices)
+  claim if @slices.size > 0 { @slices[0].start == 0 }
+
+pub fn Run.new() -> Run { Run { slices: [] } }
+
+pub fn Run.length(self) -> Millis { @slices.last()?.end else 0 }
+
+// Adds the time up to `end`. `used` is none if that time wasn't sampled.
+pub fn Run.extend_to(edit self, end: Millis, used: Usage?) {
+  require end > @length()
+  claim @length() == end
+  claim @slices[..@slices.size - 1] == old @slices
+  claim @slices[@slices.size - 1].seen?.usage == used
+
+  start = @length()
+  previous = @slices.last()?.seen?.activity
+  seen =
+    used.map(each => Observation { usage: each, activity: each.activity(end - start, previous) })
+  @slices.push(Slice { start, end, seen })
+}
