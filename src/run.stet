@@ -30,6 +30,14 @@ pub spec fn are_adjacent(slices: [Slice]) -> Bool {
   every i in 1..slices.size { slices[i - 1].end == slices[i].start }
 }
 
+pub proof fn time_fits_in_span(slices: [Slice], activity: Activity) {
+  require slices.size > 0 and are_adjacent(slices)
+  claim slices[0].start < slices[slices.size - 1].end
+  claim exact_time_on(slices, activity) <= slices[slices.size - 1].end - slices[0].start
+
+  if slices.size > 1 { time_fits_in_span(slices[..slices.size - 1], activity) }
+}
+
 pub type Run { pub readonly slices: List<Slice> }
   claim are_adjacent(@slices)
   claim if @slices.size > 0 { @slices[0].start == 0 }
