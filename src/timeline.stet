@@ -1,6 +1,7 @@
 // Divides a run into chapters, each of which is a phase or a gap.
 import ./changes { MinPhase }
 import ./run { Run, Slice, are_adjacent, exact_time_on }
+import ./steps
 import ./usage { Activity, Millis }
 
 pub type Kind =
@@ -71,6 +72,9 @@ fn propose_phases(slices: [Slice], min_phase: MinPhase) -> List<Activity?> {
     openings.grow_by(stretch.size, none)
     for part in changes.by_activity(stretch, min_phase) {
       openings[offset + part.from] = part.activity
+      for step in steps.find(stretch[part.from..part.to], part.activity, min_phase) {
+        openings[offset + part.from + step] = part.activity
+      }
     }
   }
 

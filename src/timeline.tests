@@ -26,6 +26,10 @@ test "what's too brief for a phase is a gap, even if it's the whole run" {
   expect outline("", 3) == []
 }
 
+test "one activity at two levels is two phases" {
+  expect outline("?RRRPPPPQQQQ", 3)[2..] == [(4, 8, :phase(:parallel)), (8, 12, :phase(:parallel))]
+}
+
 type SomeMinimum = Int where 1 <= it <= 8
 
 test "sampled time is only left unlabeled if it has no phase to join, and can't make one" (
@@ -40,4 +44,11 @@ test "sampled time is only left unlabeled if it has no phase to join, and can't 
       if chapters.get(beside) is some(neighbor) { expect neighbor.kind == :unsampled }
     }
   }
+}
+
+test "no change that's shorter than the minimum makes a phase" {
+  background = each("R", "S", "P", "Q", "W", ".")
+  change = each("R", "S", "M", "P", "Q", "W", ".").repeat(each(1..5))
+  before = each(0, 1, 6, 12)
+  expect outline(background.repeat(before) + change + background.repeat(12 - before), 5).size == 1
 }

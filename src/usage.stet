@@ -41,7 +41,20 @@ const heavy_traffic = 20_000
 
 // A thread that's waiting for a processor counts as active, so that eight threads on one core are
 // still parallel work.
-pub fn Usage.active_ms(self) -> Int { @cpu_ms + @queued_ms }
+fn Usage.active_ms(self) -> Int { @cpu_ms + @queued_ms }
+
+pub type Measure = busy_cores | active_threads | memory | read_rate | write_rate
+
+// The level over `length`, in cores, threads, bytes or bytes per second.
+pub fn Usage.level(self, measure: Measure, length: Millis) -> F64 {
+  match measure {
+    :busy_cores => F64(@cpu_ms) / F64(length)
+    :active_threads => F64(@active_ms()) / F64(length)
+    :memory => F64(@memory_bytes)
+    :read_rate => F64(@read_bytes) * 1000.0 / F64(length)
+    :write_rate => F64(@written_bytes) * 1000.0 / F64(length)
+  }
+}
 
 fn Usage.traffic(self) -> Int { @read_bytes + @written_bytes }
 

@@ -1,0 +1,68 @@
+// Finds where one activity steps to a new level, as when a solver goes from 4 threads to 16.
+//
+// It's a step only if every sample for the minimum phase length on one side is well above every
+// sample for that long on the other. Averages would let one tall spike pass for a lasting change.
+import ./changes { MinPhase }
+import ./run { Slice }
+import ./usage { Activity, Measure }
+
+const step_ratio = 1.5
+
+// A smaller difference is never a step, whatever its ratio.
+table smallest_step(measure: Measure) -> F64 {
+  :busy_cores or :active_threads => 0.75
+  :memory                        => 100e6
+  :read_rate or :write_rate      => 10e6
+}
+
+// A slice of the activity, and its position among all of the slices.
+data Point { at: Size, levels: List<F64> }
+
+fn Point.level(self, measure: Measure) -> F64 { @levels[Int(measure)] }
+
+// Returns the position of each slice that begins a new level. Slices of other activities are
+// passed over, so that a brief interruption doesn't hide a step.
+pub fn find(slices: [Slice], activity: Activity, min_phase: MinPhase) -> List<Size> {
+  var points = List<Point>(), time_before: List<Int> = [0]
+  for at, slice in slices {
+    seen = slice.seen else continue
+    if seen.activity != activity { continue }
+    levels = Measure.all.map(measure => seen.usage.level(measure, slice.length()))
+    time_before.push(time_before[points.size] + slice.length())
+    points.push(Point { at, levels })
+  }
+
+  var found = List<Size>(), level_began = 0
+  for middle, point in points {
+    // The point in the middle is on neither side, since the step may have come partway through it.
+    from = time_before.partition_point(time => time <= time_before[middle] - min_phase) - 1
+    to = time_before.partition_point(time => time < time_before[middle + 1] + min_phase)
+    if from < level_began or to > points.size { continue }
+
+    before = points[from..middle]
+    after = points[middle + 1..to]
+    measure = Measure.all.first_where(each => is_step(before, after, each)) else continue
+    rise_to_middle = (point.level(measure) - points[middle - 1].level(measure)).abs()
+    rise_from_middle = (points[middle + 1].level(measure) - point.level(measure)).abs()
+    level_began = if rise_to_middle > rise_from_middle { middle } else { middle + 1 }
+    found.push(points[level_began].at)
+  }
+
+  found
+}
+
+fn is_step(before: [Point], after: [Point], measure: Measure) -> Bool {
+  are_well_below(before, after, measure) or are_well_below(after, before, measure)
+}
+
+// This goes through both sides together, so that it nearly always stops after a point or two.
+fn are_well_below(lower: [Point], upper: [Point], measure: Measure) -> Bool {
+  var low = 0.0, high = F64.infinity()
+  for i in 0..max(lower.size, upper.size) {
+    if lower.get(i) is some(point) { low = max(low, point.level(measure)) }
+    if upper.get(i) is some(point) { high = min(high, point.level(measure)) }
+    if high < low * step_ratio or high - low < smallest_step(measure) { return false }
+  }
+
+  true
+}
