@@ -1,0 +1,28 @@
+import ./sketches { run_of }
+
+fn saved(sketch: Str, upgrade: Upgrade, factor: Factor? = none) -> Int {
+  bound(timeline.divide(run_of(sketch), 3000), upgrade, factor)
+}
+
+test "each upgrade scales its own share of the run" {
+  sketch = "RRRRSSSPPPPPPPP...WWW"
+  expect saved(sketch, :cores, 1) == 0
+  expect saved(sketch, :cores, 1.5) == 2667
+  expect saved(sketch, :cores, 4) == 6000
+  expect saved(sketch, :cores) == 8000
+  expect saved(sketch, :disk, 2) == 3500
+  expect saved(sketch, :disk) == 7000
+}
+
+test "cores get no credit for a pause in a parallel phase, or a burst in a serial one" {
+  expect saved("PPPSSPPP..PPP", :cores) == 9000
+  expect saved("SSSPPSSS...PP...", :cores) == 0
+}
+
+test "a faster disk gets credit for brief checkpoints in another phase" {
+  expect saved("PPPWPPPWPPP", :disk) == 2000
+}
+
+test "nothing gets credit for a gap or for unexplained waiting" {
+  expect saved("??PP?WW?....", each(Upgrade.all)) == 0
+}
