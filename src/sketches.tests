@@ -1,4 +1,5 @@
 // Runs for tests, sketched with one letter for each second.
+import ./recording { Header, Line, Recording, Sample }
 import ./run { Run }
 import ./usage { Usage, idle }
 
@@ -45,4 +46,25 @@ pub fn run_from(stretches: [Stretch]) -> Run {
   }
 
   generated
+}
+
+pub fn recording_of(take whole: Run) -> Recording {
+  header = Header {
+    command: "solver cone.mesh",
+    started: Moment.epoch(),
+    interval_ms: 1000,
+    cores: 4,
+  }
+
+  Recording { header, run: whole, ending: :exited(0) }
+}
+
+pub fn file_of(saved: Recording) -> Text {
+  var text = Line.header(saved.header).encode()
+  for slice in saved.run.slices {
+    text += Line.sample(Sample { at_ms: slice.end, usage: slice.seen?.usage }).encode()
+  }
+
+  if saved.ending is some(ending) { text += Line.end(ending).encode() }
+  text
 }

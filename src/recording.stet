@@ -1,0 +1,72 @@
+// A run as it's saved: one line of JSON for its header, one for each sample, and one for its end.
+import json { Json }
+import ./run { Run }
+import ./usage { Millis, Usage }
+
+pub data Header { command: Text, started: Moment, interval_ms: IntervalMillis, cores: Cores }
+
+// Linux counts processor time in ticks of 10 ms, which would swamp a shorter interval.
+pub type IntervalMillis = Int where 50 <= it <= 86_400_000
+pub type Cores = Int where it >= 1
+
+// `usage` is since the sample before. It's none if that time wasn't sampled.
+pub data Sample { at_ms: Millis, usage: Usage? }
+
+pub type Ending =
+  | exited(Int)
+  | killed(Int)
+  | ended         // only a process's parent learns how
+  | left_running  // the watching stopped first
+
+pub type Line = header(Header) | sample(Sample) | end(Ending)
+
+Line is Json { is_saved = true }
+
+pub fn Line.encode(self) -> Text { json.encode(self) + "\n" }
+
+// `ending` is none if the recording is still being made, or was cut short.
+pub data Recording { header: Header, run: Run, ending: Ending? = none }
+
+pub data Damaged { line_number: Int, problem: Text }
+
+pub fn parse(contents: [u8]) -> Recording {
+  lines = complete_lines(contents)
+  first = lines.first()?.utf8() else fail not_a_recording()
+  some(:header(header)) = json.try_decode<Line>(first) else fail not_a_recording()
+
+  var recording = Recording { header, run: Run() }
+  for at in 1..lines.size {
+    line_number = at + 1
+    line = json.decode<Line>(lines[at]) catch e { fail Damaged { line_number, problem: "{e}" } }
+    recording.add(line) catch e { fail Damaged { line_number, problem: e.message } }
+  }
+
+  recording
+}
+
+fn not_a_recording() -> Damaged {
+  Damaged { line_number: 1, problem: "this isn't a recording" }
+}
+
+// A kill or a full disk can leave half of a line, and a power cut can leave zeros.
+fn complete_lines(contents: [u8]) -> List<[u8]> {
+  written = contents[..contents.find_or_end(0)]
+  end = written.find_last('\n') else return []
+  written[..end].split('\n').list()
+}
+
+table Misplaced | message: Str {
+  after_the_end | "it comes after the end of the run"
+  second_header | "it's a second header"
+  not_later     | "it isn't later than the sample before it"
+}
+
+fn Recording.add(edit self, line: Line) {
+  if @ending is not none { fail Misplaced.after_the_end }
+  match line {
+    :header(_) => fail Misplaced.second_header
+    :sample(sample) if sample.at_ms <= @run.length() => fail Misplaced.not_later
+    :sample(sample) => @run.extend_to(sample.at_ms, sample.usage)
+    :end(ending) => @ending = ending
+  }
+}
