@@ -2,7 +2,7 @@
 //
 // Of all the ways to divide it into parts that each have the minimum phase length of their own
 // activity, this picks the one with the best score. A slice scores its length if it's in a part of
-// its own activity, and each part costs one minimum length, so that flicker doesn't make parts.
+// its own activity, and each part has a cost.
 import ./run { Slice }
 import ./usage { Activity, Millis }
 
@@ -12,8 +12,12 @@ pub type MinPhase = Millis where it > 0
 pub data Part { from: Size, to: Size, activity: Activity }
 
 // An activity that goes on unbroken for the minimum length scores this many times over. That's
-// enough to always win a part, even in the middle of another, where it has to pay for two.
+// enough to always win a part, even if that has to take in a brief change on each side.
 const steady_weight = 3
+
+// A change in the middle of a part adds two parts, so it has to gain the minimum length. Flicker
+// doesn't, and a lasting change with a few interruptions does.
+fn part_cost(min_phase: MinPhase) -> Int { min_phase.ceil_div(2) }
 
 // The best division that ends with `part`.
 data Division { score: Int, part: Part }
@@ -64,7 +68,7 @@ fn Search.end_at(edit self, to: Size, best: [Division?], min_phase: MinPhase) ->
 
   start = try @best_from
   Division {
-    score: start.lead + @score_before[to] - min_phase,
+    score: start.lead + @score_before[to] - part_cost(min_phase),
     part: Part { from: start.from, to, activity: @activity },
   }
 }

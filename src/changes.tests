@@ -23,6 +23,10 @@ test "brief changes don't add up to a part, wherever they are" {
   expect divided("SSSPPPPSSS", 4) == "PPPPPPPPPP"
 }
 
+test "a lasting change is a part even if it's interrupted" {
+  expect divided("SSSSSSPPPWPPPSSSSSS", 4) == "SSSSSS|PPPPPPP|SSSSSS"
+}
+
 test "quick alternation goes to the activity that takes most of its time" {
   expect divided("RRRR" + "PPPSS".repeat(6), 4) == "RRRR|" + "P".repeat(30)
 }
@@ -51,7 +55,7 @@ fn slow_best_score(slices: [Slice], min_phase: Int) -> Int? {
 }
 
 fn slow_score(slices: [Slice], part: Part, min_phase: Int) -> Int? {
-  var time = 0, score = -min_phase
+  var time = 0, score = -((min_phase + 1) / 2)
   for at in part.from..part.to {
     if not slices[at].shows(part.activity) { continue }
     time += slices[at].length()

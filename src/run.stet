@@ -1,5 +1,5 @@
 // A run as a row of slices, each from one sample to the next.
-import ./usage { Activity, Millis, Usage }
+import ./usage { Activity, Measure, Millis, Usage }
 
 pub data Observation { usage: Usage, activity: Activity }
 
@@ -23,6 +23,20 @@ pub fn time_on(slices: [Slice], activity: Activity) -> Int {
 
 pub spec fn exact_time_on(slices: [Slice], activity: Activity) -> Int {
   slices.sum(slice => if slice.seen?.activity == activity { slice.end - slice.start } else { 0 })
+}
+
+// The average level over the time that was sampled. Some of it has to have been.
+pub fn mean(slices: [Slice], measure: Measure) -> F64 {
+  require slices.any(slice => slice.is_sampled())
+
+  var area = 0.0, time = 0.0
+  for slice in slices {
+    seen = slice.seen else continue
+    area += seen.usage.level(measure, slice.length()) * F64(slice.length())
+    time += F64(slice.length())
+  }
+
+  area / time
 }
 
 // Each slice begins where the one before it ends.

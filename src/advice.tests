@@ -1,0 +1,45 @@
+import ./sketches { recording_of, run_of }
+import ./usage { Usage, idle }
+
+fn chapters_of(sketch: Str) -> List<Chapter> { timeline.divide(run_of(sketch), 3000) }
+
+test "the table has a bound for each upgrade and factor" {
+  expect bounds_table(chapters_of("RRRSSSPPPPPP"), 12_000, [1.5, 10]) == """
+    Most that could be saved  1.5x               10x                no limit
+    by more cores             0:00:02.0 (16.7%)  0:00:05.4 (45.0%)  0:00:06.0 (50.0%)
+    by a faster disk          0:00:01.0 (8.3%)   0:00:02.7 (22.5%)  0:00:03.0 (25.0%)
+
+    """
+}
+
+test "the verdict names the upgrade with the larger bound" {
+  (sketch, opening) = each(
+    ("RRRPPPP", "More cores could"),
+    ("RRRPPPPWWW", "A faster disk could"),
+    ("RRRPPP", "More cores and a faster disk"),
+    ("SSS...", "In these phases, neither"),
+    ("PP?", "There are no phases"),
+  )
+  expect verdict(chapters_of(sketch), sketch.size * 1000).starts_with(opening)
+}
+
+fn caveats_on(sketch: Str) -> List<Text> {
+  caveats(recording_of(run_of(sketch)), chapters_of(sketch))
+}
+
+test "the caveats say what the bounds leave out" {
+  expect caveats_on("RRRQQQ") == []
+  expect caveats_on("PPP") == ["Parallel work used 2.0 of 4 cores. Try using the rest first."]
+  expect caveats_on("SSSQSSS??W") == [
+    "0:00:01.0 (10.0%) of parallel work lies outside the parallel phases, and isn't credited.",
+    "0:00:02.0 (20.0%) wasn't sampled, and the bounds leave it out.",
+    "0:00:01.0 (10.0%) was too brief to label. Try a shorter --min-phase.",
+  ]
+}
+
+test "hidden traffic is pointed out" {
+  var saved = recording_of(run_of("..."))
+  saved.run.extend_to(4000, Usage { ..idle, has_hidden_traffic: true })
+  expect caveats(saved, timeline.divide(saved.run, 3000))
+    == ["Linux hid some storage traffic for 0:00:01.0 (25.0%), so a disk may matter more."]
+}

@@ -1,0 +1,30 @@
+import ./sketches { recording_of, run_of }
+import ./usage
+
+test "the table has a row for each phase and gap" {
+  expect chapter_table(timeline.divide(run_of("RRRMMMM??W?QQQ"), 3000)) == """
+         from     length  phase                    cores  threads  memory      read  written
+    0:00:00.0  0:00:03.0  reading                    0.1      0.1     0 B  150.0 MB      0 B
+    0:00:03.0  0:00:04.0  single-threaded work       1.0      1.0  2.0 GB       0 B      0 B
+    0:00:07.0  0:00:02.0  gap: not sampled
+    0:00:09.0  0:00:01.0  gap: too brief to label    0.1      0.1     0 B       0 B  30.0 MB
+    0:00:10.0  0:00:01.0  gap: not sampled
+    0:00:11.0  0:00:03.0  parallel work              4.0      4.0     0 B       0 B      0 B
+
+    """
+}
+
+type Length = Int where 1 <= it <= 1_000_000_000
+
+test "any recording has a report" (
+  header: recording.Header,
+  samples: List<(Length, usage.Usage?)>,
+  min_phase: MinPhase,
+  factors: List<Factor>,
+) {
+  var saved = Recording { header, run: run.Run() }
+  for (length, used) in samples { saved.run.extend_to(saved.run.length() + length, used) }
+  text = write(saved, min_phase, factors)
+  expect text.contains("the recording breaks off after {clock(saved.run.length())}")
+  expect not text.lines()[1..].any(line => line.contains("NaN"))
+}

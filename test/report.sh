@@ -1,0 +1,21 @@
+#!/bin/sh
+# Reports on a week of samples, one for each second, with noise and a brief checkpoint every minute.
+set -eu
+
+awk 'BEGIN {
+  print "{\"header\":{\"command\":\"solver\",\"started\":\"2027-01-01T00:00:00Z\",\"interval_ms\":1000,\"cores\":16}}"
+  for (second = 0; second < 7 * 86400; second++) {
+    cpu = int(second / 86400) % 2 ? 14000 + second * 7919 % 2000 : 990
+    written = 0
+    if (second % 60 == 30) { cpu = 10; written = 80000000 }
+    printf "{\"sample\":{\"at_ms\":%d,\"usage\":{\"cpu_ms\":%d,\"queued_ms\":0,", (second + 1) * 1000, cpu
+    printf "\"read_bytes\":0,\"written_bytes\":%d,\"memory_bytes\":900000000,", written
+    print "\"blocked_threads\":0,\"has_hidden_traffic\":false}}}"
+  }
+}' > week
+
+for minimum in 2s 10s 12h; do
+  "$PROGRAM" report week --min-phase $minimum > out
+  test "$(grep -c '24:00:00.0  single-threaded work' out)" = 4
+  test "$(grep -c '24:00:00.0  parallel work' out)" = 3
+done
