@@ -4,11 +4,14 @@ import time
 import unicode
 import ./advice
 import ./changes { MinPhase }
+import ./chart
 import ./recording { Ending, Recording }
 import ./run
 import ./savings { Factor }
 import ./timeline { Chapter, Kind }
 import ./units { clock }
+
+const chart_width = 60
 
 pub fn write(saved: Recording, min_phase: MinPhase, factors: [Factor]) -> Text {
   chapters = timeline.divide(saved.run, min_phase)
@@ -22,6 +25,7 @@ pub fn write(saved: Recording, min_phase: MinPhase, factors: [Factor]) -> Text {
 
   sections: List<Text> = [
     heading(saved, min_phase),
+    chart.draw(saved.run, chapters, chart_width),
     chapter_table(chapters),
     advice.bounds_table(chapters, length, factors),
     conclusion,

@@ -1,0 +1,72 @@
+// The timeline as a strip of letters, with a bar chart of each measure below it.
+import ./run { Run, Slice }
+import ./timeline { Chapter }
+import ./units
+import ./usage { Activity, Measure }
+
+const gap_letter = "?"
+const title_width = 8
+const bars: List<Text> = [" ", "▁", "▂", "▃", "▄", "▅", "▆", "▇", "█"]
+
+table title(measure: Measure) -> Str {
+  :busy_cores     => "cores"
+  :active_threads => "threads"
+  :memory         => "memory"
+  :read_rate      => "read"
+  :write_rate     => "written"
+}
+
+// The time that one character stands for.
+data Column { start: Int, end: Int }
+
+pub fn draw(whole: Run, chapters: [Chapter], max_width: Int) -> Text {
+  length = whole.length()
+  width = min(max_width, length)
+  columns =
+    List.filled_by(width, i => Column { start: length * i / width, end: length * (i + 1) / width })
+
+  var text = row("phase", columns.map(column => column.letter(chapters)), units.clock(length))
+  for measure in Measure.all {
+    text += bar_row(measure, columns.map(column => column.level(whole.slices, measure)))
+  }
+
+  key = Activity.all.map(activity => "{activity.letter} {activity.label}")
+  text + "{key.join(", ")}, {gap_letter} gap\n"
+}
+
+fn row(name: Str, cells: [Text], scale: Str) -> Text {
+  "{name.pad_end(title_width)}|{cells.join("")}| {scale}\n"
+}
+
+fn bar_row(measure: Measure, levels: [F64?]) -> Text {
+  var top = 0.0
+  for level in levels { top = max(top, level else continue) }
+
+  scale = match measure {
+    :busy_cores | :active_threads => top.to_fixed(1)
+    :memory => units.bytes(top)
+    :read_rate | :write_rate => "{units.bytes(top)}/s"
+  }
+
+  row(title(measure), levels.map(level => bar(level, top)), scale)
+}
+
+fn bar(level: F64?, top: F64) -> Text {
+  height = level else return gap_letter
+  if top == 0.0 { return bars[0] }
+  bars[(height / top * F64(bars.size - 1)).round().to_int() else panic("a level is finite")]
+}
+
+// The letter of the chapter that fills most of the column.
+fn Column.letter(self, chapters: [Chapter]) -> Text {
+  widest = chapters.max_by(chapter => min(chapter.end(), @end) - max(chapter.start(), @start))
+    else panic("the chapters cover the run")
+  if widest.kind is :phase(activity) { activity.letter } else { gap_letter }
+}
+
+fn Column.level(self, slices: [Slice], measure: Measure) -> F64? {
+  from = slices.partition_point(slice => slice.end <= @start)
+  to = slices.partition_point(slice => slice.start < @end)
+  within = slices[from..to]
+  if within.any(slice => slice.is_sampled()) { run.mean(within, measure) } else { none }
+}
