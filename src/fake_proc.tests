@@ -1,0 +1,20 @@
+// A process's files in a simulated /proc.
+pub data Fake {
+  pid: Int,
+  parent: Int = 1,
+  state: Text = "R",
+  started_ticks: Int = 0,
+  cpu_ticks: Int = 0,
+  read_bytes: Int = 0,
+}
+
+pub fn Fake.files(self) -> List<(Text, Text)> {
+  stat = "{@pid} (solver) {@state} {@parent} 0 0 0 -1 0 90 0 0 0 {@cpu_ticks} 0 0 0 20 0 1 0 {@started_ticks} 0 0\n"
+  [
+    ("/proc/{@pid}/io", "rchar: 7\nread_bytes: {@read_bytes}\nwrite_bytes: 0\n"),
+    ("/proc/{@pid}/status", "Name:\tsolver\nVmRSS:\t    2000 kB\n"),
+    ("/proc/{@pid}/task/{@pid}/stat", stat),
+    ("/proc/{@pid}/task/{@pid}/schedstat", "{@cpu_ticks * 10_000_000} 500 1\n"),
+    ("/proc/{@pid}/stat", stat),
+  ]
+}

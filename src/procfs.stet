@@ -1,0 +1,131 @@
+// Reads one process's counters from /proc. The formats are described in proc(5).
+import io
+
+// USER_HZ is 100 on the processors that this builds for, however the kernel was configured.
+const tick_ms = 10
+
+// `has_ended` is a zombie, whose counters are final. While it `is_being_reaped`, they're on their
+// way to its parent's.
+pub type State = live | blocked | has_ended | is_being_reaped
+
+// When a process reaps a child, Linux adds the child's totals to its own.
+pub data Stat {
+  pid: Int,
+  started_ms: Int,  // since the machine booted
+  parent: Int,
+  state: State,
+  cpu_ms: Int,         // with reaped children
+  faults: Int,         // minor page faults, with reaped children
+  reaped_faults: Int,  // those of reaped children alone
+}
+
+// A pid may be used again, but not with the same start.
+pub fn Stat.is_same_process(self, other: Stat) -> Bool {
+  @pid == other.pid and @started_ms == other.started_ms
+}
+
+// Bytes to and from storage, with reaped children. Pipes and reads from the cache don't count.
+pub data Traffic { read: Int, written: Int }
+
+pub data Thread { id: Int, is_blocked: Bool, running_ns: Int, queued_ns: Int }
+
+// `traffic` is none if Linux won't show it.
+pub data Reading { stat: Stat, traffic: Traffic?, memory_bytes: Int, threads: List<Thread> }
+
+pub fn every_stat() -> List<Stat> { numbers_in("/proc").filter_map(pid => stat_of(pid)) }
+
+// None if there's no such process, or this user can't see it.
+pub fn stat_of(pid: Int) -> Stat? { read_with("/proc/{pid}/stat", parse_stat) }
+
+pub fn reading_of(pid: Int) -> Reading? {
+  Reading {
+    stat: try stat_of(pid),
+    traffic: read_with("/proc/{pid}/io", parse_traffic),
+    memory_bytes: try read_with("/proc/{pid}/status", parse_memory),
+    threads: numbers_in("/proc/{pid}/task").filter_map(id => thread_of(pid, id)),
+  }
+}
+
+fn thread_of(pid: Int, id: Int) -> Thread? {
+  stat = try read_with("/proc/{pid}/task/{id}/stat", parse_stat)
+
+  // A kernel may be built without this file. Only the time on a processor then counts as active.
+  (running_ns, queued_ns) =
+    read_with("/proc/{pid}/task/{id}/schedstat", parse_schedstat) else (0, 0)
+  Thread { id, is_blocked: stat.state == :blocked, running_ns, queued_ns }
+}
+
+fn numbers_in(folder: Path) -> List<Int> {
+  names = io.list_names(folder) catch e {
+    if is_out_of_sight(folder, e) { return [] }
+    fail e
+  }
+
+  names.filter_map(name => name.to_int())
+}
+
+fn read_with<T: Owned>(file: Path, parse: fn([u8]) -> T?) -> T? {
+  contents = io.read(file) catch e {
+    if is_out_of_sight(file, e) { return none }
+    fail e
+  }
+
+  parsed = parse(contents) else fail io.error(file, :unsupported)
+  parsed
+}
+
+// A process that goes while its file is open gives ESRCH, which has no reason of its own.
+fn is_out_of_sight(path: Path, failure: io.Error) -> Bool {
+  failure.reason is :missing | :denied or not io.exists(path)
+}
+
+fn parse_stat(line: [u8]) -> Stat? {
+  // The second field is a name in parentheses, which may hold any bytes.
+  (_, after_name) = line.cut_last(')')
+  fields = (try after_name).words().list()
+  reaped_faults = try field(fields, 11)
+  var ticks = 0
+  for number in 14..=17 { ticks += try field(fields, number) }
+
+  Stat {
+    pid: try line.cut(' ').0.to_int(),
+    started_ms: (try field(fields, 22)) * tick_ms,
+    parent: try field(fields, 4),
+    state: state_of(fields[0][0]),
+    cpu_ms: ticks * tick_ms,
+    faults: (try field(fields, 10)) + reaped_faults,
+    reaped_faults,
+  }
+}
+
+// The field that proc(5) gives this number.
+fn field(after_name: [[u8]], number: Int) -> Int? { after_name.get(number - 3)?.to_int() }
+
+table state_of(letter: u8) -> State {
+  'D'  => :blocked
+  'Z'  => :has_ended
+  'X'  => :is_being_reaped
+  else => :live
+}
+
+fn parse_traffic(contents: [u8]) -> Traffic? {
+  Traffic {
+    read: try number_after(contents, "\nread_bytes:"),
+    written: try number_after(contents, "\nwrite_bytes:"),
+  }
+}
+
+fn parse_memory(status: [u8]) -> Int? {
+  if not status.contains("\nVmRSS:") { return 0 }  // It has exited, and freed its memory.
+  (try number_after(status, "\nVmRSS:")) * 1024
+}
+
+fn parse_schedstat(line: [u8]) -> (Int, Int)? {
+  [running, queued, ..] = line.words().list() else return none
+  (try running.to_int(), try queued.to_int())
+}
+
+fn number_after(contents: [u8], name: Str) -> Int? {
+  (_, rest) = contents.cut_bytes(name)
+  (try rest).words().first()?.to_int()
+}

@@ -1,0 +1,46 @@
+import system { FakeDisk }
+import ./fake_proc { Fake }
+
+with Fs, Disk, FileInfo, FileControl = FakeDisk.new()
+
+test "a stat line is read whatever the process calls itself" {
+  name = each("cat", "a) S 9 (b", "two\nlines")
+  line =
+    "1977 ({name}) D 1964 1964 1418 0 -1 4194304 103 50 7 8 1 20 300 4000 20 0 1 0 3327 3133440\n"
+  expect parse_stat(line) == Stat {
+    pid: 1977,
+    started_ms: 33_270,
+    parent: 1964,
+    state: :blocked,
+    cpu_ms: 43_210,
+    faults: 153,
+    reaped_faults: 50,
+  }
+
+  expect parse_stat("1977 (cat) R 1") is none
+}
+
+test "traffic is what reached storage" {
+  expect parse_traffic(
+    "rchar: 1\nwchar: 2\nread_bytes: 3\nwrite_bytes: 4\ncancelled_write_bytes: 5\n"
+  ) == Traffic { read: 3, written: 4 }
+}
+
+test "a process is read with its threads, even if its traffic is hidden" {
+  for (path, text) in Fake { pid: 7, state: "D", cpu_ticks: 2 }.files() {
+    Fs.files[path] = text.bytes
+  }
+
+  Fs.denied = ["/proc/7/io"]
+  reading = reading_of(7) else panic("it's there")
+  expect reading.traffic is none and reading.memory_bytes == 2_048_000
+  expect reading.threads
+    == [Thread { id: 7, is_blocked: true, running_ns: 20_000_000, queued_ns: 500 }]
+  expect every_stat() == [reading.stat]
+  expect reading_of(8) is none
+}
+
+test "a file that makes no sense isn't taken for a process that has gone" {
+  Fs.files["/proc/7/stat"] = "7 (solver)\n".bytes
+  expect stat_of(7) fails io.Error { reason: :unsupported, .. }
+}
