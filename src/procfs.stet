@@ -8,15 +8,28 @@ const tick_ms = 10
 // way to its parent's.
 pub type State = live | blocked | has_ended | is_being_reaped
 
+pub data Effort { cpu_ms: Int, page_faults: Int }
+
+pub fn Effort.plus(self, other: Effort) -> Effort {
+  Effort { cpu_ms: @cpu_ms + other.cpu_ms, page_faults: @page_faults + other.page_faults }
+}
+
+// None if `other` can't be a part of this.
+pub fn Effort.without(self, other: Effort) -> Effort? {
+  Effort {
+    cpu_ms: try Size.of(@cpu_ms - other.cpu_ms),
+    page_faults: try Size.of(@page_faults - other.page_faults),
+  }
+}
+
 // When a process reaps a child, Linux adds the child's totals to its own.
 pub data Stat {
   pid: Int,
   started_ms: Int,  // since the machine booted
   parent: Int,
   state: State,
-  cpu_ms: Int,         // with reaped children
-  faults: Int,         // minor page faults, with reaped children
-  reaped_faults: Int,  // those of reaped children alone
+  total: Effort,   // with reaped children
+  reaped: Effort,  // reaped children alone
 }
 
 // A pid may be used again, but not with the same start.
@@ -83,19 +96,22 @@ fn parse_stat(line: [u8]) -> Stat? {
   // The second field is a name in parentheses, which may hold any bytes.
   (_, after_name) = line.cut_last(')')
   fields = (try after_name).words().list()
-  reaped_faults = try field(fields, 11)
-  var ticks = 0
-  for number in 14..=17 { ticks += try field(fields, number) }
+  own = try effort(fields, faults: 10, user: 14, system: 15)
+  reaped = try effort(fields, faults: 11, user: 16, system: 17)
 
   Stat {
     pid: try line.cut(' ').0.to_int(),
     started_ms: (try field(fields, 22)) * tick_ms,
     parent: try field(fields, 4),
     state: state_of(fields[0][0]),
-    cpu_ms: ticks * tick_ms,
-    faults: (try field(fields, 10)) + reaped_faults,
-    reaped_faults,
+    total: own.plus(reaped),
+    reaped,
   }
+}
+
+fn effort(fields: [[u8]], faults: Int, user: Int, system: Int) -> Effort? {
+  ticks = (try field(fields, user)) + (try field(fields, system))
+  Effort { cpu_ms: ticks * tick_ms, page_faults: try field(fields, faults) }
 }
 
 // The field that proc(5) gives this number.

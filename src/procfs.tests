@@ -12,9 +12,8 @@ test "a stat line is read whatever the process calls itself" {
     started_ms: 33_270,
     parent: 1964,
     state: :blocked,
-    cpu_ms: 43_210,
-    faults: 153,
-    reaped_faults: 50,
+    total: Effort { cpu_ms: 43_210, page_faults: 153 },
+    reaped: Effort { cpu_ms: 43_000, page_faults: 50 },
   }
 
   expect parse_stat("1977 (cat) R 1") is none

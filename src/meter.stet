@@ -1,0 +1,124 @@
+// Turns readings of Linux's running totals into what was used between two of them.
+import ./procfs { Effort, Reading, Stat, Thread }
+import ./usage { Usage }
+
+// The last reading of each process and thread.
+pub type Meter { processes: Map<Int, Account>, threads: Map<Int, Thread> }
+
+// `counted` is how much of the process's totals has been put in a Usage already.
+data Account { stat: Stat, counted: Totals }
+
+data Totals { cpu_ms: Int = 0, read: Int = 0, written: Int = 0 }
+
+fn Totals.add(edit self, other: Totals) {
+  @cpu_ms += other.cpu_ms
+  @read += other.read
+  @written += other.written
+}
+
+// Brings these up to the reading, and returns what that added. They're ahead of it only if a child
+// was mistaken for a reaped sibling, and nothing is added then.
+fn Totals.catch_up(edit self, reading: Reading) -> Totals {
+  var gain = Totals { cpu_ms: max(reading.stat.total.cpu_ms - @cpu_ms, 0) }
+  @cpu_ms = reading.stat.total.cpu_ms
+  if reading.traffic is some(traffic) {
+    gain.read = max(traffic.read - @read, 0)
+    gain.written = max(traffic.written - @written, 0)
+    @read = traffic.read
+    @written = traffic.written
+  }
+
+  gain
+}
+
+pub fn Meter.new() -> Meter { Meter { processes: Map(), threads: Map() } }
+
+pub fn Meter.knows(self, stat: Stat) -> Bool {
+  @processes.get(stat.pid) is some(account) and account.stat.is_same_process(stat)
+}
+
+// `readings` has all of the program's processes, `elapsed_ms` after the last call.
+pub fn Meter.advance(edit self, readings: [Reading], elapsed_ms: Int) -> Usage {
+  var accounts = Map<Int, Account>()
+  for reading in readings {
+    stat = reading.stat
+    counted = if @knows(stat) { @processes[stat.pid].counted } else { Totals {} }
+    accounts[stat.pid] = Account { stat, counted }
+  }
+
+  @pass_on_reaped(edit accounts)
+
+  var gain = Totals {}
+  for reading in readings {
+    gain.add(accounts[reading.stat.pid].counted.catch_up(reading))
+  }
+
+  threads = readings.flat_map(reading => reading.threads)
+  queued_ns = threads.sum(thread => @queued_since(thread, elapsed_ms * 1_000_000))
+  @processes = accounts
+  @threads = Map.of(threads, thread => (thread.id, thread))
+
+  Usage {
+    cpu_ms: gain.cpu_ms,
+    queued_ms: queued_ns / 1_000_000,
+    read_bytes: gain.read,
+    written_bytes: gain.written,
+    memory_bytes: readings.sum(reading => reading.memory_bytes),
+    blocked_threads: threads.count(thread => thread.is_blocked),
+    // Only root may see a zombie's traffic, but that hides no more than its last moments.
+    has_hidden_traffic: readings.any(
+      each => each.traffic is none and each.stat.state != :has_ended
+    ),
+  }
+}
+
+// A reaped child's whole life turns up in its reaper's totals, and mustn't be counted again. But a
+// child can also go without that, if it's an orphan or its parent ignores SIGCHLD. So it's passed
+// on only to an ancestor that has reaped at least as much effort as it had made.
+fn Meter.pass_on_reaped(self, edit accounts: Map<Int, Account>) {
+  var newly_reaped = Map<Int, Effort>()
+  for pid, account in accounts {
+    if not @knows(account.stat) { continue }
+    newly_reaped[pid] = account.stat.reaped.without(@processes[pid].stat.reaped)
+      else panic("Linux only adds to the totals of reaped children")
+  }
+
+  // The largest go first, since a small one would fit in a large one's place.
+  var departed = @processes.values().filter(account => not newly_reaped.has(account.stat.pid))
+  departed.sort_by(account => -account.stat.total.cpu_ms)
+  for gone in departed {
+    for ancestor in @ancestors_of(gone.stat) {
+      edit unexplained = newly_reaped.get(ancestor) else continue
+      unexplained = unexplained.without(gone.stat.total) else continue
+      accounts[ancestor].counted.add(gone.counted)
+      break
+    }
+  }
+}
+
+// The nearest comes first.
+fn Meter.ancestors_of(self, stat: Stat) -> List<Int> {
+  var ancestors = List<Int>(), parent = stat.parent
+  while @processes.get(parent) is some(account) and not ancestors.has(parent) {
+    ancestors.push(parent)
+    parent = account.stat.parent
+  }
+
+  ancestors
+}
+
+fn Meter.queued_since(self, thread: Thread, elapsed_ns: Int) -> Int {
+  var running = thread.running_ns, queued = thread.queued_ns
+
+  // Totals that went down belong to a new thread with the same id.
+  if @threads.get(thread.id) is some(last)
+      and last.running_ns <= running
+      and last.queued_ns <= queued {
+    running -= last.running_ns
+    queued -= last.queued_ns
+  }
+
+  // Linux adds a wait all at once, when it ends. One thread must still never count as more than
+  // one.
+  min(queued, max(elapsed_ns - running, 0))
+}

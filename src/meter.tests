@@ -1,0 +1,124 @@
+import ./procfs { Traffic }
+
+// A model of Linux's accounts. The first process is the root, and stays.
+data Kernel { processes: List<Reading>, forks: Int = 0, work: Int = 0 }
+
+type Event = work(u8) | fork(u8) | reap(u8) | vanish(u8) | sample
+
+fn newborn(pid: Int, parent: Int, started_ms: Int = 0) -> Reading {
+  total = Effort { cpu_ms: 0, page_faults: 5 }
+  reaped = Effort { cpu_ms: 0, page_faults: 0 }
+  stat = Stat { pid, started_ms, parent, state: :live, total, reaped }
+  Reading { stat, traffic: Traffic { read: 0, written: 0 }, memory_bytes: 100, threads: [] }
+}
+
+fn charge(edit process: Reading, cpu_ms: Int) {
+  process.stat.total.cpu_ms += cpu_ms
+  process.traffic = Traffic {
+    read: process.stat.total.cpu_ms * 2,
+    written: process.stat.total.cpu_ms * 3,
+  }
+}
+
+fn Kernel.new() -> Kernel { Kernel { processes: [newborn(10, 1)] } }
+
+// Pids are used again as soon as they're free.
+fn Kernel.fork(edit self, at: Int) {
+  var pid = 11
+  while @processes.any(process => process.stat.pid == pid) { pid += 1 }
+  @forks += 1
+  @processes.push(newborn(pid, @processes[at].stat.pid, @forks))
+}
+
+// The root adopts the orphans.
+fn Kernel.end(edit self, at: Int, is_reaped: Bool) {
+  if at == 0 { return }
+  gone = @processes.remove(at).stat
+  for edit process in @processes {
+    if process.stat.parent == gone.pid { process.stat.parent = 10 }
+    if is_reaped and process.stat.pid == gone.parent {
+      charge(edit process, gone.total.cpu_ms)
+      process.stat.total.page_faults += gone.total.page_faults
+      process.stat.reaped = process.stat.reaped.plus(gone.total)
+    }
+  }
+}
+
+fn Kernel.expect_sample(edit self, edit meter: Meter) {
+  used = meter.advance(@processes, 1000)
+  expect (used.cpu_ms, used.read_bytes, used.written_bytes) == (@work, @work * 2, @work * 3)
+  expect used.memory_bytes == @processes.size * 100
+  @work = 0
+}
+
+test "each sample has exactly the work since the last, however processes come and go" (
+  events: List<Event>,
+) {
+  var kernel = Kernel(), meter = Meter()
+  for event in events {
+    count = kernel.processes.size
+    match event {
+      :work(who) => {
+        charge(edit kernel.processes[Int(who) % count], 10)
+        kernel.work += 10
+      }
+      :fork(who) => kernel.fork(Int(who) % count)
+      :reap(who) => kernel.end(Int(who) % count, true)
+      // This gets an interval to itself. Linux keeps no trace of what such a process did after its
+      // last sample, and if a lookalike is reaped meanwhile, no counter shows which of them it was.
+      :vanish(who) => {
+        kernel.expect_sample(edit meter)
+        kernel.end(Int(who) % count, false)
+        kernel.expect_sample(edit meter)
+      }
+      :sample => kernel.expect_sample(edit meter)
+    }
+  }
+
+  kernel.expect_sample(edit meter)
+}
+
+test "one child vanishes as its twin is reaped" {
+  var kernel = Kernel(), meter = Meter()
+  kernel.fork(0)
+  kernel.fork(0)
+  charge(edit kernel.processes[each(1, 2)], 5000)
+  _ = meter.advance(kernel.processes, 1000)
+
+  is_first_reaped = each(true, false)
+  kernel.end(2, not is_first_reaped)
+  kernel.end(1, is_first_reaped)
+  charge(edit kernel.processes[0], 10)
+  kernel.work = 10
+  kernel.expect_sample(edit meter)
+}
+
+fn with_thread(running_ms: Int, queued_ms: Int) -> List<Reading> {
+  thread = Thread {
+    id: 10,
+    is_blocked: false,
+    running_ns: running_ms * 1_000_000,
+    queued_ns: queued_ms * 1_000_000,
+  }
+
+  [Reading { ..newborn(10, 1), threads: [thread] }]
+}
+
+test "a thread's wait for a core counts, but never for more than the time that passed" {
+  var meter = Meter()
+  expect meter.advance(with_thread(300, 600), 1000).queued_ms == 600
+  expect meter.advance(with_thread(400, 800), 1000).queued_ms == 200
+  expect meter.advance(with_thread(500, 9000), 1000).queued_ms == 900
+  expect meter.advance(with_thread(10, 20), 1000).queued_ms == 20
+}
+
+test "hidden traffic is flagged, and isn't counted twice when it shows again" {
+  var meter = Meter(), process = newborn(10, 1)
+  charge(edit process, 10)
+  expect meter.advance([process], 1000).read_bytes == 20
+  expect meter.advance([Reading { ..process, traffic: none }], 1000).has_hidden_traffic
+  expect meter.advance([process], 1000).read_bytes == 0
+
+  process.stat.state = :has_ended
+  expect not meter.advance([Reading { ..process, traffic: none }], 1000).has_hidden_traffic
+}
