@@ -1,0 +1,31 @@
+import system { FakeDisk }
+import ./fake_proc { Fake }
+
+with Fs, Disk, FileInfo, FileControl = FakeDisk.new()
+
+fn put(process: Fake) {
+  for (path, text) in process.files() { Fs.files[path] = text.bytes }
+}
+
+test "descendants are found in any order of pids, each once, and strangers aren't" {
+  for (pid, parent) in [(1, 0), (50, 1), (30, 50), (20, 30), (60, 1), (70, 60)] {
+    put(Fake { pid, parent })
+  }
+
+  expect read(stat => stat.pid == 50).map(reading => reading.stat.pid) == [50, 30, 20]
+  expect read(stat => stat.pid is 50 | 30).map(reading => reading.stat.pid) == [30, 50, 20]
+}
+
+test "a child that's reaped during the reading is counted once" {
+  put(Fake { pid: 50, cpu_ticks: 1 })
+  put(Fake { pid: 51, parent: 50, state: "X", cpu_ticks: 700 })
+  (readings, _) = tasks.all(
+    () => read(stat => stat.pid == 50),
+    () => {
+      _ = tasks.sleep(10ms)
+      put(Fake { pid: 50, cpu_ticks: 701 })
+      _ = Fs.files.swap_remove("/proc/51/stat")
+    },
+  )
+  expect readings.map(reading => reading.stat.total.cpu_ms) == [7010]
+}
