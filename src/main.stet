@@ -2,6 +2,7 @@
 import cli
 import io
 import system
+import ./attach
 import ./recording { Recording }
 import ./report
 import ./savings
@@ -14,13 +15,22 @@ data Chapters {
 }
 
 type Subcommand =
-  | report(recording: cli.File)  // report on a recording, even one that's still being made
+  | attach(pid: attach.Pid, Sampling)  // record a running process until it ends, or until Ctrl-C
+  | report(recording: cli.File)        // report on a recording, even one that's still being made
 
+data Sampling {
+  out: cli.File,            // where to save the recording, which has to be a new file
+  interval: Interval = 1s,  // the time between samples
+}
+
+type Interval = Duration where 50ms <= it <= 24h, "has to be from 50ms to 24h"
 type PhaseLength = Duration where 1ms <= it <= 8760h, "has to be from 1ms to a year"
 
 Chapters is cli.Cli {
   min_phase as "--min-phase DURATION", factors as "--factor N", command as "COMMAND"
 }
+
+Sampling is cli.Cli { out as "-o --out FILE", interval as "--interval DURATION" }
 
 const default_phase_samples = 10
 const default_factors: List<savings.Factor> = [2, 4]
@@ -44,8 +54,22 @@ fn Chapters.report_file(self, file: cli.File) -> u8 {
   0
 }
 
+fn Chapters.attach_to(self, pid: attach.Pid, sampling: Sampling) -> u8 {
+  watcher = attach.record(
+    pid,
+    sampling.out.path(),
+    sampling.interval.ms(),
+  ) catch attach.Refusal(e) {
+    return complain(1, "process {pid}: {e.message}")
+  }
+
+  io.with_stdout(add => add(@report_on(watcher.recording)))
+  if watcher.has_failed_to_save { 1 } else { 0 }
+}
+
 fn Chapters.carry_out(self) -> u8 {
   match @command {
+    :attach(pid, sampling) => @attach_to(pid, sampling)
     :report(file) => @report_file(file)
   }
 }

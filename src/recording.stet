@@ -55,13 +55,13 @@ fn complete_lines(contents: [u8]) -> List<[u8]> {
   written[..end].split('\n').list()
 }
 
-table Misplaced | message: Str {
-  after_the_end | "it comes after the end of the run"
-  second_header | "it's a second header"
-  not_later     | "it isn't later than the sample before it"
+pub table Misplaced | message: Str {
+  after_the_end     | "it comes after the end of the run"
+  second_header     | "it's a second header"
+  not_later         | "it isn't later than the sample before it"
 }
 
-fn Recording.add(edit self, line: Line) {
+pub fn Recording.add(edit self, line: Line) {
   if @ending is not none { fail Misplaced.after_the_end }
   match line {
     :header(_) => fail Misplaced.second_header

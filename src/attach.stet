@@ -1,0 +1,46 @@
+// Watches a process that's already running.
+import sockets
+import tasks
+import unix
+import ./procfs
+import ./recorder { Recorder, Subject }
+import ./recording { Header, IntervalMillis }
+
+pub type Pid = Int where it > 0
+
+pub table Refusal | message: Str {
+  not_running     | "no such process is running"
+  not_allowed     | "Linux won't show its storage traffic to this user"
+}
+
+// The run is counted from the process's own start, so the time before now is a gap.
+pub fn record(pid: Pid, out: Path, interval_ms: IntervalMillis) -> Recorder {
+  :ok(process) = Machine.process(pid) else fail Refusal.not_running
+  start_time = process.start_time else panic("Linux gives each process's start")
+  first = procfs.reading_of(pid) else fail Refusal.not_running
+  if first.traffic is none { fail Refusal.not_allowed }
+
+  subject = Subject { pid, started_ms: first.stat.started_ms }
+  header = Header {
+    command: "{process.name} (process {pid})",
+    started: Clock.now() - Duration.from_ms(recorder.since_boot_ms() - subject.started_ms),
+    interval_ms,
+    cores: Process.cpu_count(),
+  }
+
+  sockets.receive_signals([:int, :term, :hup], signals => {
+    var watcher = Recorder.create(out, header)
+    watcher.sample(subject)
+    signal = watcher.follow(subject, signals, () => wait_for_exit(pid, start_time))
+    watcher.finish(if signal is none { :ended } else { :left_running })
+    watcher
+  })
+}
+
+fn wait_for_exit(pid: Pid, start_time: Int) -> Bool {
+  if ProcessControl.wait_for_exit(pid, start_time) is :exited { return true }
+
+  // If the wait failed, try it again after the next sample, and not at once.
+  _ = tasks.sleep(forever)
+  false
+}

@@ -1,0 +1,97 @@
+// Samples a process and its descendants, and saves each sample as it's taken.
+import io
+import sockets { SignalQueue }
+import tasks
+import unix { SignalKind }
+import ./family
+import ./meter { Meter }
+import ./procfs { Stat }
+import ./recording { Ending, Header, Line, Recording, Sample }
+import ./run { Run }
+
+// Samples that are further apart than this many intervals have a gap between them.
+const gap_intervals = 3
+
+// `started_ms` is on the clock of `since_boot_ms`. The children of `adopter` are the run's too.
+pub data Subject { pid: Int, started_ms: Int, adopter: Int? = none }
+
+fn Subject.includes(self, stat: Stat) -> Bool { stat.pid == @pid or stat.parent == @adopter }
+
+// Unlike the monotonic clock, this counts the time that the machine is suspended, which is a gap.
+pub fn since_boot_ms() -> Int { Process.read_clock(:since_boot) / 1_000_000 }
+
+pub type Recorder {
+  file: io.File,
+  meter: Meter,
+  // When the last reading began, in the run's time. Without one there's nothing to compare with.
+  baseline_ms: Int? = none,
+  has_failed_to_read: Bool = false,
+  pub readonly recording: Recording,
+  pub readonly has_failed_to_save: Bool = false,
+}
+
+// Fails if the file exists. After this nothing fails, so that a report is always made.
+pub fn Recorder.create(path: Path, header: Header) -> Recorder {
+  io.save_new(path, Line.header(header).encode())
+  file = io.open_to_write(path, create: false)
+  Recorder { file, meter: Meter(), recording: Recording { header, run: Run() } }
+}
+
+// Samples until `wait_for_end` returns true or a signal comes, and returns that signal.
+pub fn Recorder.follow(
+  edit self,
+  subject: Subject,
+  signals: SignalQueue,
+  wait_for_end: concurrent fn() -> Bool,
+) -> SignalKind? {
+  interval = Duration.from_ms(@recording.header.interval_ms)
+  loop {
+    (has_ended, signal) = tasks.race(() => wait_for_end(), () => signals.next(wait: interval))
+    @sample(subject)
+    if has_ended { return none }
+    if signal is not none { return signal }
+  }
+}
+
+pub fn Recorder.sample(edit self, subject: Subject) {
+  began_ms = since_boot_ms() - subject.started_ms
+  readings = family.read(stat => subject.includes(stat) or @meter.knows(stat)) catch e {
+    if not @has_failed_to_read { Log.line("chapters: there will be a gap: {e}") }
+    @has_failed_to_read = true
+    []
+  }
+
+  at_ms = since_boot_ms() - subject.started_ms
+  elapsed_ms = at_ms - @recording.run.length()
+  if elapsed_ms <= 0 { return }
+
+  var sample = Sample { at_ms, usage: none }
+  baseline_ms = @baseline_ms.take()
+  if readings.any(reading => reading.stat.pid == subject.pid) {
+    used = @meter.advance(readings, elapsed_ms)
+    @baseline_ms = began_ms
+
+    // This spans both readings, since a stall in either puts its counters at an unknown time.
+    longest_ms = gap_intervals * @recording.header.interval_ms
+    if baseline_ms is some(since) and at_ms - since <= longest_ms { sample.usage = used }
+  }
+
+  @add(:sample(sample))
+}
+
+// Only the end is synced, so that the recording doesn't disturb the disk that it's measuring.
+pub fn Recorder.finish(edit self, ending: Ending) {
+  @add(:end(ending))
+  @file.sync() catch e { @stop_saving(e) }
+}
+
+fn Recorder.add(edit self, line: Line) {
+  @recording.add(line) catch _ { panic("lines are added in order") }
+  if @has_failed_to_save { return }  // The file may end in half of a line, which has to stay last.
+  @file.add(line.encode()) catch e { @stop_saving(e) }
+}
+
+fn Recorder.stop_saving(edit self, failure: io.Error) {
+  if not @has_failed_to_save { Log.line("chapters: the recording is incomplete: {failure}") }
+  @has_failed_to_save = true
+}

@@ -1,0 +1,94 @@
+import sim
+import system { FakeDisk, FakeLog }
+import unix { FakeProcess }
+import ./fake_proc { Fake }
+
+with Fs, Disk, FileInfo, FileControl = FakeDisk.new(),
+  Process = FakeProcess.new(),
+  Log = FakeLog.new()
+
+const header = Header { command: "solver", started: Moment.epoch(), interval_ms: 1000, cores: 4 }
+
+fn put(process: Fake) {
+  for (path, text) in process.files() { Fs.files[path] = text.bytes }
+}
+
+// A solver that keeps one core busy.
+type Scene { subject: Subject, watcher: Recorder }
+
+fn Scene.new() -> Scene {
+  sim.set_max_delay(0ms)  // These tests compare exact times.
+  Scene {
+    subject: Subject { pid: 50, started_ms: since_boot_ms() },
+    watcher: Recorder.create("out", header),
+  }
+}
+
+fn Scene.sample_after(edit self, time: Duration) {
+  _ = tasks.sleep(time)
+  put(Fake { pid: 50, cpu_ticks: (since_boot_ms() - @subject.started_ms) / 10 })
+  @watcher.sample(@subject)
+}
+
+// Each slice's end, and its processor time if it was sampled.
+fn samples_in(saved: Recording) -> List<(Int, Int?)> {
+  saved.run.slices.map(slice => (slice.end, slice.seen?.usage.cpu_ms))
+}
+
+test "the time before the first sample is a gap, and so are a stall and a suspension" {
+  var scene = Scene()
+  for time in [2s, 1s, 3s, 3001ms, 999ms] { scene.sample_after(time) }
+  Process.time_asleep += 1h
+  for time in [1s, 1s] { scene.sample_after(time) }
+  scene.watcher.finish(:ended)
+
+  expect samples_in(scene.watcher.recording) == [
+    (2000, none),
+    (3000, 1000),
+    (6000, 3000),
+    (9001, none),
+    (10_000, 1000),
+    (3_611_000, none),
+    (3_612_000, 1000),
+  ]
+  expect recording.parse(io.read("out")) == scene.watcher.recording
+}
+
+test "a sample that can't be read is a gap, and its work isn't moved to a later one" {
+  var scene = Scene()
+  scene.sample_after(1s)
+  Fs.read.answer_next(:failed(:too_many))
+  for _ in 0..3 { scene.sample_after(1s) }
+  expect samples_in(scene.watcher.recording)
+    == [(1000, none), (2000, none), (3000, none), (4000, 1000)]
+  expect Log.lines.size == 1
+}
+
+test "an orphan is still followed" {
+  var scene = Scene()
+  put(Fake { pid: 51, parent: 50 })
+  scene.sample_after(1s)
+  put(Fake { pid: 51, parent: 1, cpu_ticks: 100 })
+  scene.sample_after(1s)
+  expect samples_in(scene.watcher.recording)[1] == (2000, 2000)
+}
+
+test "a full disk stops the saving, but not the sampling" {
+  var scene = Scene()
+  scene.sample_after(1s)
+  Fs.free_bytes = 10
+  scene.sample_after(1s)
+  Fs.free_bytes = 1_000_000
+  scene.sample_after(1s)
+  scene.watcher.finish(:ended)
+
+  expect scene.watcher.has_failed_to_save and Log.lines.size == 1
+  expect scene.watcher.recording.run.length() == 3000
+  expect samples_in(recording.parse(io.read("out"))) == [(1000, none)]
+}
+
+test "an earlier recording is never overwritten" {
+  io.save("out", "precious")
+  expect Recorder.create("out", header) fails io.Error { reason: :exists, .. }
+  expect io.read_text("out") == "precious"
+}
