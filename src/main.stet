@@ -1,8 +1,11 @@
 // The command line, and the exit codes.
 import cli
 import io
+import sockets
 import system
+import unix
 import ./attach
+import ./launch
 import ./recording { Recording }
 import ./report
 import ./savings
@@ -15,8 +18,12 @@ data Chapters {
 }
 
 type Subcommand =
-  | attach(pid: attach.Pid, Sampling)  // record a running process until it ends, or until Ctrl-C
-  | report(recording: cli.File)        // report on a recording, even one that's still being made
+  // start a program, record it, and report on standard error
+  | run(program: Text, arguments: cli.Rest, Sampling)
+  // record a running process until it ends, or until Ctrl-C
+  | attach(pid: attach.Pid, Sampling)
+  // report on a recording, even one that's still being made
+  | report(recording: cli.File)
 
 data Sampling {
   out: cli.File,            // where to save the recording, which has to be a new file
@@ -67,8 +74,35 @@ fn Chapters.attach_to(self, pid: attach.Pid, sampling: Sampling) -> u8 {
   if watcher.has_failed_to_save { 1 } else { 0 }
 }
 
+// This reports on standard error, since standard output is the program's.
+fn Chapters.run_program(self, program: Str, arguments: [Text], sampling: Sampling) -> u8 {
+  interval_ms = sampling.interval.ms()
+  outcome = launch.record(program, arguments, sampling.out.path(), interval_ms) catch e {
+    return match e {
+      launch.StartFailure(:not_runnable) => complain(126, "{program}: it can't be run")
+      launch.StartFailure(:failed(reason)) =>
+        complain(if reason == :missing { 127 } else { 126 }, "{program}: {reason}")
+      io.Error(failure) => complain(1, failure.unquoted())
+    }
+  }
+
+  io.print_error("\n" + @report_on(outcome.watcher.recording).trim_end())
+  if outcome.signal is some(signal) { return signal.exit_code() }
+  match outcome.watcher.recording.ending {
+    some(:exited(0)) => if outcome.watcher.has_failed_to_save { 1 } else { 0 }
+    some(:exited(code)) => u8(code)
+    some(:killed(number)) => {
+      // A shell only leaves its loop or script after Ctrl-C if the command died of it.
+      if unix.SignalKind.of_number(number) == :int { Signals.exit_with_signal(:int) }
+      u8(128 + number)
+    }
+    else => panic("a child that wasn't left running has a status")
+  }
+}
+
 fn Chapters.carry_out(self) -> u8 {
   match @command {
+    :run(program, arguments, sampling) => @run_program(program, arguments.texts(), sampling)
     :attach(pid, sampling) => @attach_to(pid, sampling)
     :report(file) => @report_file(file)
   }

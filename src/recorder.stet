@@ -1,4 +1,5 @@
 // Samples a process and its descendants, and saves each sample as it's taken.
+import exec
 import io
 import sockets { SignalQueue }
 import tasks
@@ -12,10 +13,16 @@ import ./run { Run }
 // Samples that are further apart than this many intervals have a gap between them.
 const gap_intervals = 3
 
-// `started_ms` is on the clock of `since_boot_ms`. The children of `adopter` are the run's too.
+// `started_ms` is on the clock of `since_boot_ms`. `adopter` is this tool's own pid, if it adopts
+// the run's orphans.
 pub data Subject { pid: Int, started_ms: Int, adopter: Int? = none }
 
 fn Subject.includes(self, stat: Stat) -> Bool { stat.pid == @pid or stat.parent == @adopter }
+
+// Any that are missed stay zombies, and are listed the next time.
+fn Subject.ended_orphans(self) -> List<Int> {
+  if @adopter is not none and Exec.unreaped() is :ok(pids) { pids } else { [] }
+}
 
 // Unlike the monotonic clock, this counts the time that the machine is suspended, which is a gap.
 pub fn since_boot_ms() -> Int { Process.read_clock(:since_boot) / 1_000_000 }
@@ -37,6 +44,9 @@ pub fn Recorder.create(path: Path, header: Header) -> Recorder {
   Recorder { file, meter: Meter(), recording: Recording { header, run: Run() } }
 }
 
+// For a process that was started for this recording, so that all of its counters began at zero.
+pub fn Recorder.count_from_start(edit self) { @baseline_ms = 0 }
+
 // Samples until `wait_for_end` returns true or a signal comes, and returns that signal.
 pub fn Recorder.follow(
   edit self,
@@ -47,7 +57,14 @@ pub fn Recorder.follow(
   interval = Duration.from_ms(@recording.header.interval_ms)
   loop {
     (has_ended, signal) = tasks.race(() => wait_for_end(), () => signals.next(wait: interval))
+
+    // An adopted orphan is only reaped once a sample has had its final counters.
+    ended_orphans = subject.ended_orphans()
     @sample(subject)
+    for pid in ended_orphans {
+      if Exec.take_adopted(pid) is :ok(orphan) { _ = exec.wait_for_end(orphan) }
+    }
+
     if has_ended { return none }
     if signal is not none { return signal }
   }

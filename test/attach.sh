@@ -13,7 +13,7 @@ sleep 0.5
 first=$!
 "$PROGRAM" attach $solver -o second --interval 200ms --min-phase 500ms > second.txt &
 second=$!
-wait_for_samples first 8
+wait_until has_samples first 8
 kill -INT $first
 wait $first
 expect_text first.txt 'was left running'

@@ -17,11 +17,13 @@ expect_exit() {
 
 expect_text() { grep -qF -- "$2" "$1" || fail "expected '$2' in $1"; }
 
-# wait_for_samples FILE COUNT: gives up after 20 seconds.
-wait_for_samples() {
+# wait_until COMMAND...: gives up after 20 seconds.
+wait_until() {
   for _ in $(seq 200); do
-    if [ -e "$1" ] && [ "$(grep -c usage "$1")" -ge "$2" ]; then return; fi
+    if "$@"; then return; fi
     sleep 0.1
   done
-  fail "$1 never had $2 samples"
+  fail "still not true: $*"
 }
+
+has_samples() { [ -e "$1" ] && [ "$(grep -c usage "$1")" -ge "$2" ]; }
