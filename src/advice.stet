@@ -3,7 +3,7 @@ import unicode
 import ./recording { Recording }
 import ./run
 import ./savings { Factor, Upgrade }
-import ./timeline { Chapter, Kind }
+import ./timeline { Chapter }
 import ./units { clock, percent }
 
 pub fn bounds_table(chapters: [Chapter], length: Int, factors: [Factor]) -> Text {
@@ -47,59 +47,35 @@ pub fn verdict(chapters: [Chapter], length: Int) -> Text {
 }
 
 pub fn caveats(saved: Recording, chapters: [Chapter]) -> List<Text> {
+  slices = saved.run.slices
+  cores = saved.header.cores
+  underused = time_in(chapters, chapter => leaves_cores_idle(chapter, cores))
+  bursts = run.time_on(slices, :parallel) - savings.bound(chapters, :cores, none)
+  unsampled = time_in(chapters, chapter => chapter.kind == :unsampled)
+  brief = time_in(chapters, chapter => chapter.kind == :too_brief)
+  hidden = slices.sum(slice => if has_hidden_traffic(slice) { slice.length() } else { 0 })
+
+  remarks: List<(Int, Text)> = [
+    (underused, "of parallel work didn't fill {cores} cores. Try more threads first."),
+    (bursts, "of parallel work lies outside the parallel phases, and isn't credited."),
+    (unsampled, "wasn't sampled, and the bounds leave it out."),
+    (brief, "was too brief to label. Try a shorter --min-phase."),
+    (hidden, "had storage traffic that Linux wouldn't show, so the disk may matter more."),
+  ]
+
   length = saved.run.length()
-  var notes = List<Text>()
-
-  parallel = time_in(chapters, :phase(:parallel))
-  if matters(parallel, length) {
-    busy = parallel_core_time(chapters) / F64(parallel)
-    cores = saved.header.cores
-    if busy < 0.75 * F64(cores) {
-      notes.push(
-        "Parallel work used {busy.to_fixed(1)} of {cores} cores. Try using the rest first."
-      )
-    }
-  }
-
-  bursts = run.time_on(saved.run.slices, :parallel) - savings.bound(chapters, :cores, none)
-  if matters(bursts, length) {
-    notes.push(
-      "{share(bursts, length)} of parallel work lies outside the parallel phases, and isn't credited."
-    )
-  }
-
-  unsampled = time_in(chapters, :unsampled)
-  if matters(unsampled, length) {
-    notes.push("{share(unsampled, length)} wasn't sampled, and the bounds leave it out.")
-  }
-
-  brief = time_in(chapters, :too_brief)
-  if matters(brief, length) {
-    notes.push("{share(brief, length)} was too brief to label. Try a shorter --min-phase.")
-  }
-
-  hidden = saved.run.slices.sum(slice => if has_hidden_traffic(slice) { slice.length() } else { 0 })
-  if hidden > 0 {
-    notes.push(
-      "Linux hid some storage traffic for {share(hidden, length)}, so a disk may matter more."
-    )
-  }
-
-  notes
+  remarks
+    .filter(((time, _)) => matters(time, length))
+    .map(((time, remark)) => "{share(time, length)} {remark}")
 }
 
-fn time_in(chapters: [Chapter], kind: Kind) -> Int {
-  chapters.sum(chapter => if chapter.kind == kind { chapter.length() } else { 0 })
+fn time_in(chapters: [Chapter], is_counted: fn(Chapter) -> Bool) -> Int {
+  chapters.sum(chapter => if is_counted(chapter) { chapter.length() } else { 0 })
 }
 
-fn parallel_core_time(chapters: [Chapter]) -> F64 {
-  var total = 0.0
-  for chapter in chapters {
-    if chapter.kind != :phase(:parallel) { continue }
-    total += run.mean(chapter.slices, :busy_cores) * F64(chapter.length())
-  }
-
-  total
+fn leaves_cores_idle(chapter: Chapter, cores: Int) -> Bool {
+  chapter.kind == :phase(:parallel)
+    and run.mean(chapter.slices, :active_threads) < 0.75 * F64(cores)
 }
 
 fn has_hidden_traffic(slice: run.Slice) -> Bool {

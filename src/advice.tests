@@ -29,7 +29,8 @@ fn caveats_on(sketch: Str) -> List<Text> {
 
 test "the caveats say what the bounds leave out" {
   expect caveats_on("RRRQQQ") == []
-  expect caveats_on("PPP") == ["Parallel work used 2.0 of 4 cores. Try using the rest first."]
+  expect caveats_on("PPPQQQQQQQ")
+    == ["0:00:03.0 (30.0%) of parallel work didn't fill 4 cores. Try more threads first."]
   expect caveats_on("SSSQSSS??W") == [
     "0:00:01.0 (10.0%) of parallel work lies outside the parallel phases, and isn't credited.",
     "0:00:02.0 (20.0%) wasn't sampled, and the bounds leave it out.",
@@ -40,6 +41,7 @@ test "the caveats say what the bounds leave out" {
 test "hidden traffic is pointed out" {
   var saved = recording_of(run_of("..."))
   saved.run.extend_to(4000, Usage { ..idle, has_hidden_traffic: true })
-  expect caveats(saved, timeline.divide(saved.run, 3000))
-    == ["Linux hid some storage traffic for 0:00:01.0 (25.0%), so a disk may matter more."]
+  expect caveats(saved, timeline.divide(saved.run, 3000)) == [
+    "0:00:01.0 (25.0%) had storage traffic that Linux wouldn't show, so the disk may matter more.",
+  ]
 }
