@@ -1,5 +1,6 @@
 // The command line, and the exit codes.
 import cli
+import exec
 import io
 import sockets
 import system
@@ -9,6 +10,26 @@ import ./launch
 import ./recording { Recording }
 import ./report
 import ./savings
+
+// This tool never signals what it watches.
+claim never uses Exec.signal
+claim never uses Exec.signal_adopted
+claim never uses ProcessControl except [ProcessControl.wait_for_exit]
+
+// The only file that this tool writes to or removes is one that it has just created. What the
+// program that it starts does is that program's business.
+claim before io.open_to_write(opened, _, _) { io.save_new(path: opened) returned _ }
+claim before io.remove(removed, _) { io.save_new(path: removed) returned _ }
+
+claim never uses files except [
+  files.read,
+  io.save_new,
+  io.open_to_write,
+  io.File.add,
+  io.File.sync,
+  io.remove,
+  exec.start_detached,
+]
 
 // Divides a program's run into phases, and bounds what better hardware could save.
 data Chapters {
