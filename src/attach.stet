@@ -15,6 +15,9 @@ pub table Refusal | message: Str {
 
 // The run is counted from the process's own start, so the time before now is a gap.
 pub fn record(pid: Pid, out: Path, interval_ms: IntervalMillis) -> Recorder {
+  // A thread's id has a folder in /proc too, but isn't listed there, so it would never be sampled.
+  if not procfs.every_stat().any(stat => stat.pid == pid) { fail Refusal.not_running }
+
   :ok(process) = Machine.process(pid) else fail Refusal.not_running
   start_time = process.start_time else panic("Linux gives each process's start")
   first = procfs.reading_of(pid) else fail Refusal.not_running

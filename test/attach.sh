@@ -24,6 +24,11 @@ expect_exit 1 "$PROGRAM" attach $solver -o first
 expect_exit 0 "$PROGRAM" report first --min-phase 500ms
 diff out first.txt
 
+# A thread isn't a process.
+for thread in $(ls /proc/$second/task | grep -vx $second); do
+  expect_exit 1 timeout 10 "$PROGRAM" attach "$thread" -o third
+done
+
 kill $solver
 wait $second
 expect_text second.txt 'and ended after'
