@@ -12,3 +12,23 @@
 5. Work is counted once, however the solver's processes come and go.
 6. Watching never costs me the run: the solver goes on whatever happens to this tool.
 7. An earlier recording is never overwritten, and one that was cut short can still be read.
+
+## Other rules
+- A sample's activity is the first of these that fits. Reading or writing goes by the larger traffic.
+  1. 1.5 active threads or more: parallel work.
+  2. 20 MB/s of traffic or more: reading or writing.
+  3. 0.5 active threads or more: single-threaded work.
+  4. 100 kB/s or more, or any traffic with a thread in uninterruptible sleep: reading or writing.
+  5. A thread in uninterruptible sleep straight after reading or writing, as in a long fsync: more of the same.
+  6. Otherwise, unexplained waiting.
+- Only traffic to and from storage counts, and not pipes, sockets or reads from the cache. A thread that spins is working. Memory that processes share is counted for each.
+- A sample shows a wait for storage if it's reading or writing with fewer than 0.9 active threads, or if a thread is in uninterruptible sleep during a transfer or any traffic.
+- A brief change joins the phase around it, or the earlier of two. Activities that alternate quickly make one phase, of the one that takes most of the time.
+- One activity begins a new phase when a measure steps up or down by 1.5 times, and stays there for the minimum length. The step also has to be 0.75 cores or threads, 100 MB or 10 MB/s.
+- Samples more than three intervals apart have a gap between them. The time before `attach` is a gap, and so is the time after the last sample if the process was gone before another. What's used during a gap isn't reported.
+- The run ends when the named process does, even if it leaves descendants running.
+- Under `run`, Ctrl-C is left to the program. SIGTERM or SIGHUP to the tool stops the watching, prints the report and leaves the program running. Under `attach`, Ctrl-C does that too.
+- If the recording can't be written partway through, sampling goes on and the report is complete. The exit code is then 1, unless the program's own isn't 0.
+- A recording holds the program's command line. The program gets every environment variable except those that begin with STET_.
+- Linux keeps no trace of what a process did after its last sample if nobody in the run reaps it, and only shows root the traffic of one that has exited. Up to an interval of either can be missed.
+- The report only remarks on what affects 1% of the run or more. The cores that it says weren't filled are those that the tool itself could use.
