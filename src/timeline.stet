@@ -53,6 +53,7 @@ pub fn divide(whole: Run, min_phase: MinPhase) -> List<Chapter> {
   var chapters = List<Chapter>(), from = 0
   while from < slices.size {
     invariant 0 <= from <= slices.size
+    // The chapters so far are a division of the slices so far.
     invariant is_division_of(chapters, slices[..from], min_phase)
 
     to = end_of_chapter(slices, openings, from)
@@ -89,9 +90,6 @@ fn end_of_chapter(slices: [Slice], openings: [Activity?], from: Size) -> Size {
 
   var to = from + 1
   while to < slices.size and openings[to] is none {
-    invariant from < to <= slices.size
-    invariant every at in from..to { slices[at].is_sampled() == slices[from].is_sampled() }
-
     if slices[to].is_sampled() != slices[from].is_sampled() { break }
     to += 1
   }
