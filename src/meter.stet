@@ -1,6 +1,6 @@
 // Turns readings of Linux's running totals into what was used between two of them.
 import ./procfs { Effort, Reading, Stat, Thread }
-import ./usage { Usage }
+import ./usage { Millis, Usage }
 
 // The last reading of each process and thread.
 pub type Meter { processes: Map<Int, Account>, threads: Map<Int, Thread> }
@@ -37,7 +37,11 @@ pub fn Meter.knows(self, stat: Stat) -> Bool {
   @processes.get(stat.pid) is some(account) and account.stat.is_same_process(stat)
 }
 
-// `readings` has all of the program's processes, `elapsed_ms` after the last call.
+// Totals that ran backward, or grew by more than any machine could use.
+pub data ImpossibleCounters {}
+
+// `readings` has all of the program's processes, `elapsed_ms` after the last call. Even if this
+// fails, the next call measures from them.
 pub fn Meter.advance(edit self, readings: [Reading], elapsed_ms: Int) -> Usage {
   var accounts = Map<Int, Account>()
   for reading in readings {
@@ -46,24 +50,26 @@ pub fn Meter.advance(edit self, readings: [Reading], elapsed_ms: Int) -> Usage {
     accounts[stat.pid] = Account { stat, counted }
   }
 
-  @pass_on_reaped(edit accounts)
+  is_consistent = @pass_on_reaped(edit accounts)
 
   var gain = Totals {}
   for reading in readings {
     gain.add(accounts[reading.stat.pid].counted.catch_up(reading))
   }
 
+  memory_bytes = readings.sum(reading => reading.memory_bytes)
   threads = readings.flat_map(reading => reading.threads)
   queued_ns = threads.sum(thread => @queued_since(thread, elapsed_ms * 1_000_000))
   @processes = accounts
   @threads = Map.of(threads, thread => (thread.id, thread))
 
+  if not is_consistent { fail ImpossibleCounters {} }
   Usage {
-    cpu_ms: gain.cpu_ms,
-    queued_ms: queued_ns / 1_000_000,
-    read_bytes: gain.read,
-    written_bytes: gain.written,
-    memory_bytes: readings.sum(reading => reading.memory_bytes),
+    cpu_ms: Millis.of(gain.cpu_ms) else fail ImpossibleCounters {},
+    queued_ms: Millis.of(queued_ns / 1_000_000) else fail ImpossibleCounters {},
+    read_bytes: Size.of(gain.read) else fail ImpossibleCounters {},
+    written_bytes: Size.of(gain.written) else fail ImpossibleCounters {},
+    memory_bytes: Size.of(memory_bytes) else fail ImpossibleCounters {},
     blocked_threads: threads.count(thread => thread.is_blocked),
     // Only root may see a zombie's traffic, but that hides no more than its last moments.
     has_hidden_traffic: readings.any(
@@ -74,13 +80,13 @@ pub fn Meter.advance(edit self, readings: [Reading], elapsed_ms: Int) -> Usage {
 
 // A reaped child's whole life turns up in its reaper's totals, and mustn't be counted again. But a
 // child can also go without that, if it's an orphan or its parent ignores SIGCHLD. So it's passed
-// on only to an ancestor that has reaped at least as much effort as it had made.
-fn Meter.pass_on_reaped(self, edit accounts: Map<Int, Account>) {
+// on only to an ancestor that has reaped at least as much effort as it had made. Returns false if
+// some process's reaped effort went down.
+fn Meter.pass_on_reaped(self, edit accounts: Map<Int, Account>) -> Bool {
   var newly_reaped = Map<Int, Effort>()
   for pid, account in accounts {
     if not @knows(account.stat) { continue }
-    newly_reaped[pid] = account.stat.reaped.without(@processes[pid].stat.reaped)
-      else panic("Linux only adds to the totals of reaped children")
+    newly_reaped[pid] = account.stat.reaped.without(@processes[pid].stat.reaped) else return false
   }
 
   // The largest go first, since a small one would fit in a large one's place.
@@ -94,6 +100,8 @@ fn Meter.pass_on_reaped(self, edit accounts: Map<Int, Account>) {
       break
     }
   }
+
+  true
 }
 
 // The nearest comes first.

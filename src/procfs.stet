@@ -1,5 +1,6 @@
 // Reads one process's counters from /proc. The formats are described in proc(5).
 import io
+import ./usage { Millis }
 
 // USER_HZ is 100 on the processors that this builds for, however the kernel was configured.
 const tick_ms = 10
@@ -111,11 +112,13 @@ fn parse_stat(line: [u8]) -> Stat? {
 
 fn effort(fields: [[u8]], faults: Int, user: Int, system: Int) -> Effort? {
   ticks = (try field(fields, user)) + (try field(fields, system))
-  Effort { cpu_ms: ticks * tick_ms, page_faults: try field(fields, faults) }
+  Effort { cpu_ms: try Millis.of(ticks * tick_ms), page_faults: try field(fields, faults) }
 }
 
 // The field that proc(5) gives this number.
-fn field(after_name: [[u8]], number: Int) -> Int? { after_name.get(number - 3)?.to_int() }
+fn field(after_name: [[u8]], number: Int) -> Size? {
+  Size.of(try after_name.get(number - 3)?.to_int())
+}
 
 table state_of(letter: u8) -> State {
   'D'  => :blocked
@@ -133,15 +136,16 @@ fn parse_traffic(contents: [u8]) -> Traffic? {
 
 fn parse_memory(status: [u8]) -> Int? {
   if not status.contains("\nVmRSS:") { return 0 }  // It has exited, and freed its memory.
-  (try number_after(status, "\nVmRSS:")) * 1024
+  kibibytes = try number_after(status, "\nVmRSS:")
+  Size.of(try kibibytes.checked_mul(1024))
 }
 
 fn parse_schedstat(line: [u8]) -> (Int, Int)? {
   [running, queued, ..] = line.words().list() else return none
-  (try running.to_int(), try queued.to_int())
+  (try running.parse_digits(10), try queued.parse_digits(10))
 }
 
-fn number_after(contents: [u8], name: Str) -> Int? {
+fn number_after(contents: [u8], name: Str) -> Size? {
   (_, rest) = contents.cut_bytes(name)
-  (try rest).words().first()?.to_int()
+  Size.of(try (try rest).words().first()?.to_int())
 }

@@ -85,7 +85,10 @@ pub fn Recorder.sample(edit self, subject: Subject) {
   var sample = Sample { at_ms, usage: none }
   baseline_ms = @baseline_ms.take()
   if readings.any(reading => reading.stat.pid == subject.pid) {
-    used = @meter.advance(readings, elapsed_ms)
+    used = @meter.advance(readings, elapsed_ms) catch meter.ImpossibleCounters(_) {
+      return @add(:sample(sample))
+    }
+
     @baseline_ms = began_ms
 
     // This spans both readings, since a stall in either puts its counters at an unknown time.

@@ -92,3 +92,17 @@ test "an earlier recording is never overwritten" {
   expect Recorder.create("out", header) fails io.Error { reason: :exists, .. }
   expect io.read_text("out") == "precious"
 }
+
+test "counters that are out of range or run backward make a gap" {
+  var scene = Scene()
+  scene.sample_after(1s)
+  for reaped_ticks in [923_372_036_854_775_808, 0, 5, 0, 0, 0] {
+    Fs.files["/proc/51/stat"] =
+      "51 (child) S 50 0 0 0 -1 0 9 0 0 0 0 0 {reaped_ticks} 0 20 0 1 0 0".bytes
+    Fs.files["/proc/51/status"] = []
+    scene.sample_after(1s)
+  }
+
+  expect samples_in(scene.watcher.recording).map(sample => sample.1)
+    == [none, none, none, 1050, none, none, 1000]
+}

@@ -53,6 +53,7 @@ pub fn divide(whole: Run, min_phase: MinPhase) -> List<Chapter> {
   var chapters = List<Chapter>(), from = 0
   while from < slices.size {
     invariant 0 <= from <= slices.size
+
     // The chapters so far are a division of the slices so far.
     invariant is_division_of(chapters, slices[..from], min_phase)
 
