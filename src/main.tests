@@ -1,6 +1,8 @@
 // These tests run the real main on a simulated machine.
 import server/scenarios { CommandResult, run_command, write_file }
+import ./run { Run }
 import ./sketches { file_of, recording_of, run_of }
+import ./usage { Usage, idle }
 
 fn with_tool(scene: fn()) { scenarios.run(main, autostart: false, scene) }
 
@@ -31,5 +33,114 @@ test "--factor chooses the upgrades to bound" with scenarios {
     expect run_command("report cone").stdout.contains("0:00:06.0 (50.0%)  0:00:09.0 (75.0%)")
     expect run_command("report cone --factor 1.5").stdout.contains("0:00:04.0 (33.3%)  0:00:12.0")
     expect run_command("report cone --factor 0.5").exit_code == 2
+  })
+}
+
+// The report from its bounds to its end.
+fn advice_on(whole: Run, min_phase: Duration = 10s) -> Text {
+  write_file("sweep", file_of(recording_of(whole)))
+  printed = run_command("report sweep --min-phase {min_phase}")
+  expect printed.exit_code == 0
+  start = printed.stdout.find_bytes("Most that could be saved") else panic("there are no bounds")
+  printed.stdout[start..]
+}
+
+test "a sweep has the same bounds whether or not its bursts are phases" with scenarios {
+  with_tool(() => {
+    sweep = run_of("SSSSSSSSQQQQQQ".repeat(3) + "SSSSSSSS")
+    bounds_and_verdict = """
+      Most that could be saved  2x                 4x                 no limit
+      by more cores             0:00:09.0 (18.0%)  0:00:13.5 (27.0%)  0:00:18.0 (36.0%)
+      by a faster disk          0:00:00.0 (0.0%)   0:00:00.0 (0.0%)   0:00:00.0 (0.0%)
+
+      More cores could save the most, if the parallel work scales perfectly.
+
+      """
+    expect advice_on(sweep, 3s) == bounds_and_verdict
+    expect advice_on(sweep)
+      == bounds_and_verdict
+        + "0:00:18.0 (36.0%) of parallel work came in bursts inside other phases, and is credited.\n"
+  })
+}
+
+test "bursts of parallel work can outweigh the disk in the verdict" with scenarios {
+  with_tool(() => {
+    expect advice_on(run_of("RRRRSSSSQQSSSSQQSSSSQQSSS"), 3s) == """
+      Most that could be saved  2x                 4x                 no limit
+      by more cores             0:00:03.0 (12.0%)  0:00:04.5 (18.0%)  0:00:06.0 (24.0%)
+      by a faster disk          0:00:02.0 (8.0%)   0:00:03.0 (12.0%)  0:00:04.0 (16.0%)
+
+      More cores could save the most, if the parallel work scales perfectly.
+      0:00:06.0 (24.0%) of parallel work came in bursts inside other phases, and is credited.
+
+      """
+  })
+}
+
+test "bursts while waiting or writing are credited, and pauses aren't" with scenarios {
+  with_tool(() => {
+    expect advice_on(run_of("...QQ...QQQSSQQQ..QQQWWWWQWWWW"), 3s) == """
+      Most that could be saved  2x                 4x                 no limit
+      by more cores             0:00:06.0 (20.0%)  0:00:09.0 (30.0%)  0:00:12.0 (40.0%)
+      by a faster disk          0:00:04.0 (13.3%)  0:00:06.0 (20.0%)  0:00:08.0 (26.7%)
+
+      More cores could save the most, if the parallel work scales perfectly.
+      0:00:03.0 (10.0%) of parallel work came in bursts inside other phases, and is credited.
+
+      """
+  })
+}
+
+test "parallel work that's too brief to label is neither credited nor a burst" with scenarios {
+  with_tool(() => {
+    expect advice_on(run_of("SSSQSSS??QQ??SSSSSSS"), 3s) == """
+      Most that could be saved  2x                4x                no limit
+      by more cores             0:00:00.5 (2.5%)  0:00:00.8 (3.8%)  0:00:01.0 (5.0%)
+      by a faster disk          0:00:00.0 (0.0%)  0:00:00.0 (0.0%)  0:00:00.0 (0.0%)
+
+      More cores could save the most, if the parallel work scales perfectly.
+      0:00:01.0 (5.0%) of parallel work came in bursts inside other phases, and is credited.
+      0:00:04.0 (20.0%) wasn't sampled, and the bounds leave it out.
+      0:00:02.0 (10.0%) was too brief to label. Try a shorter --min-phase.
+
+      """
+  })
+}
+
+// Samples of single-threaded work, and then 200 ms on four threads.
+fn run_ending_in_burst(count: Int, slice_ms: Int) -> Run {
+  var whole = Run()
+  for _ in 0..count {
+    whole.extend_to(whole.length() + slice_ms, Usage { ..idle, cpu_ms: slice_ms })
+  }
+
+  whole.extend_to(whole.length() + 200, Usage { ..idle, cpu_ms: 400, queued_ms: 400 })
+  whole
+}
+
+test "bursts that are exactly 1% of the run get a remark" with scenarios {
+  with_tool(() => {
+    expect advice_on(run_ending_in_burst(18, 1100)) == """
+      Most that could be saved  2x                4x                no limit
+      by more cores             0:00:00.1 (0.5%)  0:00:00.2 (0.8%)  0:00:00.2 (1.0%)
+      by a faster disk          0:00:00.0 (0.0%)  0:00:00.0 (0.0%)  0:00:00.0 (0.0%)
+
+      More cores could save the most, if the parallel work scales perfectly.
+      0:00:00.2 (1.0%) of parallel work came in bursts inside other phases, and is credited.
+
+      """
+  })
+}
+
+test "bursts that are under 1% of the run are credited with no remark" with scenarios {
+  with_tool(() => {
+    expect advice_on(run_ending_in_burst(25, 1000)) == """
+      Most that could be saved  2x                4x                no limit
+      by more cores             0:00:00.1 (0.4%)  0:00:00.2 (0.6%)  0:00:00.2 (0.8%)
+      by a faster disk          0:00:00.0 (0.0%)  0:00:00.0 (0.0%)  0:00:00.0 (0.0%)
+
+      In these phases, neither more cores nor a faster disk could save 1% of the run.
+
+      """
   })
 }
