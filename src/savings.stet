@@ -1,5 +1,6 @@
 // Optimistic bounds on the time that better hardware could save.
-import ./run { Slice, exact_time_on }
+import ./changes { MinPhase }
+import ./run { Run, Slice, exact_time_on }
 import ./timeline { Chapter }
 
 pub table Upgrade | label: Str {
@@ -13,7 +14,7 @@ pub type Factor = Decimal(2) where 1 <= it <= 1_000_000
 // The time in a chapter that the upgrade might shorten.
 fn improvable_time(chapter: Chapter, upgrade: Upgrade) -> Int {
   claim 0 <= result <= phase_time(chapter)
-  claim if upgrade == :cores { result == parallel_time(chapter) }
+  claim result == credit_due(chapter, upgrade)
   claim if upgrade == :cores { result <= span(chapter) - serial_time(chapter) }
 
   :phase(activity) = chapter.kind else return 0
@@ -23,9 +24,17 @@ fn improvable_time(chapter: Chapter, upgrade: Upgrade) -> Int {
   }
 }
 
-// Parallel work inside a parallel phase.
-spec fn parallel_time(chapter: Chapter) -> Int {
-  if chapter.kind == :phase(:parallel) { exact_time_on(chapter.slices, :parallel) } else { 0 }
+// Every sample that the upgrade could help counts in a phase of any label, and none does in a gap.
+spec fn credit_due(chapter: Chapter, upgrade: Upgrade) -> Int {
+  if chapter.kind is :phase(_) { helped_time(chapter.slices, upgrade) } else { 0 }
+}
+
+spec fn helped_time(slices: [Slice], upgrade: Upgrade) -> Int {
+  match upgrade {
+    :cores => exact_time_on(slices, :parallel)
+    :disk =>
+      slices.sum(slice => if waited_for_storage(slice) { slice.end - slice.start } else { 0 })
+  }
 }
 
 fn waited_for_storage(slice: Slice) -> Bool {
@@ -36,9 +45,11 @@ fn waited_for_storage(slice: Slice) -> Bool {
 // factor, the hardware has no limit.
 pub fn bound(chapters: [Chapter], upgrade: Upgrade, factor: Factor?) -> Int {
   claim 0 <= result <= chapters.sum(chapter => phase_time(chapter))
-  claim if upgrade == :cores { result <= chapters.sum(chapter => parallel_time(chapter)) }
 
-  // The harm: a promise that eats into time that no number of cores can shorten.
+  // This is exact, since a bound that's too low has an engineer turn down an upgrade that helps.
+  claim is_best_saving(result, chapters.sum(chapter => credit_due(chapter, upgrade)), factor)
+
+  // The opposite harm: a promise that eats into time that no number of cores can shorten.
   claim if upgrade == :cores {
     result <= chapters.sum(chapter => span(chapter) - serial_time(chapter))
   }
@@ -46,9 +57,9 @@ pub fn bound(chapters: [Chapter], upgrade: Upgrade, factor: Factor?) -> Int {
   var total = 0
   for at, chapter in chapters {
     invariant 0 <= total <= chapters[..at].sum(each => phase_time(each))
+    invariant total == chapters[..at].sum(each => credit_due(each, upgrade))
     invariant if upgrade == :cores {
-      total == chapters[..at].sum(each => parallel_time(each))
-        and total <= chapters[..at].sum(each => span(each) - serial_time(each))
+      total <= chapters[..at].sum(each => span(each) - serial_time(each))
     }
 
     total += improvable_time(chapter, upgrade)
@@ -57,14 +68,48 @@ pub fn bound(chapters: [Chapter], upgrade: Upgrade, factor: Factor?) -> Int {
   if factor is some(times) { saved_of(total, times) } else { total }
 }
 
+// While no time is too brief to label, the samples alone decide a bound. So the minimum phase
+// length can't change it.
+pub proof fn bound_ignores_phases(
+  whole: Run,
+  min_phase: MinPhase,
+  upgrade: Upgrade,
+  factor: Factor?,
+) {
+  spec chapters = timeline.divide(whole, min_phase)
+
+  require every chapter in chapters { chapter.kind is not :too_brief }
+
+  claim if bound(chapters, upgrade, factor) returns saved {
+    is_best_saving(saved, helped_time(whole.slices, upgrade), factor)
+  }
+
+  credits_add_up(chapters, upgrade)
+}
+
+proof fn credits_add_up(chapters: [Chapter], upgrade: Upgrade) {
+  require every chapter in chapters {
+    chapter.kind is :phase(_) or every slice in chapter.slices { slice.seen is none }
+  }
+
+  claim chapters.sum(chapter => credit_due(chapter, upgrade))
+    == helped_time(chapters.flat_map(chapter => chapter.slices), upgrade)
+
+  if chapters.size > 0 { credits_add_up(chapters[..chapters.size - 1], upgrade) }
+}
+
 fn saved_of(time: Int, factor: Factor) -> Int {
   require time >= 0
   claim 0 <= result <= time
-
-  // What's left is `time / factor`, rounded down.
-  claim (time - result) * factor.units <= time * 100 < (time - result + 1) * factor.units
+  claim is_best_saving(result, time, factor)
 
   time - time * 100 / factor.units
+}
+
+// What's left is `time / factor`, rounded down, or nothing if there's no limit.
+spec fn is_best_saving(saved: Int, time: Int, factor: Factor?) -> Bool {
+  times = factor else return saved == time
+  (time - saved) * times.units <= time * 100 < (time - saved + 1) * times.units
 }
 
 spec fn span(chapter: Chapter) -> Int { chapter.slices.sum(slice => slice.end - slice.start) }
@@ -73,8 +118,7 @@ spec fn phase_time(chapter: Chapter) -> Int {
   if chapter.kind is :phase(_) { span(chapter) } else { 0 }
 }
 
-// All of a single-threaded or waiting phase, and every such moment in any other chapter.
+// Every single-threaded or waiting sample, whatever its chapter.
 spec fn serial_time(chapter: Chapter) -> Int {
-  if chapter.kind is :phase(:single_threaded) | :phase(:waiting) { return span(chapter) }
   exact_time_on(chapter.slices, :single_threaded) + exact_time_on(chapter.slices, :waiting)
 }
