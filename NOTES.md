@@ -1,17 +1,17 @@
 # Notes
 
 ## Open questions
-- What is a run, or a stretch between two gaps, in which no activity lasts for the minimum phase length? It can't be a phase, and it has to be covered. It's shown as a gap, "too brief to label", with advice to try a shorter minimum.
-- May extra cores be credited with a short parallel burst inside a single-threaded phase, or with a short single-threaded pause inside a parallel phase? Neither is credited.
+None.
 
 ## Rules that must always hold
 1. Phases and sampling gaps cover the whole run, and never overlap.
 2. A change shorter than the minimum phase length never becomes its own phase.
-3. Extra cores are never credited with shortening single-threaded work or unexplained waiting.
+3. Extra cores are never credited with a single-threaded or waiting sample, or with a gap. This goes by each sample's own activity, and not by its phase's label.
 4. Time that wasn't sampled is never labeled, and no hardware is credited with it.
 5. Work is counted once, however the solver's processes come and go.
 6. Watching never costs me the run: the solver goes on whatever happens to this tool.
 7. An earlier recording is never overwritten, and one that was cut short can still be read.
+8. With no limit on cores, the bound is exactly the time of the parallel samples in phases. So the minimum phase length never changes it, while no time is too brief to label.
 
 ## Other rules
 - A sample's activity is the first of these that fits. Reading or writing goes by the larger traffic.
@@ -24,6 +24,7 @@
 - Only traffic to and from storage counts, and not pipes, sockets or reads from the cache. A thread that spins is working. Memory that processes share is counted for each.
 - A sample shows a wait for storage if it's reading or writing with fewer than 0.9 active threads, or if a thread is in uninterruptible sleep during a transfer or any traffic.
 - A brief change joins the phase around it, or the earlier of two. Activities that alternate quickly make one phase, of the one that takes most of the time.
+- A run, or a stretch between gaps, in which no activity adds up to the minimum phase length is a gap, "too brief to label". No hardware is credited with it.
 - One activity begins a new phase when a measure steps up or down by 1.5 times, and stays there for the minimum length. The step also has to be 0.75 cores or threads, 100 MB or 10 MB/s.
 - Samples more than three intervals apart have a gap between them. The time before `attach` is a gap, and so is the time after the last sample if the process was gone before another. What's used during a gap isn't reported.
 - The run ends when the named process does, even if it leaves descendants running.

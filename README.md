@@ -49,24 +49,29 @@ A faster disk could save the most, if the transfers wait for nothing else.
 ```
 `cores` is the average number of busy cores, and `threads` adds the threads that were waiting for one. In the table, `memory` is the peak. The number beside a bar chart is its full height.
 
-The bounds assume perfect scaling, so expect to save less. More cores get credit for parallel work in parallel phases. A faster disk gets credit for samples, in any phase, that show a wait for storage. A sample can count for both, so don't add the two.
+The bounds assume perfect scaling, so expect to save less. More cores get credit for every sample of parallel work in any phase, whatever the phase's label. If bursts inside other phases make up 1% of the run or more, the report gives their time. A faster disk gets credit for samples, in any phase, that show a wait for storage. A sample can count for both, so don't add the two. Neither gets credit for a gap, including a stretch that's too brief to label.
 
 Nothing finer than a sample is seen. Each sample gets one activity, so a change can be measured up to an interval too long or too short at each end. Keep `--min-phase` at several intervals.
+
+Work that alternates within one sample is judged by that sample's average, so single-threaded moments inside a parallel sample can't be told apart. A shorter `--interval` shows more of them.
 
 ## What's proved
 These hold for any samples, taking each one's activity as given:
 - Phases and gaps cover the run from its start to its last sample, without overlap. Each sample is in exactly one.
 - Every phase holds at least the minimum phase length of its own activity, so a shorter burst can't be padded into a phase.
 - No phase includes unsampled time, and neither bound is more than the time in phases.
-- The bound for more cores is at most the parallel work in parallel phases. It leaves untouched every single-threaded or waiting phase, and every such sample in other phases.
+- With no limit, the bound for more cores is exactly the time of the parallel samples in phases. It never includes a single-threaded or waiting sample, or a gap.
+- With no limit, the bound for a faster disk is exactly the time of the samples in phases that were found to wait for storage. Finding them is only tested.
+- With N times the cores or the disk's speed, the bound is that time less 1/N of it, rounded up to a millisecond.
+- The minimum phase length never changes a bound, while no time is too brief to label.
 
 It's also proved that a sample is parallel work exactly when 1.5 threads or more were active, that the tool makes no call to send a signal, and that it only opens for writing, or removes, a file that it has just created.
 
 ## What's only tested
 - Reading /proc, noticing gaps in sampling, and counting each child's work once.
-- The other four labels, and the exact bounds.
+- The other four labels, and which samples show a wait for storage.
 - Where the boundaries fall, that a steady activity of the minimum length always gets a phase, and that a brief change of level within one activity never does.
 - That the program outlives the tool's being killed or its disk filling, and that a cut recording can be read.
-- The printing of the report.
+- The verdict, the remarks and the printing of the report.
 
 The scripts in test/ run real workloads, and a week's worth of samples. NOTES.md has the thresholds.

@@ -50,14 +50,14 @@ pub fn caveats(saved: Recording, chapters: [Chapter]) -> List<Text> {
   slices = saved.run.slices
   cores = saved.header.cores
   underused = time_in(chapters, chapter => leaves_cores_idle(chapter, cores))
-  bursts = run.time_on(slices, :parallel) - savings.bound(chapters, :cores, none)
+  bursts = chapters.sum(chapter => burst_time(chapter))
   unsampled = time_in(chapters, chapter => chapter.kind == :unsampled)
   brief = time_in(chapters, chapter => chapter.kind == :too_brief)
   hidden = slices.sum(slice => if has_hidden_traffic(slice) { slice.length() } else { 0 })
 
   remarks: List<(Int, Text)> = [
     (underused, "of parallel work didn't fill {cores} cores. Try more threads first."),
-    (bursts, "of parallel work lies outside the parallel phases, and isn't credited."),
+    (bursts, "of parallel work came in bursts inside other phases, and is credited."),
     (unsampled, "wasn't sampled, and the bounds leave it out."),
     (brief, "was too brief to label. Try a shorter --min-phase."),
     (hidden, "had storage traffic that Linux wouldn't show, so the disk may matter more."),
@@ -76,6 +76,12 @@ fn time_in(chapters: [Chapter], is_counted: fn(Chapter) -> Bool) -> Int {
 fn leaves_cores_idle(chapter: Chapter, cores: Int) -> Bool {
   chapter.kind == :phase(:parallel)
     and run.mean(chapter.slices, :active_threads) < 0.75 * F64(cores)
+}
+
+// Parallel work inside a phase with another label.
+fn burst_time(chapter: Chapter) -> Int {
+  :phase(activity) = chapter.kind else return 0
+  if activity == :parallel { 0 } else { run.time_on(chapter.slices, :parallel) }
 }
 
 fn has_hidden_traffic(slice: run.Slice) -> Bool {

@@ -27,12 +27,12 @@ fn caveats_on(sketch: Str) -> List<Text> {
   caveats(recording_of(run_of(sketch)), chapters_of(sketch))
 }
 
-test "the caveats say what the bounds leave out" {
+test "the caveats say what the bounds count and leave out" {
   expect caveats_on("RRRQQQ") == []
   expect caveats_on("PPPQQQQQQQ")
     == ["0:00:03.0 (30.0%) of parallel work didn't fill 4 cores. Try more threads first."]
   expect caveats_on("SSSQSSS??W") == [
-    "0:00:01.0 (10.0%) of parallel work lies outside the parallel phases, and isn't credited.",
+    "0:00:01.0 (10.0%) of parallel work came in bursts inside other phases, and is credited.",
     "0:00:02.0 (20.0%) wasn't sampled, and the bounds leave it out.",
     "0:00:01.0 (10.0%) was too brief to label. Try a shorter --min-phase.",
   ]

@@ -36,9 +36,12 @@ test "--factor chooses the upgrades to bound" with scenarios {
   })
 }
 
-// The report from its bounds to its end.
+// The report from its bounds to its end, for a run that was recorded on two cores.
 fn advice_on(whole: Run, min_phase: Duration = 10s) -> Text {
-  write_file("sweep", file_of(recording_of(whole)))
+  var saved = recording_of(whole)
+  saved.header.cores = 2
+  write_file("sweep", file_of(saved))
+
   printed = run_command("report sweep --min-phase {min_phase}")
   expect printed.exit_code == 0
   start = printed.stdout.find_bytes("Most that could be saved") else panic("there are no bounds")

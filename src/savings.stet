@@ -17,9 +17,9 @@ fn improvable_time(chapter: Chapter, upgrade: Upgrade) -> Int {
   claim result == credit_due(chapter, upgrade)
   claim if upgrade == :cores { result <= span(chapter) - serial_time(chapter) }
 
-  :phase(activity) = chapter.kind else return 0
+  if chapter.kind is not :phase(_) { return 0 }
   match upgrade {
-    :cores => if activity == :parallel { run.time_on(chapter.slices, :parallel) } else { 0 }
+    :cores => run.time_on(chapter.slices, :parallel)
     :disk => chapter.slices.sum(slice => if waited_for_storage(slice) { slice.length() } else { 0 })
   }
 }

@@ -14,9 +14,9 @@ test "each upgrade scales its own share of the run" {
   expect saved(sketch, :disk) == 7000
 }
 
-test "cores get no credit for a pause in a parallel phase, or a burst in a serial one" {
+test "cores get credit for a burst in a serial phase, but not for a pause in a parallel one" {
   expect saved("PPPSSPPP..PPP", :cores) == 9000
-  expect saved("SSSPPSSS...PP...", :cores) == 0
+  expect saved("SSSPPSSS...PP...", :cores) == 4000
 }
 
 test "a faster disk gets credit for brief checkpoints in another phase" {
