@@ -1,10 +1,18 @@
 // A run as a row of slices, each from one sample to the next.
-import ./usage { Activity, Measure, Millis, Usage }
+import ./usage { Activity, Measure, Millis, Usage, activity_due }
 
 pub data Observation { usage: Usage, activity: Activity }
 
 // `seen` is none if this time wasn't sampled.
-pub data Slice { start: Millis, end: Millis, seen: Observation? } where start < end
+pub type Slice {
+  pub readonly start: Millis,
+  pub readonly end: Millis,
+  pub readonly seen: Observation?,
+} where start < end
+  // Wherever a slice goes, its activity is one that its own usage and length give.
+  claim if @seen is some(seen) {
+    seen.activity == activity_due(seen.usage, @end - @start, seen.activity)
+  }
 
 pub fn Slice.length(self) -> Millis { @end - @start }
 
@@ -52,13 +60,26 @@ pub proof fn time_fits_in_span(slices: [Slice], activity: Activity) {
   if slices.size > 1 { time_fits_in_span(slices[..slices.size - 1], activity) }
 }
 
+// A transfer only carries on from the slice just before, so never across a gap.
+spec fn has_activity_due(slices: [Slice], at: Int) -> Bool {
+  slice = slices.get(at) else return false
+  seen = slice.seen else return true
+  seen.activity
+    == activity_due(seen.usage, slice.end - slice.start, slices.get(at - 1)?.seen?.activity)
+}
+
 pub type Run { pub readonly slices: List<Slice> }
   claim are_adjacent(@slices)
+  claim every at in 0..@slices.size { has_activity_due(@slices, at) }
   claim if @slices.size > 0 { @slices[0].start == 0 }
 
 pub fn Run.new() -> Run { Run { slices: [] } }
 
-pub fn Run.length(self) -> Millis { @slices.last()?.end else 0 }
+pub fn Run.length(self) -> Millis {
+  claim result == if @slices.size == 0 { 0 } else { @slices[@slices.size - 1].end }
+
+  @slices.last()?.end else 0
+}
 
 // Adds the time up to `end`. `used` is none if that time wasn't sampled.
 pub fn Run.extend_to(edit self, end: Millis, used: Usage?) {

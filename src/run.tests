@@ -16,3 +16,21 @@ test "a long flush is still writing, but that isn't assumed across a gap" {
   expect time_on(flushed.slices, :writing) == 3000
   expect time_on(flushed.slices, :waiting) == 1000
 }
+
+test "a sample is judged by its own length, whatever the interval" {
+  ms = each(50, 250, 2000, 86_400_000)
+  var sampled = Run()
+  for used in [
+    Usage { ..usage.idle, cpu_ms: ms },
+    Usage { ..usage.idle, cpu_ms: 2 * ms },
+    Usage { ..usage.idle, cpu_ms: ms / 4 },
+    Usage { ..usage.idle, cpu_ms: ms, read_bytes: 20_000 * ms },
+    Usage { ..usage.idle, cpu_ms: ms, read_bytes: 20_000 * ms - 1 },
+    Usage { ..usage.idle, written_bytes: 100 * ms },
+    Usage { ..usage.idle, written_bytes: 100 * ms - 1 },
+  ] {
+    sampled.extend_to(sampled.length() + ms, used)
+  }
+
+  expect sampled.slices.filter_map(slice => slice.seen?.activity.letter).join("") == "SP.RSW."
+}

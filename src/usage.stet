@@ -65,8 +65,21 @@ fn Usage.has_active_tenths(self, tenths: u8, length: Millis) -> Bool {
 
 // `previous` is the activity just before, if that was sampled.
 pub fn Usage.activity(self, length: Millis, previous: Activity?) -> Activity {
+  claim result == activity_due(self, length, previous)
+
   // It takes clearly more than one thread's time to be parallel work.
   claim (result == :parallel) == (2 * (@cpu_ms + @queued_ms) >= 3 * length)
+
+  // No label sends an engineer after a cause that left no trace, or hides a busy thread.
+  claim if result == :reading {
+    @read_bytes > 0 or (@blocked_threads > 0 and previous == :reading)
+  }
+
+  claim if result == :writing {
+    @written_bytes > 0 or (@blocked_threads > 0 and previous == :writing)
+  }
+
+  claim if result == :waiting { @cpu_ms < length }
 
   if @has_active_tenths(15, length) { return :parallel }
 
@@ -83,6 +96,21 @@ pub fn Usage.activity(self, length: Millis, previous: Activity?) -> Activity {
     some(:writing) => :writing
     else => :waiting
   }
+}
+
+// The six rules in NOTES.md, with numbers of its own that a slip in the code's can't change.
+pub spec fn activity_due(used: Usage, ms: Int, previous: Activity?) -> Activity {
+  active_ms = used.cpu_ms + used.queued_ms
+  bytes = used.read_bytes + used.written_bytes
+  is_blocked = used.blocked_threads > 0
+  transfer: Activity = if used.written_bytes > used.read_bytes { :writing } else { :reading }
+
+  if 2 * active_ms >= 3 * ms { return :parallel }
+  if bytes * 1000 >= 20_000_000 * ms { return transfer }
+  if 2 * active_ms >= ms { return :single_threaded }
+  if bytes * 1000 >= 100_000 * ms or (is_blocked and bytes > 0) { return transfer }
+  if is_blocked and previous is some(before) and before is :reading | :writing { return before }
+  :waiting
 }
 
 // Whether there's any sign that storage held the program up. A thread that parses its input flat
