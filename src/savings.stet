@@ -2,6 +2,7 @@
 import ./changes { MinPhase }
 import ./run { Run, Slice, exact_time_on }
 import ./timeline { Chapter }
+import ./usage { shows_storage_wait }
 
 pub table Upgrade | label: Str {
   cores           | "more cores"
@@ -16,6 +17,7 @@ fn improvable_time(chapter: Chapter, upgrade: Upgrade) -> Int {
   claim 0 <= result <= phase_time(chapter)
   claim result == credit_due(chapter, upgrade)
   claim if upgrade == :cores { result <= span(chapter) - serial_time(chapter) }
+  claim if upgrade == :disk { result <= span(chapter) - diskless_time(chapter) }
 
   if chapter.kind is not :phase(_) { return 0 }
   match upgrade {
@@ -30,10 +32,15 @@ spec fn credit_due(chapter: Chapter, upgrade: Upgrade) -> Int {
 }
 
 spec fn helped_time(slices: [Slice], upgrade: Upgrade) -> Int {
+  slices.sum(slice => if could_help(upgrade, slice) { slice.end - slice.start } else { 0 })
+}
+
+spec fn could_help(upgrade: Upgrade, slice: Slice) -> Bool {
+  seen = slice.seen else return false
+  ms = slice.end - slice.start
   match upgrade {
-    :cores => exact_time_on(slices, :parallel)
-    :disk =>
-      slices.sum(slice => if waited_for_storage(slice) { slice.end - slice.start } else { 0 })
+    :cores => 2 * (seen.usage.cpu_ms + seen.usage.queued_ms) >= 3 * ms
+    :disk => shows_storage_wait(seen.usage, ms, seen.activity)
   }
 }
 
@@ -54,12 +61,21 @@ pub fn bound(chapters: [Chapter], upgrade: Upgrade, factor: Factor?) -> Int {
     result <= chapters.sum(chapter => span(chapter) - serial_time(chapter))
   }
 
+  // Nor can any disk shorten time in which the program made no use of one.
+  claim if upgrade == :disk {
+    result <= chapters.sum(chapter => span(chapter) - diskless_time(chapter))
+  }
+
   var total = 0
   for at, chapter in chapters {
     invariant 0 <= total <= chapters[..at].sum(each => phase_time(each))
     invariant total == chapters[..at].sum(each => credit_due(each, upgrade))
     invariant if upgrade == :cores {
       total <= chapters[..at].sum(each => span(each) - serial_time(each))
+    }
+
+    invariant if upgrade == :disk {
+      total <= chapters[..at].sum(each => span(each) - diskless_time(each))
     }
 
     total += improvable_time(chapter, upgrade)
@@ -121,4 +137,14 @@ spec fn phase_time(chapter: Chapter) -> Int {
 // Every single-threaded or waiting sample, whatever its chapter.
 spec fn serial_time(chapter: Chapter) -> Int {
   exact_time_on(chapter.slices, :single_threaded) + exact_time_on(chapter.slices, :waiting)
+}
+
+spec fn diskless_time(chapter: Chapter) -> Int {
+  chapter.slices.sum(slice => if is_diskless(slice) { slice.end - slice.start } else { 0 })
+}
+
+// A sample with no traffic, and no thread in uninterruptible sleep.
+spec fn is_diskless(slice: Slice) -> Bool {
+  used = slice.seen?.usage else return false
+  used.read_bytes == 0 and used.written_bytes == 0 and used.blocked_threads == 0
 }

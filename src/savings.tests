@@ -26,3 +26,16 @@ test "a faster disk gets credit for brief checkpoints in another phase" {
 test "nothing gets credit for a gap or for unexplained waiting" {
   expect saved("??PP?WW?....", each(Upgrade.all)) == 0
 }
+
+test "a wait for storage is judged by the sample's own length, whatever the interval" {
+  ms = each(50, 250, 2000, 60_000)
+  var sampled = Run()
+  for cpu_ms in [ms * 9 / 10, ms * 9 / 10 - 1, ms] {
+    used = usage.Usage { ..usage.idle, cpu_ms, read_bytes: 50_000 * ms }
+    sampled.extend_to(sampled.length() + ms, used)
+  }
+
+  chapters = timeline.divide(sampled, ms)
+  expect bound(chapters, :disk, none) == ms
+  expect bound(chapters, :cores, none) == 0
+}

@@ -116,9 +116,20 @@ pub spec fn activity_due(used: Usage, ms: Int, previous: Activity?) -> Activity 
 // Whether there's any sign that storage held the program up. A thread that parses its input flat
 // out is reading, but the disk is keeping up with it.
 pub fn Usage.waited_for_storage(self, length: Millis, activity: Activity) -> Bool {
+  proved require activity == activity_due(self, length, activity)
+  claim result == shows_storage_wait(self, length, activity)
+
   match activity {
     :reading | :writing => @blocked_threads > 0 or not @has_active_tenths(9, length)
     :single_threaded | :parallel => @blocked_threads > 0 and @traffic() > 0
     :waiting => false
   }
+}
+
+// The rule in NOTES.md.
+pub spec fn shows_storage_wait(used: Usage, ms: Int, activity: Activity) -> Bool {
+  is_transfer = activity is :reading | :writing
+  has_traffic = used.read_bytes > 0 or used.written_bytes > 0
+  (is_transfer and 10 * (used.cpu_ms + used.queued_ms) < 9 * ms)
+    or (used.blocked_threads > 0 and (is_transfer or has_traffic))
 }
