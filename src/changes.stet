@@ -3,13 +3,33 @@
 // Of all the ways to divide it into parts that each have the minimum phase length of their own
 // activity, this picks the one with the best score. A slice scores its length if it's in a part of
 // its own activity, and each part has a cost.
-import ./run { Slice }
+import ./run { Slice, are_running_totals, exact_time_on }
 import ./usage { Activity, Millis }
 
 pub type MinPhase = Millis where it > 0
 
 // The slices `from..to`.
 pub data Part { from: Size, to: Size, activity: Activity }
+
+// The part has the minimum phase length of its own activity.
+pub spec fn is_long_enough(part: Part, slices: [Slice], min_phase: Int) -> Bool {
+  part.from < part.to <= slices.size
+    and exact_time_on(slices[part.from..part.to], part.activity) >= min_phase
+}
+
+// No activity adds up to the minimum phase length.
+pub spec fn is_too_brief(slices: [Slice], min_phase: Int) -> Bool {
+  every activity: Activity { exact_time_on(slices, activity) < min_phase }
+}
+
+// The parts lead from slice `from` to slice `to`, and each is long enough to be a phase.
+pub spec fn are_phases(parts: [Part], from: Int, to: Int, slices: [Slice], min_phase: Int) -> Bool {
+  if parts.size == 0 { return from == to }
+  parts[0].from == from
+    and parts[parts.size - 1].to == to
+    and (every i in 1..parts.size { parts[i - 1].to == parts[i].from })
+    and every part in parts { is_long_enough(part, slices, min_phase) }
+}
 
 // An activity that goes on unbroken for the minimum length scores this many times over. That's
 // enough to always win a part, even if that has to take in a brief change on each side.
@@ -34,28 +54,48 @@ type Search {
 // `lead` is the best score up to `from`, less `score_before[from]`.
 data Start { from: Size, lead: Int }
 
+// The best start so far follows a division, and gives a part that ends at `to` enough time.
+spec fn is_sound(search: Search, to: Int, best: [Division?], min_phase: Int) -> Bool {
+  if not (search.next_from <= to < search.time_before.size and to <= best.size) { return false }
+  start = search.best_from else return search.next_from == 0
+  start.from < to
+    and search.time_before[to] - search.time_before[start.from] >= min_phase
+    and (start.from == 0 or best[start.from] is not none)
+}
+
 fn Search.new(slices: [Slice], activity: Activity, min_phase: MinPhase) -> Search {
-  var time_before: List<Int> = [0], score_before: List<Int> = [0]
-  var time = 0, score = 0
+  claim result.activity == activity and result.next_from == 0 and result.best_from is none
+  claim are_running_totals(result.time_before, slices, activity)
+
+  var score_before: List<Int> = [0], score = 0
   for unbroken in slices.chunks_by(slice => slice.shows(activity)) {
     weight = if run.time_on(unbroken, activity) >= min_phase { steady_weight } else { 1 }
     for slice in unbroken {
-      if slice.shows(activity) {
-        time += slice.length()
-        score += slice.length() * weight
-      }
-
-      time_before.push(time)
+      if slice.shows(activity) { score += slice.length() * weight }
       score_before.push(score)
     }
   }
 
-  Search { activity, time_before, score_before }
+  Search { activity, time_before: run.running_totals(slices, activity), score_before }
 }
 
 // `best[n]` is the best division of the first n slices, if there's one, for each n below `to`.
 fn Search.end_at(edit self, to: Size, best: [Division?], min_phase: MinPhase) -> Division? {
+  proved require 0 < to < @time_before.size and best.size == to
+  proved require @time_before[to - 1] <= @time_before[to]
+  proved require is_sound(self, to - 1, best, min_phase)
+  claim is_sound(self, to, best, min_phase)
+  claim @activity == old @activity and @time_before == old @time_before
+  claim if result is some(division) {
+    @best_from is some(start)
+      and division.part == Part { from: start.from, to, activity: @activity }
+  } else {
+    @time_before[to] - @time_before[0] < min_phase
+  }
+
   while @time_before[to] - @time_before[@next_from] >= min_phase {
+    invariant is_sound(self, to, best, min_phase)
+
     from = @next_from
     @next_from += 1
     score = if from == 0 { 0 } else { best[from]?.score else continue }
@@ -76,22 +116,77 @@ fn Search.end_at(edit self, to: Size, best: [Division?], min_phase: MinPhase) ->
 // Returns parts that cover the slices in order, or no parts if no activity adds up to the minimum.
 // It takes linear time.
 pub fn by_activity(slices: [Slice], min_phase: MinPhase) -> List<Part> {
+  claim if result.size == 0 {
+    is_too_brief(slices, min_phase)
+  } else {
+    are_phases(result, 0, slices.size, slices, min_phase)
+  }
+
+  best = best_divisions(slices, min_phase)
+  var parts = List<Part>(), end = slices.size
+  while best[end] is some(division) {
+    invariant 0 <= end <= slices.size
+    invariant parts.size == 0 or end == 0 or best[end] is not none
+    invariant are_phases(parts.reversed(), end, slices.size, slices, min_phase)
+
+    parts.push(division.part)
+    end = division.part.from
+  }
+
+  parts.reversed()
+}
+
+// For each n, the best division of the first n slices, if there's one.
+fn best_divisions(slices: [Slice], min_phase: MinPhase) -> List<Division?> {
+  claim result.size == slices.size + 1
+  claim every to, division in result { is_settled(division, to, result, slices, min_phase) }
+
   var searches = Activity.all.map(activity => Search(slices, activity, min_phase))
   var best: List<Division?> = [none]
-  for to in 1..=slices.size {
+  for to in 1..slices.size + 1 {
+    invariant best.size == to
+    invariant every n, division in best { is_settled(division, n, best, slices, min_phase) }
+    invariant searches.size == Activity.all.size
+    invariant every i, search in searches {
+      search.activity == Activity.all[i]
+        and are_running_totals(search.time_before, slices, search.activity)
+        and is_sound(search, to - 1, best, min_phase)
+    }
+
     var candidates = List<Division>()
-    for edit search in searches {
+    for at, edit search in searches {
+      invariant searches.size == Activity.all.size
+      invariant every i, each in searches {
+        each.activity == Activity.all[i]
+          and are_running_totals(each.time_before, slices, each.activity)
+          and is_sound(each, if i < at { to } else { to - 1 }, best, min_phase)
+      }
+
+      invariant every division in candidates { is_settled(division, to, best, slices, min_phase) }
+      invariant if candidates.size == 0 {
+        every i in 0..at { exact_time_on(slices[..to], Activity.all[i]) < min_phase }
+      }
+
       if search.end_at(to, best, min_phase) is some(division) { candidates.push(division) }
     }
 
     best.push(candidates.max_by(division => division.score))
   }
 
-  var parts = List<Part>(), end = slices.size
-  while best[end] is some(division) {
-    parts.push(division.part)
-    end = division.part.from
-  }
+  best
+}
 
-  parts.reversed()
+// The first `to` slices have a division unless they're too brief, and its last part follows
+// another.
+spec fn is_settled(
+  division: Division?,
+  to: Int,
+  best: [Division?],
+  slices: [Slice],
+  min_phase: Int,
+) -> Bool {
+  part = division?.part else return 0 <= to <= slices.size and is_too_brief(slices[..to], min_phase)
+  part.to == to
+    and is_long_enough(part, slices, min_phase)
+    and (part.from == 0 or (part.from < best.size and best[part.from] is not none))
 }

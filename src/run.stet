@@ -33,6 +33,25 @@ pub spec fn exact_time_on(slices: [Slice], activity: Activity) -> Int {
   slices.sum(slice => if slice.seen?.activity == activity { slice.end - slice.start } else { 0 })
 }
 
+// For each n, how long the first n slices spent on an activity.
+pub fn running_totals(slices: [Slice], activity: Activity) -> List<Int> {
+  claim are_running_totals(result, slices, activity)
+
+  var totals: List<Int> = [0]
+  for at, slice in slices {
+    invariant are_running_totals(totals, slices[..at], activity)
+
+    totals.push(totals[at] + if slice.shows(activity) { slice.length() } else { 0 })
+  }
+
+  totals
+}
+
+pub spec fn are_running_totals(totals: [Int], slices: [Slice], activity: Activity) -> Bool {
+  totals.size == slices.size + 1
+    and every n in 0..totals.size { totals[n] == exact_time_on(slices[..n], activity) }
+}
+
 // The average level over the time that was sampled. Some of it has to have been.
 pub fn mean(slices: [Slice], measure: Measure) -> F64 {
   require slices.any(slice => slice.is_sampled())
