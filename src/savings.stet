@@ -1,5 +1,5 @@
 // Optimistic bounds on the time that better hardware could save.
-import ./changes { MinPhase }
+import ./changes { MinPhase, is_too_brief }
 import ./run { Run, Slice, exact_time_on }
 import ./timeline { Chapter }
 import ./usage { shows_storage_wait }
@@ -101,6 +101,28 @@ pub proof fn bound_ignores_phases(
   }
 
   credits_add_up(chapters, upgrade)
+}
+
+// The same, by the samples alone: a run with no gap in its sampling gets full credit, as soon as
+// any one activity adds up to the minimum.
+pub proof fn unbroken_run_gets_full_credit(
+  whole: Run,
+  min_phase: MinPhase,
+  upgrade: Upgrade,
+  factor: Factor?,
+) {
+  require every slice in whole.slices { slice.seen is not none }
+  require not is_too_brief(whole.slices, min_phase)
+
+  claim if bound(timeline.divide(whole, min_phase), upgrade, factor) returns saved {
+    is_best_saving(saved, helped_time(whole.slices, upgrade), factor)
+  }
+
+  spec chapters = timeline.divide(whole, min_phase)
+  prove every chapter in chapters { chapter.slices[0].seen is not none }
+  prove every chapter in chapters { chapter.kind is not :unsampled }
+  prove every chapter in chapters { chapter.kind is not :too_brief }
+  bound_ignores_phases(whole, min_phase, upgrade, factor)
 }
 
 proof fn credits_add_up(chapters: [Chapter], upgrade: Upgrade) {

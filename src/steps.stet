@@ -2,8 +2,8 @@
 //
 // It's a step only if every sample for the minimum phase length on one side is well above every
 // sample for that long on the other. Averages would let one tall spike pass for a lasting change.
-import ./changes { MinPhase }
-import ./run { Slice }
+import ./changes { MinPhase, Part, are_phases, is_long_enough }
+import ./run { Slice, exact_time_on }
 import ./usage { Activity, Measure }
 
 const step_ratio = 1.5
@@ -20,11 +20,53 @@ data Point { at: Size, levels: List<F64> }
 
 fn Point.level(self, measure: Measure) -> F64 { @levels[Int(measure)] }
 
+// Splits a part at its steps. No piece is left too short to be a phase.
+pub fn split(part: Part, slices: [Slice], min_phase: MinPhase) -> List<Part> {
+  proved require is_long_enough(part, slices, min_phase)
+  claim are_phases(result, part.from, part.to, slices, min_phase)
+
+  var pieces = List<Part>(), from = part.from
+  found = find(slices[part.from..part.to], part.activity, min_phase)
+  for i, step in found {
+    invariant from == part.from + if i == 0 { 0 } else { found[i - 1] }
+    invariant are_phases(pieces, part.from, from, slices, min_phase)
+    invariant is_long_enough(Part { ..part, from }, slices, min_phase)
+
+    pieces.push(Part { ..part, from, to: part.from + step })
+    from = part.from + step
+  }
+
+  pieces.push(Part { ..part, from })
+  pieces
+}
+
+// Each step has the minimum length of the activity since the step before, and again after it.
+spec fn are_far_apart(found: [Size], slices: [Slice], activity: Activity, min_phase: Int) -> Bool {
+  every i, step in found {
+    step < slices.size
+      and (i == 0 or found[i - 1] < step)
+      and exact_time_on(slices[if i == 0 { 0 } else { found[i - 1] }..step], activity) >= min_phase
+      and exact_time_on(slices[step..], activity) >= min_phase
+  }
+}
+
 // Returns the position of each slice that begins a new level. Slices of other activities are
 // passed over, so that a brief interruption doesn't hide a step.
-pub fn find(slices: [Slice], activity: Activity, min_phase: MinPhase) -> List<Size> {
+fn find(slices: [Slice], activity: Activity, min_phase: MinPhase) -> List<Size> {
+  claim are_far_apart(result, slices, activity, min_phase)
+
   var points = List<Point>(), time_before: List<Int> = [0]
   for at, slice in slices {
+    invariant time_before.size == points.size + 1 and time_before[0] == 0
+    invariant time_before[points.size] == exact_time_on(slices[..at], activity)
+    invariant every i, point in points {
+      point.at < at and time_before[i] == exact_time_on(slices[..point.at], activity)
+    }
+
+    invariant every j in 0..time_before.size {
+      every i in 0..j { time_before[i] < time_before[j] }
+    }
+
     seen = slice.seen else continue
     if seen.activity != activity { continue }
     levels = Measure.all.map(measure => seen.usage.level(measure, slice.length()))
@@ -34,6 +76,15 @@ pub fn find(slices: [Slice], activity: Activity, min_phase: MinPhase) -> List<Si
 
   var found = List<Size>(), level_began = 0
   for middle, point in points {
+    invariant 0 <= level_began <= middle
+    invariant if found.last() is some(step) {
+      level_began < points.size and step == points[level_began].at
+    } else {
+      level_began == 0
+    }
+
+    invariant are_far_apart(found, slices, activity, min_phase)
+
     // The point in the middle is on neither side, since the step may have come partway through it.
     from = time_before.partition_point(time => time <= time_before[middle] - min_phase) - 1
     to = time_before.partition_point(time => time < time_before[middle + 1] + min_phase)

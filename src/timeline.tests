@@ -30,6 +30,13 @@ test "one activity at two levels is two phases" {
   expect outline("?RRRPPPPQQQQ", 3)[2..] == [(4, 8, :phase(:parallel)), (8, 12, :phase(:parallel))]
 }
 
+test "every activity is a phase from exactly the minimum length, and too brief below it" {
+  activity = each(Activity.all)
+  seconds = each(2, 10, 600)
+  expect outline(activity.letter.repeat(seconds), seconds) == [(0, seconds, :phase(activity))]
+  expect outline(activity.letter.repeat(seconds - 1), seconds) == [(0, seconds - 1, :too_brief)]
+}
+
 type SomeMinimum = Int where 1 <= it <= 8
 
 test "sampled time is only left unlabeled if it has no phase to join, and can't make one" (
