@@ -31,6 +31,9 @@ claim never uses files except [
   exec.start_detached,
 ]
 
+// Every command's report goes by the same options and defaults.
+claim never uses report.write except [Chapters.report_on]
+
 // Divides a program's run into phases, and bounds what better hardware could save.
 data Chapters {
   min_phase: PhaseLength?,        // the shortest change that can be a phase (default: 10 samples)
@@ -64,6 +67,15 @@ const default_phase_samples = 10
 const default_factors: List<savings.Factor> = [2, 4]
 
 fn Chapters.report_on(self, saved: Recording) -> Text {
+  // The default is ten of the recording's own intervals. What's asked for is never shortened.
+  claim before report.write(_, minimum, _) {
+    if @min_phase is some(length) {
+      (minimum - 1) * 1000 < length.micros() <= minimum * 1000
+    } else {
+      minimum == 10 * saved.header.interval_ms
+    }
+  }
+
   asked = @min_phase.map(length => length.round_up(1ms).ms())
   min_phase = asked else (saved.header.interval_ms * default_phase_samples)
   report.write(saved, min_phase, if @factors.is_empty() { default_factors } else { @factors })

@@ -16,6 +16,23 @@ test "the minimum phase length is ten samples unless it's given" with scenarios 
   })
 }
 
+test "the default minimum follows the recording's interval" with scenarios {
+  with_tool(() => {
+    (ms, minimum) = each((50, "500ms"), (250, "2.5s"), (2000, "20s"), (60_000, "600s"))
+    waits = each(9, 10)
+    var saved = recording_of(Run())
+    saved.header.interval_ms = ms
+    for at in 0..waits + 10 {
+      saved.run.extend_to((at + 1) * ms, Usage { ..idle, cpu_ms: if at < waits { 0 } else { ms } })
+    }
+
+    write_file("cone", file_of(saved))
+    printed = run_command("report cone").stdout
+    expect printed.contains("The minimum phase length is {minimum}.")
+    expect printed.contains("  unexplained waiting  ") == (waits == 10)
+  })
+}
+
 test "report explains what it can't read" with scenarios {
   with_tool(() => {
     write_file("mesh", "nodes 12\n")
