@@ -7,22 +7,42 @@ import ./timeline { Chapter }
 import ./units { clock, percent }
 
 pub fn bounds_table(chapters: [Chapter], length: Int, factors: [Factor]) -> Text {
-  var titles: List<Text> = ["Most that could be saved"]
-  for factor in factors { titles.push("{factor.text().without_trailing_zeros()}x") }
-  titles.push("no limit")
-
-  var rows: List<List<Text>> = [titles]
-  for upgrade in Upgrade.all {
-    var row: List<Text> = ["by {upgrade.label}"]
-    for factor in factors {
-      row.push(share(savings.bound(chapters, upgrade, factor), length))
-    }
-
-    row.push(share(savings.bound(chapters, upgrade, none), length))
-    rows.push(row)
+  claim last unicode.format_table(_, _) returned text and text == result
+  claim before unicode.format_table(rows, _) {
+    rows.size == 3
+      and rows[0] == titles(factors)
+      and rows[1] == bounds_row(chapters, length, factors, :cores)
+      and rows[2] == bounds_row(chapters, length, factors, :disk)
   }
 
+  var rows: List<List<Text>> = [titles(factors)]
+  rows.append(Upgrade.all.map(upgrade => bounds_row(chapters, length, factors, upgrade)))
   unicode.format_table(rows, [])
+}
+
+fn titles(factors: [Factor]) -> List<Text> {
+  var row: List<Text> = ["Most that could be saved"]
+  for factor in factors { row.push("{factor.text().without_trailing_zeros()}x") }
+  row.push("no limit")
+  row
+}
+
+fn bounds_row(chapters: [Chapter], length: Int, factors: [Factor], upgrade: Upgrade) -> List<Text> {
+  claim result.size == factors.size + 2
+  claim result[0] == if upgrade == :cores { "by more cores" } else { "by a faster disk" }
+  claim every at, factor in factors {
+    result[at + 1] == share(savings.bound(chapters, upgrade, factor), length)
+  }
+
+  claim result[factors.size + 1] == share(savings.bound(chapters, upgrade, none), length)
+
+  var row: List<Text> = ["by {upgrade.label}"]
+  for factor in factors {
+    row.push(share(savings.bound(chapters, upgrade, factor), length))
+  }
+
+  row.push(share(savings.bound(chapters, upgrade, none), length))
+  row
 }
 
 fn share(time: Int, length: Int) -> Text { "{clock(time)} ({percent(time, length)})" }
@@ -31,6 +51,10 @@ fn share(time: Int, length: Int) -> Text { "{clock(time)} ({percent(time, length
 fn matters(time: Int, length: Int) -> Bool { time * 100 >= length }
 
 pub fn verdict(chapters: [Chapter], length: Int) -> Text {
+  // It recommends an upgrade exactly when that has the larger bound, and could save 1% of the run.
+  claim result.starts_with("More cores could") == wins(chapters, length, :cores, :disk)
+  claim result.starts_with("A faster disk could") == wins(chapters, length, :disk, :cores)
+
   by_cores = savings.bound(chapters, :cores, none)
   by_disk = savings.bound(chapters, :disk, none)
   if not chapters.any(chapter => chapter.kind is :phase(_)) {
@@ -44,6 +68,11 @@ pub fn verdict(chapters: [Chapter], length: Int) -> Text {
   } else {
     "More cores and a faster disk could save as much as each other."
   }
+}
+
+spec fn wins(chapters: [Chapter], length: Int, upgrade: Upgrade, other: Upgrade) -> Bool {
+  saved = savings.full_credit(chapters, upgrade)
+  saved > savings.full_credit(chapters, other) and 100 * saved >= length
 }
 
 pub fn caveats(saved: Recording, chapters: [Chapter]) -> List<Text> {

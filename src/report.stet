@@ -6,7 +6,7 @@ import ./advice
 import ./changes { MinPhase }
 import ./chart
 import ./recording { Ending, Recording }
-import ./run
+import ./run { Slice }
 import ./savings { Factor }
 import ./timeline { Chapter, Kind }
 import ./units { clock }
@@ -14,23 +14,32 @@ import ./units { clock }
 const chart_width = 60
 
 pub fn write(saved: Recording, min_phase: MinPhase, factors: [Factor]) -> Text {
+  // The tables and the verdict are those of this run, divided by this minimum.
+  claim if saved.run.length() > 0 and timeline.divide(saved.run, min_phase) returns divided {
+    result.contains(
+      [
+        chapter_table(divided),
+        advice.bounds_table(divided, saved.run.length(), factors),
+        advice.verdict(divided, saved.run.length()),
+      ].join("\n")
+    )
+  }
+
   chapters = timeline.divide(saved.run, min_phase)
   if chapters.is_empty() {
     return heading(saved, min_phase) + "No samples were taken.\n"
   }
 
   length = saved.run.length()
-  var conclusion = "{advice.verdict(chapters, length)}\n"
-  for caveat in advice.caveats(saved, chapters) { conclusion += "{caveat}\n" }
-
-  sections: List<Text> = [
-    heading(saved, min_phase),
-    chart.draw(saved.run, chapters, chart_width),
+  findings: List<Text> = [
     chapter_table(chapters),
     advice.bounds_table(chapters, length, factors),
-    conclusion,
+    advice.verdict(chapters, length),
   ]
-  sections.join("\n")
+
+  opening = "{heading(saved, min_phase)}\n{chart.draw(saved.run, chapters, chart_width)}\n"
+  caveats = advice.caveats(saved, chapters).map(caveat => "\n{caveat}")
+  opening + findings.join("\n") + caveats.join("") + "\n"
 }
 
 fn heading(saved: Recording, min_phase: MinPhase) -> Text {
@@ -55,16 +64,47 @@ fn outcome(ending: Ending?) -> Text {
 }
 
 fn chapter_table(chapters: [Chapter]) -> Text {
+  claim last unicode.format_table(_, _) returned text and text == result
+  claim before unicode.format_table(rows, _) {
+    rows.size == chapters.size + 1
+      and every at, chapter in chapters { rows[at + 1] == row_of(chapter) }
+  }
+
   var rows: List<List<Text>> = [
     ["from", "length", "phase", "cores", "threads", "memory", "read", "written"],
   ]
-  for chapter in chapters {
-    var row: List<Text> = [clock(chapter.start()), clock(chapter.length()), label(chapter.kind)]
-    if chapter.kind is not :unsampled { row.append(measurements(chapter)) }
-    rows.push(row)
+  rows.append(chapters.map(chapter => row_of(chapter)))
+  unicode.format_table(rows, [:right, :right, :left, :right, :right, :right, :right, :right])
+}
+
+fn row_of(chapter: Chapter) -> List<Text> {
+  claim result.size == if chapter.kind is :unsampled { 3 } else { 8 }
+  claim result[0] == clock(chapter.start()) and result[1] == clock(chapter.end() - chapter.start())
+
+  // A gap never passes for a phase, nor one activity for another.
+  claim if chapter.kind is :phase(activity) {
+    result[2] == activity.label
+  } else {
+    result[2].starts_with("gap")
   }
 
-  unicode.format_table(rows, [:right, :right, :left, :right, :right, :right, :right, :right])
+  claim if chapter.kind is not :unsampled {
+    result[5] == units.bytes(F64(peak_memory(chapter.slices)))
+      and result[6] == units.bytes(F64(traffic(chapter.slices).read))
+      and result[7] == units.bytes(F64(traffic(chapter.slices).written))
+  }
+
+  when: List<Text> = [clock(chapter.start()), clock(chapter.length()), label(chapter.kind)]
+  if chapter.kind is :unsampled { return when }
+
+  totals = traffic(chapter.slices)
+  when + [
+    run.mean(chapter.slices, :busy_cores).to_fixed(1),
+    run.mean(chapter.slices, :active_threads).to_fixed(1),
+    units.bytes(F64(peak_memory(chapter.slices))),
+    units.bytes(F64(totals.read)),
+    units.bytes(F64(totals.written)),
+  ]
 }
 
 fn label(kind: Kind) -> Text {
@@ -75,14 +115,31 @@ fn label(kind: Kind) -> Text {
   }
 }
 
-fn measurements(chapter: Chapter) -> List<Text> {
-  usages = chapter.slices.filter_map(slice => slice.seen?.usage)
-  peak_memory = usages.map(used => used.memory_bytes).max() else panic("the chapter has samples")
-  [
-    run.mean(chapter.slices, :busy_cores).to_fixed(1),
-    run.mean(chapter.slices, :active_threads).to_fixed(1),
-    units.bytes(F64(peak_memory)),
-    units.bytes(usages.sum(used => F64(used.read_bytes))),
-    units.bytes(usages.sum(used => F64(used.written_bytes))),
-  ]
+// A machine that's bought with this much memory has room for every sample.
+fn peak_memory(slices: [Slice]) -> Size {
+  proved require slices.size > 0 and slices[0].is_sampled()
+  claim every slice in slices {
+    if slice.seen is some(seen) { seen.usage.memory_bytes <= result }
+  }
+
+  claim any slice in slices { slice.seen?.usage.memory_bytes == result }
+
+  slices.filter_map(slice => slice.seen?.usage.memory_bytes).max() else panic("there are samples")
+}
+
+// In bytes. Many samples can add up to more than an Int.
+data Traffic { read: i128, written: i128 }
+
+fn traffic(slices: [Slice]) -> Traffic {
+  claim result.read == slices.sum(slice => slice.seen?.usage.read_bytes else 0)
+  claim result.written == slices.sum(slice => slice.seen?.usage.written_bytes else 0)
+
+  var totals = Traffic { read: 0, written: 0 }
+  for slice in slices {
+    seen = slice.seen else continue
+    totals.read += seen.usage.read_bytes
+    totals.written += seen.usage.written_bytes
+  }
+
+  totals
 }

@@ -14,6 +14,23 @@ test "the table has a row for each phase and gap" {
     """
 }
 
+test "a row has the peak of memory, the total traffic, and averages by time" {
+  var sampled = run.Run()
+  for (end, cpu_ms, megabytes) in [(1000, 2000, 30), (4000, 12_000, 70), (5000, 2000, 10)] {
+    sampled.extend_to(end, usage.Usage {
+      ..usage.idle,
+      cpu_ms,
+      queued_ms: 1000,
+      read_bytes: 1000,
+      written_bytes: 2000,
+      memory_bytes: megabytes * 1_000_000,
+    })
+  }
+
+  expect timeline.divide(sampled, 5000).map(chapter => row_of(chapter))
+    == [["0:00:00.0", "0:00:05.0", "parallel work", "3.2", "3.8", "70.0 MB", "3.0 kB", "6.0 kB"]]
+}
+
 type Length = Int where 1 <= it <= 1_000_000_000
 
 test "any recording has a report" (

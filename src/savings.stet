@@ -31,6 +31,10 @@ spec fn credit_due(chapter: Chapter, upgrade: Upgrade) -> Int {
   if chapter.kind is :phase(_) { helped_time(chapter.slices, upgrade) } else { 0 }
 }
 
+pub spec fn full_credit(chapters: [Chapter], upgrade: Upgrade) -> Int {
+  chapters.sum(chapter => credit_due(chapter, upgrade))
+}
+
 spec fn helped_time(slices: [Slice], upgrade: Upgrade) -> Int {
   slices.sum(slice => if could_help(upgrade, slice) { slice.end - slice.start } else { 0 })
 }
@@ -54,7 +58,7 @@ pub fn bound(chapters: [Chapter], upgrade: Upgrade, factor: Factor?) -> Int {
   claim 0 <= result <= chapters.sum(chapter => phase_time(chapter))
 
   // This is exact, since a bound that's too low has an engineer turn down an upgrade that helps.
-  claim is_best_saving(result, chapters.sum(chapter => credit_due(chapter, upgrade)), factor)
+  claim is_best_saving(result, full_credit(chapters, upgrade), factor)
 
   // The opposite harm: a promise that eats into time that no number of cores can shorten.
   claim if upgrade == :cores {
@@ -69,7 +73,7 @@ pub fn bound(chapters: [Chapter], upgrade: Upgrade, factor: Factor?) -> Int {
   var total = 0
   for at, chapter in chapters {
     invariant 0 <= total <= chapters[..at].sum(each => phase_time(each))
-    invariant total == chapters[..at].sum(each => credit_due(each, upgrade))
+    invariant total == full_credit(chapters[..at], upgrade)
     invariant if upgrade == :cores {
       total <= chapters[..at].sum(each => span(each) - serial_time(each))
     }
@@ -130,7 +134,7 @@ proof fn credits_add_up(chapters: [Chapter], upgrade: Upgrade) {
     chapter.kind is :phase(_) or every slice in chapter.slices { slice.seen is none }
   }
 
-  claim chapters.sum(chapter => credit_due(chapter, upgrade))
+  claim full_credit(chapters, upgrade)
     == helped_time(chapters.flat_map(chapter => chapter.slices), upgrade)
 
   if chapters.size > 0 { credits_add_up(chapters[..chapters.size - 1], upgrade) }

@@ -11,6 +11,7 @@ pub type Kind =
 
 pub type Chapter { pub readonly kind: Kind, pub readonly slices: List<Slice> }
   claim @slices.size > 0 and are_adjacent(@slices)
+  claim every slice in @slices { (slice.seen is none) == (@kind is :unsampled) }
 
 pub fn Chapter.start(self) -> Millis { @slices[0].start }
 
