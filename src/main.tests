@@ -1,5 +1,6 @@
 // These tests run the real main on a simulated machine.
 import server/scenarios { CommandResult, run_command, write_file }
+import ./plain_report { Sample, expect_findings }
 import ./run { Run }
 import ./sketches { file_of, recording_of, run_of }
 import ./usage { Usage, idle }
@@ -162,5 +163,95 @@ test "bursts that are under 1% of the run are credited with no remark" with scen
       In these phases, neither more cores nor a faster disk could save 1% of the run.
 
       """
+  })
+}
+
+// Some samples in a row, near the thresholds in NOTES.md. Each varies a little from the last.
+data Spell {
+  count: Count,
+  is_sampled: Chance,
+  busy: Choice,
+  queued: Choice,
+  read: Choice,
+  written: Choice,
+  memory: Choice,
+  is_blocked: Bool,
+  is_hidden: Bool,
+}
+
+type Count = Int where 1 <= it <= 14
+type Chance = Int where 0 <= it < 6
+type Choice = Int where 0 <= it < 8
+type Spells = List<Spell> where 1 <= it.size <= 8
+
+const busy_tenths = [0, 1, 4, 5, 9, 14, 15, 70]
+const queued_tenths = [0, 0, 0, 0, 0, 1, 5, 20]
+const kilobytes_per_second = [0, 0, 0, 1, 100, 19_999, 20_000, 400_000]
+
+fn Spell.usage(self, ms: Int, at: Int) -> Usage? {
+  if @is_sampled == 5 { return none }
+  Usage {
+    cpu_ms: ms * busy_tenths[@busy] / 10,
+    queued_ms: ms * queued_tenths[@queued] / 10,
+    read_bytes: ms * kilobytes_per_second[@read],
+    written_bytes: ms * kilobytes_per_second[@written],
+    memory_bytes: (@memory * 300 + (at + 1) * 7 % 11) * 1_000_000,
+    blocked_threads: if @is_blocked { 1 } else { 0 },
+    has_hidden_traffic: @is_hidden,
+  }
+}
+
+// This writes the JSON by hand, as an earlier version of the tool left it.
+fn recording_text(samples: [Sample], interval_ms: Int, cores: Int) -> Text {
+  var text = `{"header":{"command":"solver","started":"2027-01-01T00:00:00Z",`
+  text += `"interval_ms":` + "{interval_ms}" + `,"cores":` + "{cores}}}\n"
+  for sample in samples {
+    text += `{"sample":{"at_ms":` + "{sample.end}"
+    if sample.used is some(used) {
+      fields: List<(Text, Text)> = [
+        ("cpu_ms", "{used.cpu_ms}"),
+        ("queued_ms", "{used.queued_ms}"),
+        ("read_bytes", "{used.read_bytes}"),
+        ("written_bytes", "{used.written_bytes}"),
+        ("memory_bytes", "{used.memory_bytes}"),
+        ("blocked_threads", "{used.blocked_threads}"),
+        ("has_hidden_traffic", "{used.has_hidden_traffic}"),
+      ]
+      text += `,"usage":{` + fields.map(((name, value)) => "\"{name}\":{value}").join(",") + "}"
+    }
+
+    text += "}}\n"
+  }
+
+  text
+}
+
+test "the printed findings are those of a plain model" (
+  spells: Spells,
+  interval: Choice,
+  minimum: Choice,
+  factors: Choice,
+) with scenarios {
+  interval_ms = [150, 250, 500, 1000, 2000, 7000, 60_000, 3_600_000][interval]
+  var samples = List<Sample>()
+  for spell in spells {
+    for _ in 0..spell.count {
+      start = samples.last()?.end else 0
+      ms = interval_ms + [0, 10, 0, -30, interval_ms][samples.size % 5]
+      samples.push(Sample { start, end: start + ms, used: spell.usage(ms, samples.size) })
+    }
+  }
+
+  min_phase = interval_ms * if minimum == 0 { 10 } else { minimum * 2 - 1 }
+  percents: List<Int> = if factors == 0 { [200, 400] } else { [800, 75 + factors * 25] }
+  var command = "report cone"
+  if minimum > 0 { command += " --min-phase {min_phase}ms" }
+  if factors > 0 { command += " --factor 8 --factor {F64(percents[1]) / 100.0}" }
+
+  with_tool(() => {
+    write_file("cone", recording_text(samples, interval_ms, 5))
+    printed = run_command(command)
+    expect printed.exit_code == 0 and printed.stderr == ""
+    expect_findings(printed.stdout, samples, min_phase, 5, percents)
   })
 }
