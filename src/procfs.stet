@@ -3,7 +3,7 @@ import io
 import ./usage { Millis }
 
 // USER_HZ is 100 on the processors that this builds for, however the kernel was configured.
-const tick_ms = 10
+pub const tick_ms = 10
 
 // `has_ended` is a zombie, whose counters are final. While it `is_being_reaped`, they're on their
 // way to its parent's.

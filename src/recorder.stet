@@ -13,6 +13,9 @@ import ./run { Run }
 // Samples that are further apart than this many intervals have a gap between them.
 const gap_intervals = 3
 
+// Linux rounds user time and system time down to a tick each, and a later sample gets the rest.
+const rounding_ms = 2 * procfs.tick_ms
+
 // `started_ms` is on the clock of `since_boot_ms`. `adopter` is this tool's own pid, if it adopts
 // the run's orphans.
 pub data Subject { pid: Int, started_ms: Int, adopter: Int? = none }
@@ -93,7 +96,9 @@ pub fn Recorder.sample(edit self, subject: Subject) {
 
     // This spans both readings, since a stall in either puts its counters at an unknown time.
     longest_ms = gap_intervals * @recording.header.interval_ms
-    if baseline_ms is some(since) and at_ms - since <= longest_ms { sample.usage = used }
+    if baseline_ms is some(since) and at_ms - since <= longest_ms {
+      sample.usage = used.without_false_parallelism(elapsed_ms, at_ms - since + rounding_ms)
+    }
   }
 
   @add(:sample(sample))

@@ -106,3 +106,39 @@ test "counters that are out of range or run backward make a gap" {
   expect samples_in(scene.watcher.recording).map(sample => sample.1)
     == [none, none, none, 1050, none, none, 1000]
 }
+
+fn Scene.activities(self) -> Text {
+  @watcher.recording.run.slices.map(slice => slice.seen?.activity.letter else "?").join("")
+}
+
+// The first four are from real recordings of one busy thread.
+test "a tick of rounding doesn't make a short last sample parallel work" {
+  (ms, ticks, last) =
+    each((3, 1, "S"), (4, 1, "S"), (8, 2, "S"), (20, 3, "S"), (20, 4, "S"), (19, 4, "P"))
+  var scene = Scene()
+  for _ in 0..2 { scene.sample_after(1s) }
+  _ = tasks.sleep(Duration.from_ms(ms))
+  put(Fake { pid: 50, cpu_ticks: 200 + ticks, read_bytes: 7 })
+  scene.watcher.sample(scene.subject)
+  expect scene.activities() == "?S{last}"
+  expect scene.watcher.recording.run.slices[2].seen?.usage.read_bytes == 7
+}
+
+test "a stall just after the counters are read doesn't make one thread parallel work" {
+  (threads, expected) = each((1, "?SSS"), (2, "?SPP"))
+  var scene = Scene()
+  for step in 0..4 {
+    _ = tasks.sleep(1s)
+    put(Fake { pid: 50, cpu_ticks: threads * (since_boot_ms() - scene.subject.started_ms) / 10 })
+    if step == 1 {
+      now_ns = Process.read_clock(:since_boot)
+      Process.read_clock.answer_next(now_ns)
+      Process.read_clock.answer_next(now_ns + 900_000_000)
+    }
+
+    scene.watcher.sample(scene.subject)
+    if step == 1 { _ = tasks.sleep(900ms) }
+  }
+
+  expect scene.activities() == expected
+}

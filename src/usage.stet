@@ -63,6 +63,29 @@ fn Usage.has_active_tenths(self, tenths: u8, length: Millis) -> Bool {
   @active_ms() * 10 >= length * tenths
 }
 
+// The counters may cover up to `longest_ms`, which is more than `length`. If that's all that makes
+// this look like parallel work, it's cut down to one thread's worth.
+pub fn Usage.without_false_parallelism(self, length: Millis, longest_ms: Int) -> Usage {
+  require length > 0
+
+  // Extra cores get no credit for what one thread could have done.
+  claim if @cpu_ms + @queued_ms <= longest_ms { activity_due(result, length, none) != :parallel }
+
+  // Nothing else is lost, and a thread that was busy still is.
+  claim if @cpu_ms + @queued_ms > longest_ms or activity_due(self, length, none) != :parallel {
+    result == self
+  } else {
+    result == Usage { ..self, cpu_ms: result.cpu_ms, queued_ms: result.queued_ms }
+      and result.cpu_ms + result.queued_ms == length
+      and result.cpu_ms <= @cpu_ms
+      and result.queued_ms <= @queued_ms
+  }
+
+  if @active_ms() > longest_ms or @activity(length, none) != :parallel { return self }
+  cpu_ms = min(@cpu_ms, length)
+  Usage { ..self, cpu_ms, queued_ms: length - cpu_ms }
+}
+
 // `previous` is the activity just before, if that was sampled.
 pub fn Usage.activity(self, length: Millis, previous: Activity?) -> Activity {
   claim result == activity_due(self, length, previous)
