@@ -96,3 +96,25 @@ test "the division has the best score, and keeps every steady activity" (
 
   expect score == (best else 0)
 }
+
+type Scale = Int where 2 <= it <= 3600
+
+test "a longer interval, with a minimum to match, gives the same parts" (
+  stretches: Stretches,
+  min_seconds: SomeMinimum,
+  scale: Scale,
+) {
+  whole = run_from(stretches)
+  var stretched = run.Run()
+  for slice in whole.slices {
+    stretched.extend_to(slice.end * scale, (slice.seen?.usage).map(used => usage.Usage {
+      ..used,
+      cpu_ms: used.cpu_ms * scale,
+      read_bytes: used.read_bytes * scale,
+      written_bytes: used.written_bytes * scale,
+    }))
+  }
+
+  expect by_activity(stretched.slices, min_seconds * 1000 * scale)
+    == by_activity(whole.slices, min_seconds * 1000)
+}

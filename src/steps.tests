@@ -31,3 +31,57 @@ test "a spike, a slow climb and a small difference aren't steps" {
   expect memory_steps([1, 1, 1, 1, 100, 100, 100, 100]) == []
   expect memory_steps([1000, 1000, 1000, 1000, 1499, 1499, 1499, 1499]) == []
 }
+
+// A sample of `ms` with this level, in hundredths of a core, in MB or in MB/s.
+fn at_level(measure: Measure, level: Int, ms: Int) -> usage.Usage {
+  busy = usage.Usage { ..usage.idle, cpu_ms: 20 * ms }
+  match measure {
+    :busy_cores => usage.Usage {
+      ..busy,
+      cpu_ms: level * ms / 100,
+      queued_ms: (2000 - level) * ms / 100,
+    }
+    :active_threads => usage.Usage { ..busy, cpu_ms: 0, queued_ms: level * ms / 100 }
+    :memory => usage.Usage { ..busy, memory_bytes: level * 1_000_000 }
+    :read_rate => usage.Usage { ..busy, read_bytes: level * 1000 * ms }
+    :write_rate => usage.Usage { ..busy, written_bytes: level * 1000 * ms }
+  }
+}
+
+// The steps in parallel work that has each level for its count of samples.
+fn steps_in(measure: Measure, levels: [(Int, Int)], ms: Int, min_samples: Int) -> List<Size> {
+  var sampled = run.Run()
+  for (level, count) in levels {
+    for _ in 0..count {
+      sampled.extend_to(sampled.length() + ms, at_level(measure, level, ms))
+    }
+  }
+
+  find(sampled.slices, :parallel, min_samples * ms)
+}
+
+test "each measure steps from exactly its ratio and its smallest difference, at any interval" {
+  (measure, low, high) = each(
+    (Measure.busy_cores, 100, 175),
+    (Measure.busy_cores, 400, 600),
+    (Measure.active_threads, 400, 600),
+    (Measure.memory, 100, 200),
+    (Measure.memory, 400, 600),
+    (Measure.read_rate, 5, 15),
+    (Measure.read_rate, 400, 600),
+    (Measure.write_rate, 5, 15),
+    (Measure.write_rate, 400, 600),
+  )
+  ms = each(100, 1000, 60_000)
+  expect steps_in(measure, [(low, 5), (high, 5), (low, 5)], ms, 3) == [5, 10]
+  expect steps_in(measure, [(low, 5), (high - 1, 5), (low, 5)], ms, 3) == []
+}
+
+test "a change of level that's shorter than the minimum is never a step, wherever it is" {
+  measure = each(Measure.all)
+  (usual, changed) = each((200, 1600), (1600, 200))
+  minimum = each(2, 10, 40)
+  before = each(0, 1, minimum, 3 * minimum)
+  levels = [(usual, before), (changed, minimum - 1), (usual, 3 * minimum - before)]
+  expect steps_in(measure, levels, 1000, minimum) == []
+}
