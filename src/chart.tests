@@ -1,4 +1,5 @@
 import ./sketches { run_of }
+import ./usage
 
 test "the chart shows the phases above the measures, to scale" {
   whole = run_of("RRRRMMMMPPPP??QQQQWWWW")
@@ -12,4 +13,11 @@ test "the chart shows the phases above the measures, to scale" {
     R reading, S single-threaded work, P parallel work, W writing, . unexplained waiting, ? gap
 
     """
+}
+
+test "a run of a few milliseconds has a column for each" {
+  var whole = Run()
+  whole.extend_to(3, usage.Usage { ..usage.idle, cpu_ms: 3 })
+  expect draw(whole, timeline.divide(whole, 1), 60).lines()[..2]
+    == ["phase   |SSS| 0:00:00.0", "cores   |███| 1.0"]
 }

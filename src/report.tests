@@ -14,6 +14,55 @@ test "the table has a row for each phase and gap" {
     """
 }
 
+test "a whole report, in which neither kind of gap is drawn as a phase" {
+  expect write(recording_of(run_of("RRR?WW?QQQ")), 3000, [8, 1.5]) == """
+    solver cone.mesh
+    Started 1970-01-01T00:00:00Z, and exited with code 0 after 0:00:10.0.
+    Sampled every 1s. The minimum phase length is 3s.
+
+    phase   |RRRRRRRRRRRRRRRRRR????????????????????????PPPPPPPPPPPPPPPPPP| 0:00:10.0
+    cores   |                  ??????            ??????██████████████████| 4.0
+    threads |                  ??????            ??????██████████████████| 4.0
+    memory  |                  ??????            ??????                  | 0 B
+    read    |██████████████████??????            ??????                  | 50.0 MB/s
+    written |                  ??????████████████??????                  | 30.0 MB/s
+    R reading, S single-threaded work, P parallel work, W writing, . unexplained waiting, ? gap
+
+         from     length  phase                    cores  threads  memory      read  written
+    0:00:00.0  0:00:03.0  reading                    0.1      0.1     0 B  150.0 MB      0 B
+    0:00:03.0  0:00:01.0  gap: not sampled
+    0:00:04.0  0:00:02.0  gap: too brief to label    0.1      0.1     0 B       0 B  60.0 MB
+    0:00:06.0  0:00:01.0  gap: not sampled
+    0:00:07.0  0:00:03.0  parallel work              4.0      4.0     0 B       0 B      0 B
+
+    Most that could be saved  8x                 1.5x               no limit
+    by more cores             0:00:02.6 (26.3%)  0:00:01.0 (10.0%)  0:00:03.0 (30.0%)
+    by a faster disk          0:00:02.6 (26.3%)  0:00:01.0 (10.0%)  0:00:03.0 (30.0%)
+
+    More cores and a faster disk could save as much as each other.
+    0:00:02.0 (20.0%) wasn't sampled, and the bounds leave it out.
+    0:00:02.0 (20.0%) was too brief to label. Try a shorter --min-phase.
+
+    """
+}
+
+test "the heading says how the run was sampled, and how it ended" {
+  (ending, words) = each(
+    (Ending.exited(3), "exited with code 3"),
+    (Ending.killed(9), "was killed by signal 9"),
+    (Ending.ended, "ended"),
+    (Ending.left_running, "was left running"),
+  )
+  var saved = Recording { ..recording_of(run_of("SS")), ending }
+  saved.header.interval_ms = 750
+  expect heading(saved, 1500) == """
+    solver cone.mesh
+    Started 1970-01-01T00:00:00Z, and {words} after 0:00:02.0.
+    Sampled every 750ms. The minimum phase length is 1.5s.
+
+    """
+}
+
 test "a row has the peak of memory, the total traffic, and averages by time" {
   var sampled = run.Run()
   for (end, cpu_ms, megabytes) in [(1000, 2000, 30), (4000, 12_000, 70), (5000, 2000, 10)] {
