@@ -8,8 +8,12 @@ pub data Fake {
   read_bytes: Int = 0,
 }
 
+pub fn Fake.stat(self) -> Text {
+  "{@pid} (solver) {@state} {@parent} 0 0 0 -1 0 90 0 0 0 {@cpu_ticks} 0 0 0 20 0 1 0 {@started_ticks} 0 0\n"
+}
+
 pub fn Fake.files(self) -> List<(Text, Text)> {
-  stat = "{@pid} (solver) {@state} {@parent} 0 0 0 -1 0 90 0 0 0 {@cpu_ticks} 0 0 0 20 0 1 0 {@started_ticks} 0 0\n"
+  stat = @stat()
   [
     ("/proc/{@pid}/io", "rchar: 7\nread_bytes: {@read_bytes}\nwrite_bytes: 0\n"),
     ("/proc/{@pid}/status", "Name:\tsolver\nVmRSS:\t    2000 kB\n"),

@@ -122,3 +122,41 @@ test "hidden traffic is flagged, and isn't counted twice when it shows again" {
   process.stat.state = :has_ended
   expect not meter.advance([Reading { ..process, traffic: none }], 1000).has_hidden_traffic
 }
+
+test "the threads of every process count, and one process's hidden traffic is enough to flag" {
+  waiting = Thread { id: 10, is_blocked: false, running_ns: 0, queued_ns: 100_000_000 }
+  blocked = Thread { ..waiting, id: 11, is_blocked: true, queued_ns: 20_000_000 }
+  used = Meter().advance(
+    [
+      Reading { ..newborn(10, 1), threads: [waiting, blocked] },
+      Reading { ..newborn(12, 10), traffic: none, threads: [Thread { ..blocked, id: 12 }] },
+    ],
+    1000,
+  )
+  expect (used.queued_ms, used.blocked_threads, used.has_hidden_traffic) == (140, 2, true)
+}
+
+test "a child that's mistaken for its reaped twin takes nothing from the others' work" {
+  var kernel = Kernel(), meter = Meter()
+  for _ in 0..3 { kernel.fork(0) }
+  charge(edit kernel.processes[1], 5000)
+  charge(edit kernel.processes[2], 5000)
+  kernel.processes[1].traffic = Traffic { read: 900_000, written: 900_000 }
+  _ = meter.advance(kernel.processes, 1000)
+
+  // The first twin had far more traffic, but it's the second that's reaped.
+  kernel.end(2, true)
+  kernel.end(1, false)
+  charge(edit kernel.processes[1], 10)
+  kernel.work = 10
+  kernel.expect_sample(edit meter)
+  kernel.expect_sample(edit meter)
+}
+
+test "counters that no machine could reach are refused, and the next sample starts from them" {
+  var meter = Meter(), process = newborn(10, 1)
+  charge(edit process, 2_000_000_000_000)
+  expect meter.advance([process], 1000) fails ImpossibleCounters {}
+  charge(edit process, 10)
+  expect meter.advance([process], 1000).cpu_ms == 10
+}

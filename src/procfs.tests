@@ -43,3 +43,22 @@ test "a file that makes no sense isn't taken for a process that has gone" {
   Fs.files["/proc/7/stat"] = "7 (solver)\n".bytes
   expect stat_of(7) fails io.Error { reason: :unsupported, .. }
 }
+
+test "each thread has its own state and times, and counts even if the kernel keeps none" {
+  for (path, text) in Fake { pid: 7, cpu_ticks: 2 }.files() { Fs.files[path] = text.bytes }
+  for (id, state) in [(8, "D"), (9, "S")] {
+    Fs.files["/proc/7/task/{id}/stat"] = Fake { pid: id, state }.stat().bytes
+  }
+
+  Fs.files["/proc/7/task/8/schedstat"] = "30 40 1\n".bytes
+  expect reading_of(7)?.threads == [
+    Thread { id: 7, is_blocked: false, running_ns: 20_000_000, queued_ns: 500 },
+    Thread { id: 8, is_blocked: true, running_ns: 30, queued_ns: 40 },
+    Thread { id: 9, is_blocked: false, running_ns: 0, queued_ns: 0 },
+  ]
+}
+
+test "a zombie is told from a process that's being reaped, and from one that's stopped" {
+  expect ["Z", "X", "T"].map(state => parse_stat(Fake { pid: 7, state }.stat())?.state)
+    == [:has_ended, :is_being_reaped, :live]
+}
