@@ -111,8 +111,12 @@ pub fn Recorder.finish(edit self, ending: Ending) {
 }
 
 fn Recorder.add(edit self, line: Line) {
+  // A failed write may leave half of a line, which has to stay last for the file to be read.
+  claim if old @has_failed_to_save { io.File.add never called }
+  claim if old @has_failed_to_save or io.File.add failed _ { @has_failed_to_save }
+
   @recording.add(line) catch _ { panic("lines are added in order") }
-  if @has_failed_to_save { return }  // The file may end in half of a line, which has to stay last.
+  if @has_failed_to_save { return }
   @file.add(line.encode()) catch e { @stop_saving(e) }
 }
 

@@ -1,11 +1,15 @@
+import exec { FakeExec, Scripts }
 import sim
 import system { FakeDisk, FakeLog }
 import unix { FakeProcess }
 import ./fake_proc { Fake }
+import ./sketches { run_of }
 
 with Fs, Disk, FileInfo, FileControl = FakeDisk.new(),
   Process = FakeProcess.new(),
-  Log = FakeLog.new()
+  Log = FakeLog.new(),
+  Signals = sockets.FakeSignals.new(),
+  Exec, Scripts = FakeExec.new()
 
 const header = Header { command: "solver", started: Moment.epoch(), interval_ms: 1000, cores: 4 }
 
@@ -16,11 +20,11 @@ fn put(process: Fake) {
 // A solver that keeps one core busy.
 type Scene { subject: Subject, watcher: Recorder }
 
-fn Scene.new() -> Scene {
+fn Scene.new(interval_ms: recording.IntervalMillis = 1000) -> Scene {
   sim.set_max_delay(0ms)  // These tests compare exact times.
   Scene {
     subject: Subject { pid: 50, started_ms: since_boot_ms() },
-    watcher: Recorder.create("out", header),
+    watcher: Recorder.create("out", Header { ..header, interval_ms }),
   }
 }
 
@@ -141,4 +145,90 @@ test "a stall just after the counters are read doesn't make one thread parallel 
   }
 
   expect scene.activities() == expected
+}
+
+test "a gap is more than three of the recording's own intervals" {
+  ms = each(100, 60_000)
+  var scene = Scene(ms)
+  for time in [ms, 3 * ms, 3 * ms + 10, ms] { scene.sample_after(Duration.from_ms(time)) }
+  expect scene.activities() == "?S?S"
+}
+
+test "a thread's wait for a core counts for up to the sample's own length" {
+  var scene = Scene(5000)
+  for queued_ns in [0, 60_000_000_000] {
+    _ = tasks.sleep(5s)
+    put(Fake { pid: 50 })
+    Fs.files["/proc/50/task/50/schedstat"] = "0 {queued_ns} 1\n".bytes
+    scene.watcher.sample(scene.subject)
+  }
+
+  expect scene.watcher.recording.run.slices[1].seen?.usage.queued_ms == 5000
+}
+
+test "the time after the named process has gone is a gap, even if its children remain" {
+  var scene = Scene()
+  put(Fake { pid: 51, parent: 50 })
+  for _ in 0..2 { scene.sample_after(1s) }
+  _ = Fs.files.swap_remove("/proc/50/stat")
+  _ = tasks.sleep(1s)
+  scene.watcher.sample(scene.subject)
+  expect scene.activities() == "?S?"
+}
+
+test "a program is sampled from its start, at each interval, and when the watching ends" {
+  (signal_at, last, expected) =
+    each<(Duration, Int, SignalKind?)>((1h, 5500, none), (4500ms, 4500, :term))
+  var scene = Scene(2000)
+  scene.watcher.count_from_start()
+  put(Fake { pid: 50, cpu_ticks: 200 })
+  Signals.after(signal_at, :term)
+  ends_at = Clock.monotonic() + 5500ms
+  signal = sockets.receive_signals([:term], signals => {
+    scene.watcher.follow(
+      scene.subject,
+      signals,
+      () => tasks.sleep(ends_at - Clock.monotonic()) is :woke,
+    )
+  })
+
+  expect signal == expected
+  expect samples_in(scene.watcher.recording) == [(2000, 2000), (4000, 0), (last, 0)]
+}
+
+test "a recording whose end can't be synced counts as incomplete" {
+  var scene = Scene()
+  scene.sample_after(1s)
+  Disk.sync_yielding.answer_next(:failed(:full))
+  scene.watcher.finish(:ended)
+  expect scene.watcher.has_failed_to_save and Log.lines.size == 1
+}
+
+test "whatever the disk does, the report is complete and what was saved can be read" {
+  var scene = Scene()
+  lines = run_of("SPR?W").slices
+    .map(slice => Line.sample(Sample { at_ms: slice.end, usage: slice.seen?.usage }))
+  simulate(() => {
+    for line in lines { scene.watcher.add(line) }
+    scene.watcher.finish(:ended)
+  })
+
+  expect scene.watcher.recording == Recording { header, run: run_of("SPR?W"), ending: :ended }
+  Disk.restart(Sim.below(10))
+  saved = recording.parse(io.read("out"))
+  expect saved.run.slices == run_of("SPR?W").slices.first_items(saved.run.slices.size)
+  if not scene.watcher.has_failed_to_save { expect saved == scene.watcher.recording }
+}
+
+test "a power cut at any point leaves a recording that can be read" {
+  var scene = Scene()
+  whole = run_of("SPR?W".repeat(each(0, 1, 30)))
+  for slice in whole.slices {
+    scene.watcher.add(:sample(Sample { at_ms: slice.end, usage: slice.seen?.usage }))
+  }
+
+  Disk.restart(each(0..10))
+  saved = recording.parse(io.read("out"))
+  expect saved.header == header and saved.ending is none
+  expect saved.run.slices == whole.slices.first_items(saved.run.slices.size)
 }
