@@ -19,6 +19,26 @@ wait $first
 expect_text first.txt 'was left running'
 expect_text first.txt '  single-threaded work  '
 grep -q '^0:00:00.0  .*  gap: not sampled' first.txt
+[ "$(sed -n '2s/.*"at_ms":\([0-9]*\).*/\1/p' first)" -ge 500 ] || fail "the gap is too short"
+
+for signal in TERM HUP; do
+  env --default-signal=HUP "$PROGRAM" attach $solver -o $signal --interval 50ms > $signal.txt &
+  wait_until has_samples $signal 2
+  kill -$signal $!
+  wait $!
+  expect_text $signal.txt 'was left running'
+done
+
+# A full disk, as a limit of 512 bytes for each file. A pipe has none, so the report goes by one.
+sleep 30 &
+sleeper=$!
+sh -c 'ulimit -f 1; "$PROGRAM" attach "$1" -o full --interval 50ms 2>&1; echo "exit $?"' sh $sleeper \
+  | cat > full.txt &
+wait_until grep -qs 'the recording is incomplete' full.txt
+kill $sleeper
+wait $!
+expect_text full.txt 'and ended after'
+expect_text full.txt 'exit 1'
 
 expect_exit 1 "$PROGRAM" attach $solver -o first
 expect_exit 0 "$PROGRAM" report first --min-phase 500ms

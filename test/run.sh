@@ -10,6 +10,18 @@ expect_exit 7 "$PROGRAM" run -o streams sh -c 'cat; echo "$1 $SETTING"; echo 3 >
 [ "$(cat out three)" = "$(printf 'input\n-o b kept\n3')" ] || fail "the program's streams were changed"
 expect_text err 'exited with code 7'
 
+# It keeps standard error, and the process group that the terminal sends Ctrl-C to.
+expect_exit 0 "$PROGRAM" run -o group sh -c 'echo warning >&2; cut -d " " -f 5 /proc/$$/stat'
+[ "$(cat out)" = "$(cut -d ' ' -f 5 /proc/$$/stat)" ] || fail "the process group was changed"
+[ "$(head -n 1 err)" = warning ] || fail "standard error was changed"
+expect_text err 'Sampled every 1s. The minimum phase length is 10s.'
+
+# If Ctrl-C kills the program, the tool dies of it too. Only a second copy can see how it ended.
+expect_exit 130 "$PROGRAM" run -o outer "$PROGRAM" run -o inner \
+  env --default-signal=INT sh -c 'kill -INT $$'
+expect_exit 0 "$PROGRAM" report outer
+expect_text out 'killed by signal 2'
+
 expect_exit 137 "$PROGRAM" run -o killed sh -c 'kill -KILL $$'
 expect_text err 'killed by signal 9'
 
@@ -39,9 +51,11 @@ for _ in $(seq 100); do
 done
 END
 
-for signal_and_code in TERM:143 KILL:137; do
+for signal_and_code in TERM:143 HUP:129 KILL:137; do
   signal=${signal_and_code%:*}
-  expect_exit "${signal_and_code#*:}" "$PROGRAM" run -o "$signal" --interval 100ms sh solver "$signal"
+  expect_exit "${signal_and_code#*:}" env --default-signal=HUP \
+    "$PROGRAM" run -o "$signal" --interval 100ms sh solver "$signal"
+  [ "$signal" = KILL ] || expect_text err 'was left running'
   touch "$signal.finish"
   wait_until test -e "$signal.done"
   expect_exit 0 "$PROGRAM" report "$signal"
@@ -49,6 +63,15 @@ done
 
 expect_exit 0 "$PROGRAM" run -o interrupted sh -c 'kill -INT $PPID; sleep 0.3'
 expect_text err 'exited with code 0'
+
+expect_exit 0 env --default-signal=QUIT "$PROGRAM" run -o quit sh -c 'kill -QUIT $PPID; sleep 0.3'
+expect_text err 'exited with code 0'
+
+# An orphan that's killed after one second of work is counted once, though no sample saw it alive.
+expect_exit 0 "$PROGRAM" run -o orphan --interval 1h sh -c \
+  '(sh -c "ulimit -t 1; while :; do :; done" &) | cat; sleep 0.2'
+cpu_ms=$(sed -n 's/.*"cpu_ms":\([0-9]*\).*/\1/p' orphan)
+[ "${cpu_ms:-0}" -gt 500 ] && [ "$cpu_ms" -lt 1500 ] || fail "$cpu_ms ms were counted"
 
 expect_exit 0 "$PROGRAM" run -o stalled --interval 100ms sh -c \
   'sleep 0.3; kill -STOP $PPID; sleep 1; kill -CONT $PPID; sleep 0.3'
