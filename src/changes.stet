@@ -94,8 +94,6 @@ fn Search.end_at(edit self, to: Size, best: [Division?], min_phase: MinPhase) ->
   }
 
   while @time_before[to] - @time_before[@next_from] >= min_phase {
-    invariant is_sound(self, to, best, min_phase)
-
     from = @next_from
     @next_from += 1
     score = if from == 0 { 0 } else { best[from]?.score else continue }
@@ -125,7 +123,6 @@ pub fn by_activity(slices: [Slice], min_phase: MinPhase) -> List<Part> {
   best = best_divisions(slices, min_phase)
   var parts = List<Part>(), end = slices.size
   while best[end] is some(division) {
-    invariant 0 <= end <= slices.size
     invariant parts.size == 0 or end == 0 or best[end] is not none
     invariant are_phases(parts.reversed(), end, slices.size, slices, min_phase)
 

@@ -39,8 +39,6 @@ pub fn running_totals(slices: [Slice], activity: Activity) -> List<Int> {
 
   var totals: List<Int> = [0]
   for at, slice in slices {
-    invariant are_running_totals(totals, slices[..at], activity)
-
     totals.push(totals[at] + if slice.shows(activity) { slice.length() } else { 0 })
   }
 

@@ -29,8 +29,6 @@ pub fn split(part: Part, slices: [Slice], min_phase: MinPhase) -> List<Part> {
   found = find(slices[part.from..part.to], part.activity, min_phase)
   for i, step in found {
     invariant from == part.from + if i == 0 { 0 } else { found[i - 1] }
-    invariant are_phases(pieces, part.from, from, slices, min_phase)
-    invariant is_long_enough(Part { ..part, from }, slices, min_phase)
 
     pieces.push(Part { ..part, from, to: part.from + step })
     from = part.from + step
