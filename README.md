@@ -56,22 +56,38 @@ Nothing finer than a sample is seen. Each sample gets one activity, so a change 
 Work that alternates within one sample is judged by that sample's average, so single-threaded moments inside a parallel sample can't be told apart. A shorter `--interval` shows more of them.
 
 ## What's proved
-These hold for any samples, taking each one's activity as given:
-- Phases and gaps cover the run from its start to its last sample, without overlap. Each sample is in exactly one.
-- Every phase holds at least the minimum phase length of its own activity, so a shorter burst can't be padded into a phase.
-- No phase includes unsampled time, and neither bound is more than the time in phases.
-- With no limit, the bound for more cores is exactly the time of the parallel samples in phases. It never includes a single-threaded or waiting sample, or a gap.
-- With no limit, the bound for a faster disk is exactly the time of the samples in phases that were found to wait for storage. Finding them is only tested.
-- With N times the cores or the disk's speed, the bound is that time less 1/N of it, rounded up to a millisecond.
-- The minimum phase length never changes a bound, while no time is too brief to label.
+The proofs start from a run's samples, and hold whatever is in them. They're about calls that return, so they don't rule out a crash.
 
-It's also proved that a sample is parallel work exactly when 1.5 threads or more were active, that the tool makes no call to send a signal, and that it only opens for writing, or removes, a file that it has just created.
+**Labels and phases**
+- Each sample has the activity that NOTES.md gives for its counters, its length and the sample before it.
+- Phases and gaps cover the run from its start to its last sample, without overlap. Each sample is in exactly one.
+- Every phase holds at least the minimum phase length of its own activity, so a shorter burst can't be padded into a phase. No phase includes unsampled time.
+- Sampled time is too brief to label only as a whole stretch between gaps in sampling, or the run's ends, in which no activity adds up to the minimum.
+- The minimum is ten of the recording's intervals, or else `--min-phase` rounded up to a millisecond.
+
+**Bounds**
+- With no limit, the bound for more cores is exactly the time of the samples in phases that had 1.5 active threads or more. It never includes a single-threaded or waiting sample, or a gap.
+- With no limit, the bound for a faster disk is exactly the time of the samples in phases that show a wait for storage, as NOTES.md defines it. It never includes a gap, or a sample with no traffic and no thread in uninterruptible sleep.
+- With N times the cores or the disk's speed, the bound is that time less 1/N of it, rounded up to a millisecond.
+- The minimum phase length never changes a bound, while no time is too brief to label. None is in a run that was sampled throughout, once one activity adds up to the minimum.
+
+**The report.** These stop at the numbers and the cells that are handed over for formatting.
+- The table has a row for each phase and gap, with its start, its length and its label. A sampled one also has its peak memory and its total traffic.
+- Each bound is in its own upgrade's row, in the order of the factors.
+- The verdict names one upgrade exactly when that has the larger bound, and could save 1% of the run.
+
+**Recording**
+- The correction for timing error never leaves one thread's work looking parallel, and changes nothing but the active time of such a sample. Working out how much time the counters could cover, and applying the correction, is only tested.
+- Once the write of a sample fails, the recorder writes no more.
+- The tool makes no call to send a signal, and only opens for writing, or removes, a file that it has just created.
 
 ## What's only tested
-- Reading /proc, noticing gaps in sampling, and counting each child's work once.
-- The other four labels, and which samples show a wait for storage.
+- Reading /proc, noticing gaps in sampling, and counting each child's work once, which is compared with a model of Linux's accounts.
+- That a recording reads back, even if it was cut short by a kill, a disk fault or a power cut.
+- That the program keeps its streams and its exit code, and outlives the tool's being killed or its disk filling.
 - Where the boundaries fall, that a steady activity of the minimum length always gets a phase, and that a brief change of level within one activity never does.
-- That the program outlives the tool's being killed or its disk filling, and that a cut recording can be read.
-- The verdict, the remarks and the printing of the report.
+- Reading the options, the `cores` and `threads` columns, the remarks, the chart, the headings, the formatting of numbers and tables, and that the report is printed.
 
-The scripts in test/ run real workloads, and a week's worth of samples. NOTES.md has the thresholds.
+Generated recordings go through the whole `report` command, and its tables, verdict and remarks are compared with a plain model's. The scripts in test/ run real workloads, and a week's worth of samples.
+
+A recording's lines are checked as it's read, for their ranges and their order.
