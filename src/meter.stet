@@ -1,12 +1,12 @@
 // Turns readings of Linux's running totals into what was used between two of them.
-import ./procfs { Effort, Reading, Stat, Thread }
+import ./procfs { Effort, Reading, Stat, Thread, Traffic }
 import ./usage { Millis, Usage }
 
 // The last reading of each process and thread.
 pub type Meter { processes: Map<Int, Account>, threads: Map<Int, Thread> }
 
 // `counted` is how much of the process's totals has been put in a Usage already.
-data Account { stat: Stat, counted: Totals }
+data Account { stat: Stat, traffic: Traffic?, counted: Totals }
 
 data Totals { cpu_ms: Int = 0, read: Int = 0, written: Int = 0 }
 
@@ -16,8 +16,7 @@ fn Totals.add(edit self, other: Totals) {
   @written += other.written
 }
 
-// Brings these up to the reading, and returns what that added. They're ahead of it only if a child
-// was mistaken for a reaped sibling, and nothing is added then.
+// Brings these up to the reading, and returns what that added.
 fn Totals.catch_up(edit self, reading: Reading) -> Totals {
   var gain = Totals { cpu_ms: max(reading.stat.total.cpu_ms - @cpu_ms, 0) }
   @cpu_ms = reading.stat.total.cpu_ms
@@ -29,6 +28,25 @@ fn Totals.catch_up(edit self, reading: Reading) -> Totals {
   }
 
   gain
+}
+
+// Moves as much of what was counted for a reaped child as this account's totals have room for.
+// If its traffic is hidden, it takes all of the child's, which will be there when it shows again.
+fn Account.take_over(edit self, edit child: Totals) {
+  moved = Totals {
+    cpu_ms: part_that_fits(child.cpu_ms, @counted.cpu_ms, @stat.total.cpu_ms),
+    read: part_that_fits(child.read, @counted.read, @traffic?.read),
+    written: part_that_fits(child.written, @counted.written, @traffic?.written),
+  }
+
+  @counted.add(moved)
+  child.cpu_ms -= moved.cpu_ms
+  child.read -= moved.read
+  child.written -= moved.written
+}
+
+fn part_that_fits(amount: Int, counted: Int, total: Int?) -> Int {
+  if total is some(limit) { min(amount, max(limit - counted, 0)) } else { amount }
 }
 
 pub fn Meter.new() -> Meter { Meter { processes: Map(), threads: Map() } }
@@ -47,7 +65,7 @@ pub fn Meter.advance(edit self, readings: [Reading], elapsed_ms: Int) -> Usage {
   for reading in readings {
     stat = reading.stat
     counted = if @knows(stat) { @processes[stat.pid].counted } else { Totals {} }
-    accounts[stat.pid] = Account { stat, counted }
+    accounts[stat.pid] = Account { stat, traffic: reading.traffic, counted }
   }
 
   is_consistent = @pass_on_reaped(edit accounts)
@@ -80,8 +98,11 @@ pub fn Meter.advance(edit self, readings: [Reading], elapsed_ms: Int) -> Usage {
 
 // A reaped child's whole life turns up in its reaper's totals, and mustn't be counted again. But a
 // child can also go without that, if it's an orphan or its parent ignores SIGCHLD. So it's passed
-// on only to an ancestor that has reaped at least as much effort as it had made. Returns false if
+// on only if its ancestors have reaped at least as much effort as it had made. Returns false if
 // some process's reaped effort went down.
+//
+// If its parent has gone too, no counter shows which ancestor reaped it, and a wrong guess would
+// leave no room for another child. So it's spread over them, the nearest first.
 fn Meter.pass_on_reaped(self, edit accounts: Map<Int, Account>) -> Bool {
   var newly_reaped = Map<Int, Effort>()
   for pid, account in accounts {
@@ -93,12 +114,33 @@ fn Meter.pass_on_reaped(self, edit accounts: Map<Int, Account>) -> Bool {
   var departed = @processes.values().filter(account => not newly_reaped.has(account.stat.pid))
   departed.sort_by(account => -account.stat.total.cpu_ms)
   for gone in departed {
-    for ancestor in @ancestors_of(gone.stat) {
-      edit unexplained = newly_reaped.get(ancestor) else continue
-      unexplained = unexplained.without(gone.stat.total) else continue
-      accounts[ancestor].counted.add(gone.counted)
-      break
+    reapers = @ancestors_of(gone.stat).filter(
+      pid => newly_reaped.has(pid) and accounts[pid].stat.reaped != @processes[pid].stat.reaped
+    )
+    if not explain(edit newly_reaped, reapers, gone.stat.total) { continue }
+
+    var counted = copy gone.counted
+    for pid in reapers { accounts[pid].take_over(edit counted) }
+  }
+
+  true
+}
+
+// Takes a child's effort out of what these processes have reaped, unless that's too little.
+fn explain(edit unexplained: Map<Int, Effort>, reapers: [Int], effort: Effort) -> Bool {
+  if reapers.sum(pid => unexplained[pid].cpu_ms) < effort.cpu_ms { return false }
+  if reapers.sum(pid => unexplained[pid].page_faults) < effort.page_faults { return false }
+
+  var left = effort
+  for pid in reapers {
+    edit reaped = unexplained[pid]
+    part = Effort {
+      cpu_ms: min(left.cpu_ms, reaped.cpu_ms),
+      page_faults: min(left.page_faults, reaped.page_faults),
     }
+
+    reaped = reaped.without(part) else panic("the part is no larger")
+    left = left.without(part) else panic("the part is no larger")
   }
 
   true

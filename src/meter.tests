@@ -1,9 +1,9 @@
 import ./procfs { Traffic }
 
 // A model of Linux's accounts. The first process is the root, and stays.
-data Kernel { processes: List<Reading>, forks: Int = 0, work: Int = 0 }
+data Kernel { processes: List<Reading>, forks: Int = 0, work: Int = 0, fetched: Int = 0 }
 
-type Event = work(u8) | fork(u8) | reap(u8) | vanish(u8) | sample
+type Event = work(u8) | fetch(u8) | fork(u8) | reap(u8) | vanish(u8) | sample
 
 fn newborn(pid: Int, parent: Int, started_ms: Int = 0) -> Reading {
   total = Effort { cpu_ms: 0, page_faults: 5 }
@@ -14,10 +14,13 @@ fn newborn(pid: Int, parent: Int, started_ms: Int = 0) -> Reading {
 
 fn charge(edit process: Reading, cpu_ms: Int) {
   process.stat.total.cpu_ms += cpu_ms
-  process.traffic = Traffic {
-    read: process.stat.total.cpu_ms * 2,
-    written: process.stat.total.cpu_ms * 3,
-  }
+  transfer(edit process, Traffic { read: cpu_ms * 2, written: cpu_ms * 3 })
+}
+
+fn transfer(edit process: Reading, more: Traffic) {
+  edit traffic = process.traffic else panic("the model hides no traffic")
+  traffic.read += more.read
+  traffic.written += more.written
 }
 
 fn Kernel.new() -> Kernel { Kernel { processes: [newborn(10, 1)] } }
@@ -30,15 +33,21 @@ fn Kernel.fork(edit self, at: Int) {
   @processes.push(newborn(pid, @processes[at].stat.pid, @forks))
 }
 
+// Reading that takes no processor time.
+fn Kernel.fetch(edit self, at: Int, bytes: Int) {
+  transfer(edit @processes[at], Traffic { read: bytes, written: 0 })
+  @fetched += bytes
+}
+
 // The root adopts the orphans.
 fn Kernel.end(edit self, at: Int, is_reaped: Bool) {
   if at == 0 { return }
-  gone = @processes.remove(at).stat
+  Reading { stat: gone, traffic, .. } = @processes.remove(at)
   for edit process in @processes {
     if process.stat.parent == gone.pid { process.stat.parent = 10 }
     if is_reaped and process.stat.pid == gone.parent {
-      charge(edit process, gone.total.cpu_ms)
-      process.stat.total.page_faults += gone.total.page_faults
+      transfer(edit process, traffic else panic("the model hides no traffic"))
+      process.stat.total = process.stat.total.plus(gone.total)
       process.stat.reaped = process.stat.reaped.plus(gone.total)
     }
   }
@@ -46,9 +55,11 @@ fn Kernel.end(edit self, at: Int, is_reaped: Bool) {
 
 fn Kernel.expect_sample(edit self, edit meter: Meter) {
   used = meter.advance(@processes, 1000)
-  expect (used.cpu_ms, used.read_bytes, used.written_bytes) == (@work, @work * 2, @work * 3)
+  expect (used.cpu_ms, used.read_bytes, used.written_bytes)
+    == (@work, @work * 2 + @fetched, @work * 3)
   expect used.memory_bytes == @processes.size * 100
   @work = 0
+  @fetched = 0
 }
 
 test "each sample has exactly the work since the last, however processes come and go" (
@@ -62,6 +73,7 @@ test "each sample has exactly the work since the last, however processes come an
         charge(edit kernel.processes[Int(who) % count], 10)
         kernel.work += 10
       }
+      :fetch(who) => kernel.fetch(Int(who) % count, 7)
       :fork(who) => kernel.fork(Int(who) % count)
       :reap(who) => kernel.end(Int(who) % count, true)
       // This gets an interval to itself. Linux keeps no trace of what such a process did after its
@@ -75,6 +87,65 @@ test "each sample has exactly the work since the last, however processes come an
     }
   }
 
+  kernel.expect_sample(edit meter)
+}
+
+test "an orphan isn't taken for the children that its grandparent reaped" {
+  var kernel = Kernel(), meter = Meter()
+  for parent in [0, 1, 1, 2] { kernel.fork(parent) }
+  for (at, cpu_ms) in [(2, 10), (3, 10), (4, 20)] { charge(edit kernel.processes[at], cpu_ms) }
+  _ = meter.advance(kernel.processes, 1000)
+
+  for at in [3, 2, 2] { kernel.end(at, true) }
+  kernel.expect_sample(edit meter)
+}
+
+data Member { parent: u8, work: u8, fetched: u8 }
+
+test "nothing is counted twice when much of a family is reaped at once, in any order" (
+  members: [Member; 8],
+  ends: [u8; 5],
+) {
+  var kernel = Kernel(), meter = Meter()
+  for at, member in members {
+    kernel.fork(at - Int(member.parent) % min(at + 1, 3))
+    charge(edit kernel.processes[at + 1], Int(member.work) % 4 * 10)
+    kernel.fetch(at + 1, Int(member.fetched))
+  }
+
+  _ = meter.advance(kernel.processes, 1000)
+  kernel.fetched = 0
+  for who in ends {
+    kernel.end(kernel.processes.size - 1 - Int(who) % kernel.processes.size, true)
+  }
+
+  kernel.expect_sample(edit meter)
+}
+
+test "a reaper whose traffic is hidden doesn't have its child's counted again when it shows" {
+  var kernel = Kernel(), meter = Meter()
+  kernel.fork(0)
+  charge(edit kernel.processes[1], 500)
+  _ = meter.advance(kernel.processes, 1000)
+
+  kernel.end(1, true)
+  expect meter.advance([Reading { ..kernel.processes[0], traffic: none }], 1000).read_bytes == 0
+  kernel.expect_sample(edit meter)
+}
+
+test "a child that vanishes isn't taken for a smaller or a larger one that's reaped" {
+  (vanished_ms, reaped_ms) = each((100, 5000), (5000, 100))
+  var kernel = Kernel(), meter = Meter()
+  for at, cpu_ms in [vanished_ms, reaped_ms] {
+    kernel.fork(0)
+    charge(edit kernel.processes[at + 1], cpu_ms)
+  }
+
+  _ = meter.advance(kernel.processes, 1000)
+  kernel.end(2, true)
+  kernel.end(1, false)
+  charge(edit kernel.processes[0], 10)
+  kernel.work = 10
   kernel.expect_sample(edit meter)
 }
 
