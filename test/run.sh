@@ -82,3 +82,9 @@ expect_exit 0 "$PROGRAM" run -o reaped --interval 50ms sh -c \
   '(setsid sh -c "echo \$\$ > leader; (sleep 1; touch survived) & sleep 0.2" &) | cat
   test ! -e /proc/$(cat leader)'
 test -e survived
+
+# A shell hands its children over to what it execs, as bash does with `2> >(tee log)`.
+expect_exit 0 sh -c 'timeout 1 sh -c "while :; do :; done" &
+  exec "$PROGRAM" run -o beside --interval 1h sleep 1.2'
+cpu_ms=$(sed -n 's/.*"cpu_ms":\([0-9]*\).*/\1/p' beside)
+[ "$cpu_ms" -lt 100 ] || fail "$cpu_ms ms of another job's work were counted"
