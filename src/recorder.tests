@@ -232,3 +232,62 @@ test "a power cut at any point leaves a recording that can be read" {
   expect saved.header == header and saved.ending is none
   expect saved.run.slices == whole.slices.first_items(saved.run.slices.size)
 }
+
+data Job { process: Fake, is_the_solvers: Bool }
+
+type JobEvent = work(u8) | fork(u8) | end(u8) | sample
+
+// The tool adopts its orphans, and its zombies stay.
+fn end_job(edit jobs: List<Job>, at: Int) {
+  pid = jobs[at].process.pid
+  jobs[at].process.state = "Z"
+  for edit job in jobs {
+    if job.process.parent == pid { job.process.parent = Process.pid() }
+  }
+}
+
+fn Scene.expect_solvers_work(edit self, jobs: [Job]) {
+  _ = tasks.sleep(1h)
+  for job in jobs { put(job.process) }
+  @watcher.sample(@subject)
+  expect samples_in(@watcher.recording).sum(sample => sample.1 else panic("there's no gap"))
+    == jobs.sum(job => if job.is_the_solvers { job.process.cpu_ticks * 10 } else { 0 })
+}
+
+test "only the solver's descendants count, whatever else is below the tool" (
+  earlier_parents: [u8; 3],
+  events: List<JobEvent>,
+) {
+  var scene = Scene(3_600_000), jobs = List<Job>()
+  for at, choice in earlier_parents {
+    parent = jobs.get(Int(choice) % (at + 1))?.process.pid else Process.pid()
+    jobs.push(Job { process: Fake { pid: 40 + at, parent }, is_the_solvers: false })
+    put(jobs[at].process)
+  }
+
+  scene.subject.adopter = Process.pid()
+  scene.watcher.count_from_start()
+  jobs.push(Job { process: Fake { pid: 50, parent: Process.pid() }, is_the_solvers: true })
+
+  for event in events {
+    live = List.filled_by(jobs.size, at => at).filter(at => jobs[at].process.state != "Z")
+    if live.is_empty() { break }
+    match event {
+      :work(who) => jobs[live[Int(who) % live.size]].process.cpu_ticks += 1
+      :fork(who) => {
+        parent = jobs[live[Int(who) % live.size]]
+        process = Fake { pid: 5000 + jobs.size, parent: parent.process.pid }
+        jobs.push(Job { process, is_the_solvers: parent.is_the_solvers })
+      }
+      :end(who) => {
+        // Linux keeps no trace of whose an orphan was, so another job's has to have been seen.
+        at = live[Int(who) % live.size]
+        if not jobs[at].is_the_solvers { scene.expect_solvers_work(jobs) }
+        end_job(edit jobs, at)
+      }
+      :sample => scene.expect_solvers_work(jobs)
+    }
+  }
+
+  scene.expect_solvers_work(jobs)
+}
