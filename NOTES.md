@@ -29,6 +29,7 @@ None.
 - One activity begins a new phase when a measure steps up or down by 1.5 times, and stays there for the minimum length. The step also has to be 0.75 cores or threads, 100 MB or 10 MB/s.
 - Samples more than three intervals apart have a gap between them. The time before `attach` is a gap, and so is the time after the last sample if the process was gone before another. What's used during a gap isn't reported.
 - The run ends when the named process does, even if it leaves descendants running.
+- Only the named process and its descendants count, and not a job that the tool inherits from its shell. But under `run`, a process that such a job starts and orphans within one interval is taken for the program's.
 - Under `run`, Ctrl-C is left to the program. SIGTERM or SIGHUP to the tool stops the watching, prints the report and leaves the program running. Under `attach`, Ctrl-C does that too.
 - If the recording can't be written partway through, sampling goes on and the report is complete. The exit code is then 1, unless the program's own isn't 0.
 - A recording holds the program's command line. The program gets every environment variable except those that begin with STET_.

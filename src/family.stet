@@ -2,9 +2,30 @@
 import tasks
 import ./procfs { Reading, Stat }
 
-// Reads the processes that `is_member` picks, and all of their descendants.
-pub fn read(is_member: fn(Stat) -> Bool) -> List<Reading> {
-  var members = with_descendants(procfs.every_stat(), is_member)
+// The processes below this tool that the program didn't start. A shell that execs the tool hands
+// its children over to it, and their orphans come to it just as the program's do.
+pub type Strangers { by_pid: Map<Int, Stat> }
+
+pub fn Strangers.below(pid: Int, stats: [Stat]) -> Strangers {
+  Strangers.of(with_descendants(stats, stat => stat.parent == pid))
+}
+
+fn Strangers.of(stats: [Stat]) -> Strangers {
+  Strangers { by_pid: Map.of(stats, stat => (stat.pid, stat)) }
+}
+
+pub fn Strangers.has(self, stat: Stat) -> Bool {
+  @by_pid.get(stat.pid) is some(known) and known.is_same_process(stat)
+}
+
+// Those that are still there, and any that they've started since.
+pub fn Strangers.among(self, stats: [Stat]) -> Strangers {
+  Strangers.of(with_descendants(stats, stat => @has(stat)))
+}
+
+// Reads the processes that `is_member` picks from `stats`, and all of their descendants.
+pub fn read(stats: [Stat], is_member: fn(Stat) -> Bool) -> List<Reading> {
+  var members = with_descendants(stats, is_member)
 
   // A child that's reaped partway through would be counted both by itself and in its parent, or in
   // neither. So read again without it, until everyone who was read is still there afterward.

@@ -12,8 +12,10 @@ test "descendants are found in any order of pids, each once, and strangers aren'
     put(Fake { pid, parent })
   }
 
-  expect read(stat => stat.pid == 50).map(reading => reading.stat.pid) == [50, 30, 20]
-  expect read(stat => stat.pid is 50 | 30).map(reading => reading.stat.pid) == [30, 50, 20]
+  expect read(procfs.every_stat(), stat => stat.pid == 50).map(reading => reading.stat.pid)
+    == [50, 30, 20]
+  expect read(procfs.every_stat(), stat => stat.pid is 50 | 30).map(reading => reading.stat.pid)
+    == [30, 50, 20]
 }
 
 test "a child that's reaped during the reading is counted once" {
@@ -23,7 +25,7 @@ test "a child that's reaped during the reading is counted once" {
   put(Fake { pid: 50, cpu_ticks: 1 })
   put(Fake { pid: 51, parent: 50, state: "X", cpu_ticks: 700 })
   (readings, _) = tasks.all(
-    () => read(stat => stat.pid == 50),
+    () => read(procfs.every_stat(), stat => stat.pid == 50),
     () => {
       _ = tasks.sleep(reaping_time)
       put(Fake { pid: 50, cpu_ticks: 701 })

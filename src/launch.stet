@@ -29,13 +29,13 @@ pub fn record(program: Str, arguments: [Text], out: Path, interval_ms: IntervalM
 
     // Adopting orphans keeps a worker in sight after the launcher that started it has gone.
     adopter = if Exec.adopt_orphans() is :done { some(Process.pid()) } else { none }
+    watcher.count_from_start()
     started_ms = recorder.since_boot_ms()
     child = start(program, arguments) catch e {
       io.remove(out)
       fail e
     }
 
-    watcher.count_from_start()
     subject = Subject { pid: Exec.pid(child), started_ms, adopter }
 
     // The child stays a zombie until after the last sample, which so has its final counters.

@@ -4,9 +4,9 @@ import io
 import sockets { SignalQueue }
 import tasks
 import unix { SignalKind }
-import ./family
+import ./family { Strangers }
 import ./meter { Meter }
-import ./procfs { Stat }
+import ./procfs { Reading, Stat }
 import ./recording { Ending, Header, Line, Recording, Sample }
 import ./run { Run }
 
@@ -20,7 +20,10 @@ const rounding_ms = 2 * procfs.tick_ms
 // the run's orphans.
 pub data Subject { pid: Int, started_ms: Int, adopter: Int? = none }
 
-fn Subject.includes(self, stat: Stat) -> Bool { stat.pid == @pid or stat.parent == @adopter }
+// No orphan is taken for the run's unless the strangers are known.
+fn Subject.includes(self, stat: Stat, strangers: Strangers?) -> Bool {
+  stat.pid == @pid or (stat.parent == @adopter and strangers is some(known) and not known.has(stat))
+}
 
 // Any that are missed stay zombies, and are listed the next time.
 fn Subject.ended_orphans(self) -> List<Int> {
@@ -33,6 +36,7 @@ pub fn since_boot_ms() -> Int { Process.read_clock(:since_boot) / 1_000_000 }
 pub type Recorder {
   file: io.File,
   meter: Meter,
+  strangers: Strangers? = none,
   // When the last reading began, in the run's time. Without one there's nothing to compare with.
   baseline_ms: Int? = none,
   has_failed_to_read: Bool = false,
@@ -47,8 +51,17 @@ pub fn Recorder.create(path: Path, header: Header) -> Recorder {
   Recorder { file, meter: Meter(), recording: Recording { header, run: Run() } }
 }
 
-// For a process that was started for this recording, so that all of its counters began at zero.
-pub fn Recorder.count_from_start(edit self) { @baseline_ms = 0 }
+// For a process that's about to be started. Its counters begin at zero, and nothing that's running
+// yet is its own.
+pub fn Recorder.count_from_start(edit self) {
+  @baseline_ms = 0
+  stats = procfs.every_stat() catch e {
+    Log.line("chapters: the program's orphans may be missed: {e}")
+    return
+  }
+
+  @strangers = Strangers.below(Process.pid(), stats)
+}
 
 // Samples until `wait_for_end` returns true or a signal comes, and returns that signal.
 pub fn Recorder.follow(
@@ -75,7 +88,7 @@ pub fn Recorder.follow(
 
 pub fn Recorder.sample(edit self, subject: Subject) {
   began_ms = since_boot_ms() - subject.started_ms
-  readings = family.read(stat => subject.includes(stat) or @meter.knows(stat)) catch e {
+  readings = @read_family(subject) catch e {
     if not @has_failed_to_read { Log.line("chapters: there will be a gap: {e}") }
     @has_failed_to_read = true
     []
@@ -102,6 +115,12 @@ pub fn Recorder.sample(edit self, subject: Subject) {
   }
 
   @add(:sample(sample))
+}
+
+fn Recorder.read_family(edit self, subject: Subject) -> List<Reading> {
+  stats = procfs.every_stat()
+  @strangers = @strangers.map(known => known.among(stats))
+  family.read(stats, stat => subject.includes(stat, @strangers) or @meter.knows(stat))
 }
 
 // Only the end is synced, so that the recording doesn't disturb the disk that it's measuring.
