@@ -291,3 +291,22 @@ test "only the solver's descendants count, whatever else is below the tool" (
 
   scene.expect_solvers_work(jobs)
 }
+
+test "processes that take turns are single-threaded work, and together they're parallel" {
+  (count, ms) = each((8, 50), (32, 200), (160, 1000))
+  (cores, expected) = each((1, "S"), (2, "P"))
+  var scene = Scene(ms)
+  scene.watcher.count_from_start()
+  for step in 1..=8 {
+    _ = tasks.sleep(Duration.from_ms(ms))
+    running_ns = step * cores * ms * 1_000_000 / count
+    for pid in 50..50 + count {
+      put(Fake { pid, parent: if pid == 50 { 1 } else { 50 }, cpu_ticks: running_ns / 10_000_000 })
+      Fs.files["/proc/{pid}/task/{pid}/schedstat"] = "{running_ns} 0 1\n".bytes
+    }
+
+    scene.watcher.sample(scene.subject)
+  }
+
+  expect scene.activities() == expected.repeat(8)
+}
