@@ -231,3 +231,74 @@ test "counters that no machine could reach are refused, and the next sample star
   charge(edit process, 10)
   expect meter.advance([process], 1000).cpu_ms == 10
 }
+
+// A process's true times, of which its totals only show whole ticks.
+data Clocks {
+  pid: Int,
+  threads_ns: [Int; 2] = [0, 0],
+  user_ns: Int = 0,
+  system_ns: Int = 0,
+  reaped_user_ns: Int = 0,
+  reaped_system_ns: Int = 0,
+  reaped_faults: Int = 0,
+}
+
+fn in_ticks(ns: Int) -> Int { ns / 10_000_000 * 10 }
+
+fn Clocks.reading(self) -> Reading {
+  var reading = newborn(@pid, if @pid == 10 { 1 } else { 10 })
+  reading.stat.reaped.cpu_ms = in_ticks(@reaped_user_ns) + in_ticks(@reaped_system_ns)
+  reading.stat.total.cpu_ms = in_ticks(@user_ns) + in_ticks(@system_ns) + reading.stat.reaped.cpu_ms
+  reading.stat.reaped.page_faults = @reaped_faults
+  reading.stat.total.page_faults += @reaped_faults
+  for at, running_ns in @threads_ns {
+    reading.threads.push(Thread { id: @pid * 2 + at, is_blocked: false, running_ns, queued_ns: 0 })
+  }
+
+  reading
+}
+
+data Turn { who: u8, micros: u16, is_system: Bool, is_second_thread: Bool }
+
+// Returns the nanoseconds that were worked.
+fn take_turns(edit processes: List<Clocks>, turns: [Turn]) -> Int {
+  for turn in turns {
+    ns = Int(turn.micros) * 1000
+    edit process = processes[Int(turn.who) % processes.size]
+    process.threads_ns[if turn.is_second_thread { 1 } else { 0 }] += ns
+    if turn.is_system { process.system_ns += ns } else { process.user_ns += ns }
+  }
+
+  turns.sum(turn => Int(turn.micros) * 1000)
+}
+
+fn counted_ns(edit meter: Meter, processes: [Clocks]) -> Int {
+  meter.advance(processes.map(process => process.reading()), 1000).cpu_ms * 1_000_000
+}
+
+test "a sample has its own work to the millisecond, however many processes share it" (
+  samples: List<List<Turn>>,
+) {
+  var processes = List.filled_by(12, at => Clocks { pid: 10 + at }), meter = Meter()
+  for turns in samples {
+    worked_ns = take_turns(edit processes, turns)
+    expect (counted_ns(edit meter, processes) - worked_ns).abs() < 1_000_000
+  }
+}
+
+test "the fractions of a tick aren't counted again when their processes are reaped" (
+  turns: List<Turn>,
+) {
+  var processes = List.filled_by(12, at => Clocks { pid: 10 + at }), meter = Meter()
+  worked_ns = take_turns(edit processes, turns)
+  var total_ns = counted_ns(edit meter, processes)
+  while processes.size > 1 {
+    child = processes.remove(1)
+    processes[0].reaped_user_ns += child.user_ns
+    processes[0].reaped_system_ns += child.system_ns
+    processes[0].reaped_faults += child.reading().stat.total.page_faults
+    total_ns += counted_ns(edit meter, processes)
+  }
+
+  expect (total_ns - worked_ns).abs() < 1_000_000
+}
