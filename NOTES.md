@@ -21,6 +21,7 @@ None.
   4. 100 kB/s or more, or any traffic with a thread in uninterruptible sleep: reading or writing.
   5. A thread in uninterruptible sleep straight after reading or writing, as in a long fsync: more of the same.
   6. Otherwise, unexplained waiting.
+- Processor time is exact to a millisecond for threads that are there at the sample. The work of those that have ended is only known in ticks of 10 ms, so up to 40 ms of it for each process can fall in a later sample.
 - A sample that only looks parallel because of when its counters were read counts as one busy thread. That's one whose active time is no more than 20 ms over the time from the start of the reading before to the end of its own, as with a last sample of a few milliseconds. The excess isn't reported.
 - Only traffic to and from storage counts, and not pipes, sockets or reads from the cache. A thread that spins is working. Memory that processes share is counted for each.
 - A sample shows a wait for storage if it's reading or writing with fewer than 0.9 active threads, or if a thread is in uninterruptible sleep during a transfer or any traffic.

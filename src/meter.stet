@@ -5,8 +5,24 @@ import ./usage { Millis, Usage }
 // The last reading of each process and thread.
 pub type Meter { processes: Map<Int, Account>, threads: Map<Int, Thread> }
 
-// `counted` is how much of the process's totals has been put in a Usage already.
-data Account { stat: Stat, traffic: Traffic?, counted: Totals }
+// `counted` is how much of the process's totals has been put in a Usage already. `lead_ns` is
+// processor time that has been too, though its totals don't show it yet.
+data Account { stat: Stat, traffic: Traffic?, counted: Totals = Totals {}, lead_ns: i128 = 0 }
+
+const ns_per_ms = 1_000_000
+
+// Linux rounds four times down to a tick: user and system time, its own and its reaped children's.
+const max_lead_ns = 4 * procfs.tick_ms * ns_per_ms
+
+// The processor time since the last reading. The totals miss nothing, but many processes that take
+// turns can all reach a tick in one sample. The threads' clocks are exact, but miss whatever has
+// ended. So this goes by the clocks, as far as the totals allow.
+fn Account.unround(edit self, totals_gain_ms: Int, threads_gain_ns: Int) -> i128 {
+  due_ns = i128(totals_gain_ms) * ns_per_ms - @lead_ns
+  gain_ns = max(min(threads_gain_ns, due_ns + max_lead_ns), max(due_ns, 0))
+  @lead_ns = gain_ns - due_ns
+  gain_ns
+}
 
 data Totals { cpu_ms: Int = 0, read: Int = 0, written: Int = 0 }
 
@@ -64,27 +80,34 @@ pub fn Meter.advance(edit self, readings: [Reading], elapsed_ms: Int) -> Usage {
   var accounts = Map<Int, Account>()
   for reading in readings {
     stat = reading.stat
-    counted = if @knows(stat) { @processes[stat.pid].counted } else { Totals {} }
-    accounts[stat.pid] = Account { stat, traffic: reading.traffic, counted }
+    accounts[stat.pid] = if @knows(stat) {
+      Account { ..@processes[stat.pid], stat, traffic: reading.traffic }
+    } else {
+      Account { stat, traffic: reading.traffic }
+    }
   }
 
   is_consistent = @pass_on_reaped(edit accounts)
 
-  var gain = Totals {}
+  var gain = Totals {}, cpu_ns: i128 = 0
   for reading in readings {
-    gain.add(accounts[reading.stat.pid].counted.catch_up(reading))
+    edit account = accounts[reading.stat.pid]
+    own_gain = account.counted.catch_up(reading)
+    gain.add(own_gain)
+    running_ns = reading.threads.sum(thread => @since_last(thread).running_ns)
+    cpu_ns += account.unround(own_gain.cpu_ms, running_ns)
   }
 
   memory_bytes = readings.sum(reading => reading.memory_bytes)
   threads = readings.flat_map(reading => reading.threads)
-  queued_ns = threads.sum(thread => @queued_since(thread, elapsed_ms * 1_000_000))
+  queued_ns = threads.sum(thread => queued_within(@since_last(thread), elapsed_ms * ns_per_ms))
   @processes = accounts
   @threads = Map.of(threads, thread => (thread.id, thread))
 
   if not is_consistent { fail ImpossibleCounters {} }
   Usage {
-    cpu_ms: Millis.of(gain.cpu_ms) else fail ImpossibleCounters {},
-    queued_ms: Millis.of(queued_ns / 1_000_000) else fail ImpossibleCounters {},
+    cpu_ms: Millis.of((cpu_ns + ns_per_ms / 2) / ns_per_ms) else fail ImpossibleCounters {},
+    queued_ms: Millis.of(queued_ns / ns_per_ms) else fail ImpossibleCounters {},
     read_bytes: Size.of(gain.read) else fail ImpossibleCounters {},
     written_bytes: Size.of(gain.written) else fail ImpossibleCounters {},
     memory_bytes: Size.of(memory_bytes) else fail ImpossibleCounters {},
@@ -121,6 +144,7 @@ fn Meter.pass_on_reaped(self, edit accounts: Map<Int, Account>) -> Bool {
 
     var counted = copy gone.counted
     for pid in reapers { accounts[pid].take_over(edit counted) }
+    if reapers.first() is some(nearest) { accounts[nearest].lead_ns += gone.lead_ns }
   }
 
   true
@@ -157,18 +181,17 @@ fn Meter.ancestors_of(self, stat: Stat) -> List<Int> {
   ancestors
 }
 
-fn Meter.queued_since(self, thread: Thread, elapsed_ns: Int) -> Int {
-  var running = thread.running_ns, queued = thread.queued_ns
+// The thread, with only the times that it has gained since the last reading.
+fn Meter.since_last(self, thread: Thread) -> Thread {
+  last = @threads.get(thread.id) else return thread
+  running_ns = thread.running_ns - last.running_ns
+  queued_ns = thread.queued_ns - last.queued_ns
 
   // Totals that went down belong to a new thread with the same id.
-  if @threads.get(thread.id) is some(last)
-      and last.running_ns <= running
-      and last.queued_ns <= queued {
-    running -= last.running_ns
-    queued -= last.queued_ns
-  }
+  if running_ns < 0 or queued_ns < 0 { thread } else { Thread { ..thread, running_ns, queued_ns } }
+}
 
-  // Linux adds a wait all at once, when it ends. One thread must still never count as more than
-  // one.
-  min(queued, max(elapsed_ns - running, 0))
+// Linux adds a wait all at once, when it ends. One thread must still never count as more than one.
+fn queued_within(gain: Thread, elapsed_ns: Int) -> Int {
+  min(gain.queued_ns, max(elapsed_ns - gain.running_ns, 0))
 }

@@ -13,7 +13,8 @@ import ./run { Run }
 // Samples that are further apart than this many intervals have a gap between them.
 const gap_intervals = 3
 
-// Linux rounds user time and system time down to a tick each, and a later sample gets the rest.
+// Where no thread's clock shows the work, user time and system time are rounded down to a tick
+// each, and a later sample gets the rest.
 const rounding_ms = 2 * procfs.tick_ms
 
 // `started_ms` is on the clock of `since_boot_ms`. `adopter` is this tool's own pid, if it adopts
