@@ -3,13 +3,14 @@ pub data Fake {
   pid: Int,
   parent: Int = 1,
   state: Text = "R",
+  thread_count: Int = 1,
   started_ticks: Int = 0,
   cpu_ticks: Int = 0,
   read_bytes: Int = 0,
 }
 
 pub fn Fake.stat(self) -> Text {
-  "{@pid} (solver) {@state} {@parent} 0 0 0 -1 0 90 0 0 0 {@cpu_ticks} 0 0 0 20 0 1 0 {@started_ticks} 0 0\n"
+  "{@pid} (solver) {@state} {@parent} 0 0 0 -1 0 90 0 0 0 {@cpu_ticks} 0 0 0 20 0 {@thread_count} 0 {@started_ticks} 0 0\n"
 }
 
 pub fn Fake.files(self) -> List<(Text, Text)> {

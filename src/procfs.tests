@@ -62,3 +62,18 @@ test "a zombie is told from a process that's being reaped, and from one that's s
   expect ["Z", "X", "T"].map(state => parse_stat(Fake { pid: 7, state }.stat())?.state)
     == [:has_ended, :is_being_reaped, :live]
 }
+
+// As Linux shows a solver whose main has called pthread_exit, to any user but root.
+test "a process whose main thread has ended still has its memory and its traffic" {
+  for (path, text) in Fake { pid: 8, read_bytes: 9000 }.files() { Fs.files[path] = text.bytes }
+  Fs.files["/proc/7/task/8/stat"] = Fs.files["/proc/8/stat"]
+  for (path, text) in Fake { pid: 7, state: "Z", thread_count: 2 }.files() {
+    Fs.files[path] = text.bytes
+  }
+
+  Fs.files["/proc/7/status"] = "Name:\tsolver\nThreads:\t2\n".bytes
+  Fs.denied = ["/proc/7/io"]
+  reading = reading_of(7) else panic("it's there")
+  expect (reading.memory_bytes, reading.traffic?.read, reading.stat.state)
+    == (2_048_000, 9000, :live)
+}
