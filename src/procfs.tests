@@ -77,3 +77,29 @@ test "a process whose main thread has ended still has its memory and its traffic
   expect (reading.memory_bytes, reading.traffic?.read, reading.stat.state)
     == (2_048_000, 9000, :live)
 }
+
+test "a process is read in full while any of its threads is left" {
+  // A thread that's "gone" ends just after it's listed.
+  states = [each("R", "Z"), each("R", "D", "gone", "none"), each("S", "gone", "none")]
+  is_root = each(true, false)
+  is_hidden = not is_root and each(true, false)
+  thread_count = states.count(state => state is not "gone" | "none")
+  for at, state in states {
+    if state == "none" { continue }
+    id = 7 + at
+    thread = Fake { pid: id, state: if state == "gone" { "R" } else { state }, thread_count }
+    Fs.files["/proc/7/task/{id}/stat"] = thread.stat().bytes
+    if state == "gone" { continue }
+
+    for (path, text) in Fake { ..thread, read_bytes: 9000 }.files() { Fs.files[path] = text.bytes }
+    if state == "Z" { Fs.files["/proc/{id}/status"] = "Name:\tsolver\n".bytes }
+    if is_hidden or (state == "Z" and not is_root) { Fs.denied.push("/proc/{id}/io") }
+  }
+
+  is_running = states.any(state => state is "R" | "D" | "S")
+  reading = reading_of(7) else panic("it's there")
+  expect (reading.stat.state == :has_ended) == not is_running
+  expect reading.memory_bytes == if is_running { 2_048_000 } else { 0 }
+  expect reading.traffic?.read
+    == if is_root or (is_running and not is_hidden) { some(9000) } else { none }
+}
