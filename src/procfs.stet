@@ -52,13 +52,22 @@ pub fn every_stat() -> List<Stat> { numbers_in("/proc").filter_map(pid => stat_o
 pub fn stat_of(pid: Int) -> Stat? { read_with("/proc/{pid}/stat", parse_stat) }
 
 pub fn reading_of(pid: Int) -> Reading? {
-  Reading {
-    stat: try stat_of(pid),
-    traffic: read_with("/proc/{pid}/io", parse_traffic),
-    memory_bytes: try read_with("/proc/{pid}/status", parse_memory),
-    threads: numbers_in("/proc/{pid}/task").filter_map(id => thread_of(pid, id)),
+  stat = try stat_of(pid)
+  ids = numbers_in("/proc/{pid}/task")
+  threads = ids.filter_map(id => thread_of(pid, id))
+
+  // The main thread may end before the others. Its folder then shows no memory, and hides the
+  // traffic from all but root. Each running thread has an unlisted folder with the whole process's.
+  for id in ids {
+    traffic = traffic_of(id)
+    memory_bytes = read_with("/proc/{id}/status", parse_memory) else continue
+    if memory_bytes > 0 { return Reading { stat, traffic, memory_bytes, threads } }
   }
+
+  Reading { stat, traffic: traffic_of(pid), memory_bytes: 0, threads }
 }
+
+fn traffic_of(id: Int) -> Traffic? { read_with("/proc/{id}/io", parse_traffic) }
 
 fn thread_of(pid: Int, id: Int) -> Thread? {
   stat = try read_with("/proc/{pid}/task/{id}/stat", parse_stat)
@@ -104,7 +113,7 @@ fn parse_stat(line: [u8]) -> Stat? {
     pid: try line.cut(' ').0.to_int(),
     started_ms: (try field(fields, 22)) * tick_ms,
     parent: try field(fields, 4),
-    state: state_of(fields[0][0]),
+    state: state_of(fields[0][0], has_other_threads: (try field(fields, 20)) > 1),
     total: own.plus(reaped),
     reaped,
   }
@@ -120,11 +129,12 @@ fn field(after_name: [[u8]], number: Int) -> Size? {
   Size.of(try after_name.get(number - 3)?.to_int())
 }
 
-table state_of(letter: u8) -> State {
-  'D'  => :blocked
-  'Z'  => :has_ended
-  'X'  => :is_being_reaped
-  else => :live
+// The letter is the main thread's alone.
+table state_of(letter: u8, has_other_threads: Bool) -> State {
+  'D' | _     => :blocked
+  'Z' | false => :has_ended
+  'X' | _     => :is_being_reaped
+  _   | _     => :live
 }
 
 fn parse_traffic(contents: [u8]) -> Traffic? {
