@@ -310,3 +310,13 @@ test "processes that take turns are single-threaded work, and together they're p
 
   expect scene.activities() == expected.repeat(8)
 }
+
+// Every job's time ends up in init's totals. This is 128 busy cores for 100 days.
+test "a server that has been busy for months can still be sampled" {
+  var scene = Scene()
+  put(Fake { pid: 1, parent: 0 })
+  Fs.files["/proc/1/stat"] =
+    "1 (systemd) S 0 1 1 0 -1 0 9 0 0 0 0 0 {128 * 100 * 8_640_000} 0 20 0 1 0 0".bytes
+  for _ in 0..3 { scene.sample_after(1s) }
+  expect scene.activities() == "?SS"
+}
