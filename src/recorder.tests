@@ -320,3 +320,24 @@ test "a server that has been busy for months can still be sampled" {
   for _ in 0..3 { scene.sample_after(1s) }
   expect scene.activities() == "?SS"
 }
+
+// Linux keeps each time in 64 bits of nanoseconds. These are in billions of ticks.
+type Lifetime = Int where 0 <= it <= 1844
+
+test "how long a process has worked already makes no difference to its samples" (
+  billions: [Lifetime; 4],
+  is_the_solvers: Bool,
+) {
+  var scene = Scene()
+  parent = if is_the_solvers { 50 } else { 1 }
+  put(Fake { pid: 51, parent })
+  for step in 0..4 {
+    times = billions.map(each => "{each * 1_000_000_000 + step}").join(" ")
+    Fs.files["/proc/51/stat"] = "51 (old) S {parent} 0 0 0 -1 0 9 0 0 0 {times} 20 0 1 0 0".bytes
+    scene.sample_after(1s)
+  }
+
+  // The first reading has a whole life's work, and if no sample could hold that, it's no baseline.
+  cpu_ms = if is_the_solvers { 1040 } else { 1000 }
+  expect samples_in(scene.watcher.recording)[2..] == [(3000, cpu_ms), (4000, cpu_ms)]
+}
