@@ -1,9 +1,11 @@
 // Reads one process's counters from /proc. The formats are described in proc(5).
 import io
-import ./usage { Millis }
 
 // USER_HZ is 100 on the processors that this builds for, however the kernel was configured.
 pub const tick_ms = 10
+
+// Linux keeps each processor time in 64 bits of nanoseconds.
+type Ticks = Int where 0 <= it <= 1_844_674_407_370
 
 // `has_ended` is a zombie, whose counters are final. While it `is_being_reaped`, they're on their
 // way to its parent's.
@@ -120,8 +122,8 @@ fn parse_stat(line: [u8]) -> Stat? {
 }
 
 fn effort(fields: [[u8]], faults: Int, user: Int, system: Int) -> Effort? {
-  ticks = (try field(fields, user)) + (try field(fields, system))
-  Effort { cpu_ms: try Millis.of(ticks * tick_ms), page_faults: try field(fields, faults) }
+  ticks = (try Ticks.of(try field(fields, user))) + (try Ticks.of(try field(fields, system)))
+  Effort { cpu_ms: ticks * tick_ms, page_faults: try field(fields, faults) }
 }
 
 // The field that proc(5) gives this number.
