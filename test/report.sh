@@ -19,3 +19,19 @@ for minimum in 2s 10s 12h; do
   test "$(grep -c '24:00:00.0  single-threaded work' out)" = 4
   test "$(grep -c '24:00:00.0  parallel work' out)" = 3
 done
+
+# report_quickly LEVEL: reports on four days in which memory follows a formula of the second, t.
+# It should take a second, though the minimum phase length is 115,200 samples.
+report_quickly() {
+  head -n 1 week > shape
+  awk 'BEGIN {
+    for (t = 0; t < 4 * 86400; t++) {
+      printf "{\"sample\":{\"at_ms\":%d,\"usage\":{\"cpu_ms\":990,\"queued_ms\":0,", (t + 1) * 1000
+      printf "\"read_bytes\":0,\"written_bytes\":0,\"memory_bytes\":%d000000,", 1 + ('"$1"')
+      print "\"blocked_threads\":0,\"has_hidden_traffic\":false}}}"
+    }
+  }' >> shape
+  (ulimit -t 15; "$PROGRAM" report shape --min-phase 32h > out) || { echo "too slow: $1"; exit 1; }
+}
+
+report_quickly 't'
