@@ -34,4 +34,8 @@ report_quickly() {
   (ulimit -t 15; "$PROGRAM" report shape --min-phase 32h > out) || { echo "too slow: $1"; exit 1; }
 }
 
-report_quickly 't'
+# A climb, a fall, a sawtooth, stairs, and a step up and a step down that a spike spoils.
+for level in t '400000 - t' 't % 150000' 'int(t / 10000) * 10000' \
+  't < 170000 || t == 280000 ? 0 : 9000' 't < 170000 && t != 60000 ? 9000 : 0'; do
+  report_quickly "$level"
+done
