@@ -100,18 +100,28 @@ fn find(slices: [Slice], activity: Activity, min_phase: MinPhase) -> List<Size> 
   found
 }
 
+// This works outward from the middle, so that it stops at the first pair unless the level jumps.
 fn is_step(before: [Point], after: [Point], measure: Measure) -> Bool {
-  are_well_below(before, after, measure) or are_well_below(after, before, measure)
-}
-
-// This goes through both sides together, so that it nearly always stops after a point or two.
-fn are_well_below(lower: [Point], upper: [Point], measure: Measure) -> Bool {
-  var low = 0.0, high = F64.infinity()
-  for i in 0..max(lower.size, upper.size) {
-    if lower.get(i) is some(point) { low = max(low, point.level(measure)) }
-    if upper.get(i) is some(point) { high = min(high, point.level(measure)) }
-    if high < low * step_ratio or high - low < smallest_step(measure) { return false }
+  var earlier = Band {}, later = Band {}
+  for i in 0..max(before.size, after.size) {
+    if before.get(before.size - 1 - i) is some(point) { earlier.widen_to(point.level(measure)) }
+    if after.get(i) is some(point) { later.widen_to(point.level(measure)) }
+    if not (earlier.is_well_below(later, measure) or later.is_well_below(earlier, measure)) {
+      return false
+    }
   }
 
   true
+}
+
+// The range of some points' levels.
+data Band { low: F64 = F64.infinity(), high: F64 = 0.0 }
+
+fn Band.widen_to(edit self, level: F64) {
+  @low = min(@low, level)
+  @high = max(@high, level)
+}
+
+fn Band.is_well_below(self, other: Band, measure: Measure) -> Bool {
+  other.low >= @high * step_ratio and other.low - @high >= smallest_step(measure)
 }
