@@ -302,3 +302,18 @@ test "the fractions of a tick aren't counted again when their processes are reap
 
   expect (total_ns - worked_ns).abs() < 1_000_000
 }
+
+test "a worker that vanishes isn't taken for the job that its grandparent reaps" {
+  var kernel = Kernel(), meter = Meter()
+  for parent in [0, 1, 0] { kernel.fork(parent) }
+  charge(edit kernel.processes[2], 5000)
+  charge(edit kernel.processes[3], 4500)
+  transfer(edit kernel.processes[3], Traffic { read: 9_000_000_000, written: 0 })
+  _ = meter.advance(kernel.processes, 1000)
+
+  charge(edit kernel.processes[3], 500)
+  kernel.work = 500
+  kernel.end(3, true)
+  kernel.end(2, false)
+  kernel.expect_sample(edit meter)
+}
