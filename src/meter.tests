@@ -317,3 +317,32 @@ test "a worker that vanishes isn't taken for the job that its grandparent reaps"
   kernel.end(2, false)
   kernel.expect_sample(edit meter)
 }
+
+test "workers that vanish from a running pool change nothing, whatever the others reap" (
+  members: [Member; 5],
+  pool_parent: u8,
+  workers: [u8; 3],
+  ends: [u8; 3],
+) {
+  var kernel = Kernel(), meter = Meter()
+  for at, member in members {
+    kernel.fork(Int(member.parent) % (at + 1))
+    charge(edit kernel.processes[at + 1], Int(member.work) % 4 * 10)
+    kernel.fetch(at + 1, Int(member.fetched))
+  }
+
+  pool = kernel.processes.size
+  kernel.fork(Int(pool_parent) % pool)
+  for at, work in workers {
+    kernel.fork(pool)
+    charge(edit kernel.processes[pool + 1 + at], Int(work) % 4 * 10)
+  }
+
+  _ = meter.advance(kernel.processes, 1000)
+  kernel.fetched = 0
+  for _ in workers { kernel.end(pool + 1, false) }
+
+  // The pool is the last process, and stays.
+  for who in ends { kernel.end(Int(who) % (kernel.processes.size - 1), true) }
+  kernel.expect_sample(edit meter)
+}
