@@ -133,11 +133,14 @@ fn Meter.pass_on_reaped(self, edit accounts: Map<Int, Account>) -> Bool {
     newly_reaped[pid] = account.stat.reaped.without(@processes[pid].stat.reaped) else return false
   }
 
-  // The largest go first, since a small one would fit in a large one's place.
+  // Those with only one possible reaper go first, so that no other takes their room. Then the
+  // largest do, since a small one would fit in a large one's place.
   var departed = @processes.values().filter(account => not newly_reaped.has(account.stat.pid))
-  departed.sort_by(account => -account.stat.total.cpu_ms)
+  departed.sort_by(
+    gone => (@possible_reapers(gone.stat, accounts).size > 1, -gone.stat.total.cpu_ms)
+  )
   for gone in departed {
-    reapers = @ancestors_of(gone.stat).filter(
+    reapers = @possible_reapers(gone.stat, accounts).filter(
       pid => newly_reaped.has(pid) and accounts[pid].stat.reaped != @processes[pid].stat.reaped
     )
     if not explain(edit newly_reaped, reapers, gone.stat.total) { continue }
@@ -170,8 +173,12 @@ fn explain(edit unexplained: Map<Int, Effort>, reapers: [Int], effort: Effort) -
   true
 }
 
-// The nearest comes first.
-fn Meter.ancestors_of(self, stat: Stat) -> List<Int> {
+// A process only passes to another ancestor once its parent has ended. The nearest comes first.
+fn Meter.possible_reapers(self, stat: Stat, accounts: Map<Int, Account>) -> List<Int> {
+  if accounts.get(stat.parent)?.stat is some(now) and @knows(now) and now.state != :has_ended {
+    return [now.pid]
+  }
+
   var ancestors = List<Int>(), parent = stat.parent
   while @processes.get(parent) is some(account) and not ancestors.has(parent) {
     ancestors.push(parent)
