@@ -1,7 +1,15 @@
 # Notes
 
 ## Open questions
-None.
+The first two can credit cores with what is really single-threaded work, which SPEC.md rules out.
+1. Should threads that wait for a core count as active? They do, so that real parallel work on too few cores is credited. But threads that take turns at one lock wait too. Eight Python threads, which can't run at once, were credited with 30% of the run on one core, and 64% on a busy machine. Counting only busy cores would end that, but give no credit to a parallel solver that has one core.
+2. Should a sample that mixes parallel and single-threaded work be credited in full? It is, from an average of 1.5 threads, and below that not at all. A solver that alternated 75 ms on one thread with 25 ms on four was credited with 100% of its run, and not 25%. The alternative is to credit a share of each sample, estimated from its average.
+3. Should the report warn that it may have missed short-lived workers? It doesn't, since Linux keeps no totals for them in these cases:
+   - Their parent ignores SIGCHLD, or under `attach` they're orphaned before a sample sees them. Three busy workers were reported as unexplained waiting.
+   - Threads that end between samples leave no record of their wait for a core. Four at a time on one core were reported as single-threaded, with nothing to save.
+4. Should a long fsync count as writing if the bytes were handed over in a sample of parallel work? It's unexplained waiting, and a faster disk gets no credit for it. Carrying on from any sample with heavy traffic would credit it.
+5. Should a change of level that's gradual, or has a dip near it, begin a phase? It doesn't. Memory that goes from 8 GB to 16 GB in eight samples stays one phase. Comparing typical levels would split it, at the risk of more false phases. The bounds are the same either way.
+6. Is it enough that only root sees the last sample's traffic? For anyone else, a result that's written in the run's last interval is missing from `written`. Under `run`, the tool could take it from its own totals after reaping the program.
 
 ## Rules that must always hold
 1. Phases and sampling gaps cover the whole run, and never overlap.
@@ -23,16 +31,16 @@ None.
   6. Otherwise, unexplained waiting.
 - Processor time is exact to a millisecond for threads that are there at the sample. The work of those that have ended is only known in ticks of 10 ms, so up to 40 ms of it for each process can fall in a later sample.
 - A sample that only looks parallel because of when its counters were read counts as one busy thread. That's one whose active time is no more than 20 ms over the time from the start of the reading before to the end of its own, as with a last sample of a few milliseconds. The excess isn't reported.
-- Only traffic to and from storage counts, and not pipes, sockets or reads from the cache. A thread that spins is working. Memory that processes share is counted for each.
+- Only traffic to and from storage counts, and not pipes, sockets or reads from the cache. Bytes count as written once they're handed to Linux, even if their file is deleted before they reach the disk. A thread that spins is working. Memory that processes share is counted for each.
 - A sample shows a wait for storage if it's reading or writing with fewer than 0.9 active threads, or if a thread is in uninterruptible sleep during a transfer or any traffic.
 - A brief change joins the phase around it, or the earlier of two. Activities that alternate quickly make one phase, of the one that takes most of the time.
 - A run, or a stretch between gaps, in which no activity adds up to the minimum phase length is a gap, "too brief to label". No hardware is credited with it.
-- One activity begins a new phase when a measure steps up or down by 1.5 times, and stays there for the minimum length. The step also has to be 0.75 cores or threads, 100 MB or 10 MB/s.
+- One activity begins a new phase when a measure steps up or down by 1.5 times within two samples. Every sample for the minimum length on one side has to be that far from every sample on the other. The step also has to be 0.75 cores or threads, 100 MB or 10 MB/s.
 - Samples more than three intervals apart have a gap between them. The time before `attach` is a gap, and so is the time after the last sample if the process was gone before another. What's used during a gap isn't reported.
 - The run ends when the named process does, even if it leaves descendants running.
 - Only the named process and its descendants count, and not a job that the tool inherits from its shell. But under `run`, a process that such a job starts and orphans within one interval is taken for the program's.
 - Under `run`, Ctrl-C is left to the program. SIGTERM or SIGHUP to the tool stops the watching, prints the report and leaves the program running. Under `attach`, Ctrl-C does that too.
 - If the recording can't be written partway through, sampling goes on and the report is complete. The exit code is then 1, unless the program's own isn't 0.
-- A recording holds the program's command line. The program gets every environment variable except those that begin with STET_.
+- A recording holds the program's command line. The program gets every environment variable except those that begin with STET_. It starts with the default for SIGPIPE, SIGCHLD and SIGXFSZ, even if the tool's caller ignored them. A script needs a `#!` line.
 - Linux keeps no trace of what a process did after its last sample if nobody in the run reaps it, and only shows root the traffic of one that has exited. Up to an interval of either can be missed. If such a process goes in the same interval as its parent ends or reaps another, it can be mistaken for one that was reaped, and that sample's totals are then off by the difference.
 - The report only remarks on what affects 1% of the run or more. The cores that it says weren't filled are those that the tool itself could use.

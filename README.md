@@ -55,13 +55,15 @@ Nothing finer than a sample is seen. Each sample gets one activity, so a change 
 
 Work that alternates within one sample is judged by that sample's average, so single-threaded moments inside a parallel sample can't be told apart. A shorter `--interval` shows more of them.
 
+Record on a quiet machine if you can. When cores are scarce, threads that only take turns at a lock wait for one too, and can pass for parallel work. The sign is a phase with `threads` near 1.5 and `cores` at 1 or less. NOTES.md lists this and the other cases that can mislead.
+
 ## What's proved
-The proofs start from a run's samples, and hold whatever is in them. They're about calls that return, so they don't rule out a crash.
+The proofs start from a run's samples, and hold whatever is in them. They don't show that a sample is true to what the program did. They're about calls that return, so they don't rule out a crash.
 
 **Labels and phases**
 - Each sample has the activity that NOTES.md gives for its counters, its length and the sample before it.
 - Phases and gaps cover the run from its start to its last sample, without overlap. Each sample is in exactly one.
-- Every phase holds at least the minimum phase length of its own activity, so a shorter burst can't be padded into a phase. No phase includes unsampled time.
+- Every phase holds at least the minimum phase length of its own activity, so one shorter burst can't be padded into a phase. Several that are close together can add up to one. No phase includes unsampled time.
 - Sampled time is too brief to label only as a whole stretch between gaps in sampling, or the run's ends, in which no activity adds up to the minimum.
 - The minimum is ten of the recording's intervals, or else `--min-phase` rounded up to a millisecond.
 
@@ -82,7 +84,8 @@ The proofs start from a run's samples, and hold whatever is in them. They're abo
 - The tool makes no call to send a signal, and only opens for writing, or removes, a file that it has just created.
 
 ## What's only tested
-- Reading /proc, noticing gaps in sampling, and counting each child's work once, which is compared with a model of Linux's accounts.
+- Reading /proc, telling the program's processes from others, and noticing gaps in sampling.
+- That work is counted once, and in the right sample, which is compared with a model of Linux's accounts.
 - That a recording reads back, even if it was cut short by a kill, a disk fault or a power cut.
 - That the program keeps its streams and its exit code, and outlives the tool's being killed or its disk filling.
 - Where the boundaries fall, that a steady activity of the minimum length always gets a phase, and that a brief change of level within one activity never does.
