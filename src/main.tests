@@ -172,8 +172,8 @@ data Spell {
   is_sampled: Chance,
   busy: Choice,
   queued: Choice,
-  read: Choice,
-  written: Choice,
+  read: Rate,
+  written: Rate,
   memory: Choice,
   is_blocked: Bool,
   is_hidden: Bool,
@@ -182,11 +182,12 @@ data Spell {
 type Count = Int where 1 <= it <= 14
 type Chance = Int where 0 <= it < 6
 type Choice = Int where 0 <= it < 8
+type Rate = Int where 0 <= it < 10
 type Spells = List<Spell> where 1 <= it.size <= 8
 
 const busy_tenths = [0, 1, 4, 5, 9, 14, 15, 70]
 const queued_tenths = [0, 0, 0, 0, 0, 1, 5, 20]
-const kilobytes_per_second = [0, 0, 0, 1, 100, 19_999, 20_000, 400_000]
+const kilobytes_per_second = [0, 0, 0, 1, 100, 999, 1000, 19_999, 20_000, 400_000]
 
 fn Spell.usage(self, ms: Int, at: Int) -> Usage? {
   if @is_sampled == 5 { return none }

@@ -45,10 +45,34 @@ fn waits_for_storage(sample: Judged) -> Bool {
   used.blocked_threads > 0 and (is_transfer(sample.label) or has_traffic(used))
 }
 
+fn megabytes_per_second(bytes: Int, ms: Int) -> F64 { F64(bytes) / F64(1000 * ms) }
+
+// The positions of the samples in flushes, found by walking on from each heavy write.
+fn flushes(samples: [Sample]) -> Set<Int> {
+  var found = Set<Int>()
+  for from, writer in samples {
+    wrote = writer.used else continue
+    rate = megabytes_per_second(wrote.written_bytes, writer.end - writer.start)
+    if rate < 20.0 or wrote.written_bytes <= wrote.read_bytes { continue }
+
+    for at in from + 1..samples.size {
+      used = samples[at].used else break
+      ms = samples[at].end - samples[at].start
+      if used.blocked_threads == 0 or threads(used, ms) >= 0.5 { break }
+      if megabytes_per_second(used.read_bytes, ms) >= 1.0 { break }
+      found.add(at)
+    }
+  }
+
+  found
+}
+
 fn judge(samples: [Sample]) -> List<Judged> {
+  in_flushes = flushes(samples)
   var judged = List<Judged>()
-  for Sample { start, end, used } in samples {
-    label = used.map(each => label_of(each, end - start, judged.last()?.label))
+  for at, Sample { start, end, used } in samples {
+    var label = used.map(each => label_of(each, end - start, judged.last()?.label))
+    if in_flushes.has(at) { label = "writing" }
     judged.push(Judged { start, ms: end - start, label, used })
   }
 

@@ -77,10 +77,26 @@ pub proof fn time_fits_in_span(slices: [Slice], activity: Activity) {
   if slices.size > 1 { time_fits_in_span(slices[..slices.size - 1], activity) }
 }
 
+pub spec fn can_lead_to_flush(slice: Slice) -> Bool {
+  slice.seen is some(seen) and usage.writes_enough_to_flush(seen.usage, slice.end - slice.start)
+}
+
+pub spec fn can_be_in_flush(slice: Slice) -> Bool {
+  slice.seen is some(seen) and usage.looks_like_flush(seen.usage, slice.end - slice.start)
+}
+
+// A flush follows a heavy write, and goes on until a gap or a sample that doesn't look like one.
+pub spec fn is_in_flush(slices: [Slice], at: Int) -> Bool {
+  0 < at < slices.size
+    and can_be_in_flush(slices[at])
+    and (can_lead_to_flush(slices[at - 1]) or is_in_flush(slices, at - 1))
+}
+
 // A transfer only carries on from the slice just before, so never across a gap.
 spec fn has_activity_due(slices: [Slice], at: Int) -> Bool {
   slice = slices.get(at) else return false
   seen = slice.seen else return true
+  if is_in_flush(slices, at) { return seen.activity == :writing }
   seen.activity
     == activity_due(seen.usage, slice.end - slice.start, slices.get(at - 1)?.seen?.activity)
 }

@@ -136,6 +136,17 @@ pub spec fn activity_due(used: Usage, ms: Int, previous: Activity?) -> Activity 
   :waiting
 }
 
+// The two halves of the rule for a flush in NOTES.md, again with numbers of their own.
+pub spec fn writes_enough_to_flush(used: Usage, ms: Int) -> Bool {
+  used.written_bytes * 1000 >= 20_000_000 * ms and used.written_bytes > used.read_bytes
+}
+
+pub spec fn looks_like_flush(used: Usage, ms: Int) -> Bool {
+  used.blocked_threads > 0
+    and 2 * (used.cpu_ms + used.queued_ms) < ms
+    and used.read_bytes * 1000 < 1_000_000 * ms
+}
+
 // Whether there's any sign that storage held the program up. A thread that parses its input flat
 // out is reading, but the disk is keeping up with it.
 pub fn Usage.waited_for_storage(self, length: Millis, activity: Activity) -> Bool {
