@@ -7,9 +7,8 @@ The first two can credit cores with what is really single-threaded work, which S
 3. Should the report warn that it may have missed short-lived workers? It doesn't, since Linux keeps no totals for them in these cases:
    - Their parent ignores SIGCHLD, or under `attach` they're orphaned before a sample sees them. Three busy workers were reported as unexplained waiting.
    - Threads that end between samples leave no record of their wait for a core. Four at a time on one core were reported as single-threaded, with nothing to save.
-4. Should a long fsync count as writing if the bytes were handed over in a sample of parallel work? It's unexplained waiting, and a faster disk gets no credit for it. Carrying on from any sample with heavy traffic would credit it.
-5. Should a change of level that's gradual, or has a dip near it, begin a phase? It doesn't. Memory that goes from 8 GB to 16 GB in eight samples stays one phase. Comparing typical levels would split it, at the risk of more false phases. The bounds are the same either way.
-6. Is it enough that only root sees the last sample's traffic? For anyone else, a result that's written in the run's last interval is missing from `written`. Under `run`, the tool could take it from its own totals after reaping the program.
+4. Should a change of level that's gradual, or has a dip near it, begin a phase? It doesn't. Memory that goes from 8 GB to 16 GB in eight samples stays one phase. Comparing typical levels would split it, at the risk of more false phases. The bounds are the same either way.
+5. Is it enough that only root sees the last sample's traffic? For anyone else, a result that's written in the run's last interval is missing from `written`. Under `run`, the tool could take it from its own totals after reaping the program.
 
 ## Rules that must always hold
 1. Phases and sampling gaps cover the whole run, and never overlap.
@@ -20,14 +19,17 @@ The first two can credit cores with what is really single-threaded work, which S
 6. Watching never costs me the run: the solver goes on whatever happens to this tool.
 7. An earlier recording is never overwritten, and one that was cut short can still be read.
 8. With no limit on cores, the bound is exactly the time of the parallel samples in phases. So the minimum phase length never changes it, while no time is too brief to label.
+9. Every sample of a flush is writing, and counts toward the bound for a faster disk when it's in a phase.
+10. A flush never reaches across a gap, and never takes in a sample of single-threaded or parallel work.
 
 ## Other rules
-- A sample's activity is the first of these that fits. Reading or writing goes by the larger traffic.
+- A flush can follow any sample that writes 20 MB/s or more, and more than it reads, whatever that sample's activity. It goes on through each next sample that has a thread in uninterruptible sleep, fewer than 0.5 active threads, and reads of less than 1 MB/s. The first other sample ends it, and so does a gap in sampling.
+- Outside a flush, a sample's activity is the first of these that fits. Reading or writing goes by the larger traffic.
   1. 1.5 active threads or more: parallel work.
   2. 20 MB/s of traffic or more: reading or writing.
   3. 0.5 active threads or more: single-threaded work.
   4. 100 kB/s or more, or any traffic with a thread in uninterruptible sleep: reading or writing.
-  5. A thread in uninterruptible sleep straight after reading or writing, as in a long fsync: more of the same.
+  5. A thread in uninterruptible sleep straight after reading or writing: more of the same.
   6. Otherwise, unexplained waiting.
 - Processor time is exact to a millisecond for threads that are there at the sample. The work of those that have ended is only known in ticks of 10 ms, so up to 40 ms of it for each process can fall in a later sample.
 - A sample that only looks parallel because of when its counters were read counts as one busy thread. That's one whose active time is no more than 20 ms over the time from the start of the reading before to the end of its own, as with a last sample of a few milliseconds. The excess isn't reported.

@@ -51,6 +51,8 @@ A faster disk could save the most, if the transfers wait for nothing else.
 
 The bounds assume perfect scaling, so expect to save less. More cores get credit for every sample of parallel work in any phase, whatever the phase's label. If bursts inside other phases make up 1% of the run or more, the report gives their time. A faster disk gets credit for samples, in any phase, that show a wait for storage. A sample can count for both, so don't add the two. Neither gets credit for a gap, including a stretch that's too brief to label.
 
+A wait for a flush, such as a long fsync after heavy writing, is writing, and a faster disk gets credit for it. The counters don't say what a thread is waiting for, so slow reading (under 1 MB/s) straight after heavy writing can pass for a flush.
+
 Nothing finer than a sample is seen. Each sample gets one activity, so a change can be measured up to an interval too long or too short at each end. Keep `--min-phase` at several intervals.
 
 Work that alternates within one sample is judged by that sample's average, so single-threaded moments inside a parallel sample can't be told apart. A shorter `--interval` shows more of them.
@@ -61,7 +63,7 @@ Record on a quiet machine if you can. When cores are scarce, threads that only t
 The proofs start from a run's samples, and hold whatever is in them. They don't show that a sample is true to what the program did. They're about calls that return, so they don't rule out a crash.
 
 **Labels and phases**
-- Each sample has the activity that NOTES.md gives for its counters, its length and the sample before it.
+- Each sample has the activity that NOTES.md gives for its counters, its length and the samples before it.
 - Phases and gaps cover the run from its start to its last sample, without overlap. Each sample is in exactly one.
 - Every phase holds at least the minimum phase length of its own activity, so one shorter burst can't be padded into a phase. Several that are close together can add up to one. No phase includes unsampled time.
 - Sampled time is too brief to label only as a whole stretch between gaps in sampling, or the run's ends, in which no activity adds up to the minimum.

@@ -9,10 +9,8 @@ pub type Slice {
   pub readonly end: Millis,
   pub readonly seen: Observation?,
 } where start < end
-  // Wherever a slice goes, its activity is one that its own usage and length give.
-  claim if @seen is some(seen) {
-    seen.activity == activity_due(seen.usage, @end - @start, seen.activity)
-  }
+  // Wherever a slice goes, its activity is one that its own usage and length allow.
+  claim if @seen is some(seen) { usage.is_possible(seen.activity, seen.usage, @end - @start) }
 
 pub fn Slice.length(self) -> Millis { @end - @start }
 
@@ -101,12 +99,15 @@ spec fn has_activity_due(slices: [Slice], at: Int) -> Bool {
     == activity_due(seen.usage, slice.end - slice.start, slices.get(at - 1)?.seen?.activity)
 }
 
-pub type Run { pub readonly slices: List<Slice> }
+pub type Run { pub readonly slices: List<Slice>, can_flush_follow: Bool }
   claim are_adjacent(@slices)
   claim every at in 0..@slices.size { has_activity_due(@slices, at) }
   claim if @slices.size > 0 { @slices[0].start == 0 }
+  claim @can_flush_follow
+    == (@slices.last() is some(last)
+      and (can_lead_to_flush(last) or is_in_flush(@slices, @slices.size - 1)))
 
-pub fn Run.new() -> Run { Run { slices: [] } }
+pub fn Run.new() -> Run { Run { slices: [], can_flush_follow: false } }
 
 pub fn Run.length(self) -> Millis {
   claim result == if @slices.size == 0 { 0 } else { @slices[@slices.size - 1].end }
@@ -122,8 +123,14 @@ pub fn Run.extend_to(edit self, end: Millis, used: Usage?) {
   claim @slices[@slices.size - 1].seen?.usage == used
 
   start = @length()
+  length = end - start
   previous = @slices.last()?.seen?.activity
-  seen =
-    used.map(each => Observation { usage: each, activity: each.activity(end - start, previous) })
+  is_flush = @can_flush_follow and used?.continues_flush(length) == true
+  seen = used.map(each => Observation {
+    usage: each,
+    activity: if is_flush { :writing } else { each.activity(length, previous) },
+  })
+
   @slices.push(Slice { start, end, seen })
+  @can_flush_follow = is_flush or used?.is_heavy_write(length) == true
 }

@@ -38,6 +38,7 @@ pub table Activity | label: Str             | letter: Str {
 // Storage traffic in bytes per millisecond, which is also kB/s.
 const light_traffic = 100
 const heavy_traffic = 20_000
+const flush_read_limit = 1000  // A file system reads a little of its own while it flushes.
 
 // A thread that's waiting for a processor counts as active, so that eight threads on one core are
 // still parallel work.
@@ -86,7 +87,7 @@ pub fn Usage.without_false_parallelism(self, length: Millis, longest_ms: Int) ->
   Usage { ..self, cpu_ms, queued_ms: length - cpu_ms }
 }
 
-// `previous` is the activity just before, if that was sampled.
+// The activity of a sample outside a flush. `previous` is the one just before, if that was sampled.
 pub fn Usage.activity(self, length: Millis, previous: Activity?) -> Activity {
   claim result == activity_due(self, length, previous)
 
@@ -136,6 +137,22 @@ pub spec fn activity_due(used: Usage, ms: Int, previous: Activity?) -> Activity 
   :waiting
 }
 
+// Whether a flush can follow this sample, whatever its activity.
+pub fn Usage.is_heavy_write(self, length: Millis) -> Bool {
+  claim result == writes_enough_to_flush(self, length)
+
+  @written_bytes >= heavy_traffic * length and @written_bytes > @read_bytes
+}
+
+// Whether a flush goes on through this sample.
+pub fn Usage.continues_flush(self, length: Millis) -> Bool {
+  claim result == looks_like_flush(self, length)
+
+  @blocked_threads > 0
+    and not @has_active_tenths(5, length)
+    and @read_bytes < flush_read_limit * length
+}
+
 // The two halves of the rule for a flush in NOTES.md, again with numbers of their own.
 pub spec fn writes_enough_to_flush(used: Usage, ms: Int) -> Bool {
   used.written_bytes * 1000 >= 20_000_000 * ms and used.written_bytes > used.read_bytes
@@ -147,10 +164,16 @@ pub spec fn looks_like_flush(used: Usage, ms: Int) -> Bool {
     and used.read_bytes * 1000 < 1_000_000 * ms
 }
 
+// Whether a sample can have this activity, after some run of samples before it.
+pub spec fn is_possible(activity: Activity, used: Usage, ms: Int) -> Bool {
+  activity == activity_due(used, ms, activity)
+    or (activity == :writing and looks_like_flush(used, ms))
+}
+
 // Whether there's any sign that storage held the program up. A thread that parses its input flat
 // out is reading, but the disk is keeping up with it.
 pub fn Usage.waited_for_storage(self, length: Millis, activity: Activity) -> Bool {
-  proved require activity == activity_due(self, length, activity)
+  proved require is_possible(activity, self, length)
   claim result == shows_storage_wait(self, length, activity)
 
   match activity {
