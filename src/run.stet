@@ -134,3 +134,23 @@ pub fn Run.extend_to(edit self, end: Millis, used: Usage?) {
   @slices.push(Slice { start, end, seen })
   @can_flush_follow = is_flush or used?.is_heavy_write(length) == true
 }
+
+// Whatever the rule for a flush, it can't hide work, and it can't claim a wait that it didn't see
+// begin: every sample that it relabels is idle, and leads back to a heavy write with no gap
+// between.
+pub proof fn flush_stays_in_bounds(whole: Run, at: Size) {
+  spec slices = whole.slices
+
+  require at < slices.size and is_in_flush(slices, at)
+
+  claim slices[at].seen is some(seen) and every previous: Activity? {
+    activity_due(seen.usage, slices[at].end - slices[at].start, previous) is not :single_threaded
+      | :parallel
+  }
+
+  claim any from in 0..at {
+    can_lead_to_flush(slices[from]) and every slice in slices[from..at] { slice.seen is not none }
+  }
+
+  if not can_lead_to_flush(slices[at - 1]) { flush_stays_in_bounds(whole, at - 1) }
+}

@@ -129,6 +129,18 @@ pub proof fn unbroken_run_gets_full_credit(
   bound_ignores_phases(whole, min_phase, upgrade, factor)
 }
 
+// However long a flush goes on after a heavy write, it's writing, and in a phase the bound for a
+// faster disk counts it.
+pub proof fn flush_gets_credit(whole: Run, from: Size, to: Size) {
+  require from < to < whole.slices.size and run.can_lead_to_flush(whole.slices[from])
+  require every at in from + 1..=to { run.can_be_in_flush(whole.slices[at]) }
+
+  claim run.is_in_flush(whole.slices, to)
+  claim whole.slices[to].seen?.activity == :writing and could_help(:disk, whole.slices[to])
+
+  if from + 1 < to { flush_gets_credit(whole, from, to - 1) }
+}
+
 proof fn credits_add_up(chapters: [Chapter], upgrade: Upgrade) {
   require every chapter in chapters {
     chapter.kind is :phase(_) or every slice in chapter.slices { slice.seen is none }
