@@ -1,15 +1,5 @@
 # Notes
 
-## Open questions
-The first two can credit cores with what is really single-threaded work, which SPEC.md rules out.
-1. Should threads that wait for a core count as active? They do, so that real parallel work on too few cores is credited. But threads that take turns at one lock wait too. Eight Python threads, which can't run at once, were credited with 30% of the run on one core, and 64% on a busy machine. Counting only busy cores would end that, but give no credit to a parallel solver that has one core.
-2. Should a sample that mixes parallel and single-threaded work be credited in full? It is, from an average of 1.5 threads, and below that not at all. A solver that alternated 75 ms on one thread with 25 ms on four was credited with 100% of its run, and not 25%. The alternative is to credit a share of each sample, estimated from its average.
-3. Should the report warn that it may have missed short-lived workers? It doesn't, since Linux keeps no totals for them in these cases:
-   - Their parent ignores SIGCHLD, or under `attach` they're orphaned before a sample sees them. Three busy workers were reported as unexplained waiting.
-   - Threads that end between samples leave no record of their wait for a core. Four at a time on one core were reported as single-threaded, with nothing to save.
-4. Should a change of level that's gradual, or has a dip near it, begin a phase? It doesn't. Memory that goes from 8 GB to 16 GB in eight samples stays one phase. Comparing typical levels would split it, at the risk of more false phases. The bounds are the same either way.
-5. Is it enough that only root sees the last sample's traffic? For anyone else, a result that's written in the run's last interval is missing from `written`. Under `run`, the tool could take it from its own totals after reaping the program.
-
 ## Rules that must always hold
 1. Phases and sampling gaps cover the whole run, and never overlap.
 2. A change shorter than the minimum phase length never becomes its own phase.
@@ -46,3 +36,11 @@ The first two can credit cores with what is really single-threaded work, which S
 - A recording holds the program's command line. The program gets every environment variable except those that begin with STET_. It starts with the default for SIGPIPE, SIGCHLD and SIGXFSZ, even if the tool's caller ignored them. A script needs a `#!` line.
 - Linux keeps no trace of what a process did after its last sample if nobody in the run reaps it, and only shows root the traffic of one that has exited. Up to an interval of either can be missed. If such a process goes in the same interval as its parent ends or reaps another, it can be mistaken for one that was reaped, and that sample's totals are then off by the difference.
 - The report only remarks on what affects 1% of the run or more. The cores that it says weren't filled are those that the tool itself could use.
+- A remark gives the time of the parallel samples, in phases of any label, that had fewer than 1.5 busy cores. It comes after the one on bursts, and before the one on time that wasn't sampled.
+
+## Known limits
+- Threads that wait for a core count as active, so that real parallel work on too few cores is credited. Threads that take turns at a lock wait too, and the counters can't tell the two apart.
+- A sample is judged by its average. One that mixes parallel and single-threaded work is credited in full from 1.5 threads, and below that not at all.
+- There's no warning that short-lived workers may have been missed. Linux keeps no totals for them if their parent ignores SIGCHLD, or if under `attach` they're orphaned before a sample sees them. Threads that end between samples leave no record of their wait for a core.
+- A change of level that's gradual, or has a dip near it, begins no phase. The bounds are the same either way.
+- Only root sees the last sample's traffic.
