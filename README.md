@@ -57,7 +57,7 @@ Nothing finer than a sample is seen. Each sample gets one activity, so a change 
 
 Work that alternates within one sample is judged by that sample's average, so single-threaded moments inside a parallel sample can't be told apart. A shorter `--interval` shows more of them.
 
-Record on a quiet machine if you can. When cores are scarce, threads that only take turns at a lock wait for one too, and can pass for parallel work. The sign is a phase with `threads` near 1.5 and `cores` at 1 or less. NOTES.md lists this and the other cases that can mislead.
+Record on a quiet machine if you can. When cores are scarce, threads that only take turns at a lock wait for one too, and can pass for parallel work. The counters can't tell them from a parallel solver on one core, so they're still credited. If parallel work on fewer than 1.5 busy cores makes up 1% of the run or more, the report gives its time, and says that it "may only be threads that take turns". Then record again with cores to spare, where only real parallel work keeps more of them busy.
 
 ## What's proved
 The proofs start from a run's samples, and hold whatever is in them. They don't show that a sample is true to what the program did. They're about calls that return, so they don't rule out a crash.

@@ -80,6 +80,7 @@ pub fn caveats(saved: Recording, chapters: [Chapter]) -> List<Text> {
   cores = saved.header.cores
   underused = time_in(chapters, chapter => leaves_cores_idle(chapter, cores))
   bursts = chapters.sum(chapter => burst_time(chapter))
+  in_doubt = chapters.sum(chapter => doubtful_time(chapter))
   unsampled = time_in(chapters, chapter => chapter.kind == :unsampled)
   brief = time_in(chapters, chapter => chapter.kind == :too_brief)
   hidden = slices.sum(slice => if has_hidden_traffic(slice) { slice.length() } else { 0 })
@@ -87,6 +88,10 @@ pub fn caveats(saved: Recording, chapters: [Chapter]) -> List<Text> {
   remarks: List<(Int, Text)> = [
     (underused, "of parallel work didn't fill {cores} cores. Try more threads first."),
     (bursts, "of parallel work came in bursts inside other phases, and is credited."),
+    (
+      in_doubt,
+      "of parallel work ran on fewer than 1.5 cores, and may only be threads that take turns.",
+    ),
     (unsampled, "wasn't sampled, and the bounds leave it out."),
     (brief, "was too brief to label. Try a shorter --min-phase."),
     (hidden, "had storage traffic that Linux wouldn't show, so the disk may matter more."),
@@ -111,6 +116,20 @@ fn leaves_cores_idle(chapter: Chapter, cores: Int) -> Bool {
 fn burst_time(chapter: Chapter) -> Int {
   :phase(activity) = chapter.kind else return 0
   if activity == :parallel { 0 } else { run.time_on(chapter.slices, :parallel) }
+}
+
+// Parallel work, in a phase of any label, that only counts as such by its threads' wait for a core.
+fn doubtful_time(chapter: Chapter) -> Int {
+  // It's part of the credit for more cores, so never a gap or a sample of another activity.
+  claim 0 <= result <= savings.full_credit([chapter], :cores)
+
+  if chapter.kind is not :phase(_) { return 0 }
+  chapter.slices.sum(slice => if may_be_taking_turns(slice) { slice.length() } else { 0 })
+}
+
+fn may_be_taking_turns(slice: run.Slice) -> Bool {
+  seen = slice.seen else return false
+  seen.activity == :parallel and 2 * seen.usage.cpu_ms < 3 * slice.length()
 }
 
 fn has_hidden_traffic(slice: run.Slice) -> Bool {

@@ -463,3 +463,125 @@ test "a gap ends a flush, and so does a sample with no blocked thread" with scen
       """
   })
 }
+
+const one_thread = Usage { ..asleep, cpu_ms: 1000 }
+const taking_turns = Usage { ..one_thread, queued_ms: 600 }
+
+test "parallel work on fewer than 1.5 cores is credited, with a remark" with scenarios {
+  with_tool(() => {
+    printed = report_of([
+      (20, taking_turns),
+      (10, one_thread),
+      (10, Usage { ..asleep, cpu_ms: 1500 }),
+      (10, one_thread),
+      (10, Usage { ..asleep, cpu_ms: 1499, queued_ms: 1 }),
+    ])
+    expect printed == """
+      solver
+      Started 2027-01-01T00:00:00Z, and exited with code 0 after 0:01:00.0.
+      Sampled every 1s. The minimum phase length is 10s.
+
+      phase   |PPPPPPPPPPPPPPPPPPPPSSSSSSSSSSPPPPPPPPPPSSSSSSSSSSPPPPPPPPPP| 0:01:00.0
+      cores   |▅▅▅▅▅▅▅▅▅▅▅▅▅▅▅▅▅▅▅▅▅▅▅▅▅▅▅▅▅▅██████████▅▅▅▅▅▅▅▅▅▅██████████| 1.5
+      threads |████████████████████▅▅▅▅▅▅▅▅▅▅██████████▅▅▅▅▅▅▅▅▅▅██████████| 1.6
+      memory  |████████████████████████████████████████████████████████████| 500.0 MB
+      read    |                                                            | 0 B/s
+      written |                                                            | 0 B/s
+      R reading, S single-threaded work, P parallel work, W writing, . unexplained waiting, ? gap
+
+           from     length  phase                 cores  threads    memory  read  written
+      0:00:00.0  0:00:20.0  parallel work           1.0      1.6  500.0 MB   0 B      0 B
+      0:00:20.0  0:00:10.0  single-threaded work    1.0      1.0  500.0 MB   0 B      0 B
+      0:00:30.0  0:00:10.0  parallel work           1.5      1.5  500.0 MB   0 B      0 B
+      0:00:40.0  0:00:10.0  single-threaded work    1.0      1.0  500.0 MB   0 B      0 B
+      0:00:50.0  0:00:10.0  parallel work           1.5      1.5  500.0 MB   0 B      0 B
+
+      Most that could be saved  2x                 4x                 no limit
+      by more cores             0:00:20.0 (33.3%)  0:00:30.0 (50.0%)  0:00:40.0 (66.7%)
+      by a faster disk          0:00:00.0 (0.0%)   0:00:00.0 (0.0%)   0:00:00.0 (0.0%)
+
+      More cores could save the most, if the parallel work scales perfectly.
+      0:00:30.0 (50.0%) of parallel work ran on fewer than 1.5 cores, and may only be threads that take turns.
+
+      """
+  })
+}
+
+test "the remark on taking turns counts bursts, but not gaps" with scenarios {
+  with_tool(() => {
+    printed = report_of([
+      (15, one_thread),
+      (3, taking_turns),
+      (15, one_thread),
+      (3, four_threads),
+      (9, one_thread),
+      (10, none),
+      (5, taking_turns),
+    ])
+    expect printed == """
+      solver
+      Started 2027-01-01T00:00:00Z, and exited with code 0 after 0:01:00.0.
+      Sampled every 1s. The minimum phase length is 10s.
+
+      phase   |SSSSSSSSSSSSSSSSSSSSSSSSSSSSSSSSSSSSSSSSSSSSS???????????????| 0:01:00.0
+      cores   |▄▄▄▄▄▄▄▄▄▄▄▄▄▄▄▄▄▄▄▄▄▄▄▄▄▄▄▄▄▄▄▄▄███▄▄▄▄▄▄▄▄▄??????????▄▄▄▄▄| 2.0
+      threads |▂▂▂▂▂▂▂▂▂▂▂▂▂▂▂▃▃▃▂▂▂▂▂▂▂▂▂▂▂▂▂▂▂███▂▂▂▂▂▂▂▂▂??????????▃▃▃▃▃| 4.0
+      memory  |█████████████████████████████████████████████??????????█████| 500.0 MB
+      read    |                                             ??????????     | 0 B/s
+      written |                                             ??????????     | 0 B/s
+      R reading, S single-threaded work, P parallel work, W writing, . unexplained waiting, ? gap
+
+           from     length  phase                    cores  threads    memory  read  written
+      0:00:00.0  0:00:45.0  single-threaded work       1.1      1.2  500.0 MB   0 B      0 B
+      0:00:45.0  0:00:10.0  gap: not sampled
+      0:00:55.0  0:00:05.0  gap: too brief to label    1.0      1.6  500.0 MB   0 B      0 B
+
+      Most that could be saved  2x                4x                no limit
+      by more cores             0:00:03.0 (5.0%)  0:00:04.5 (7.5%)  0:00:06.0 (10.0%)
+      by a faster disk          0:00:00.0 (0.0%)  0:00:00.0 (0.0%)  0:00:00.0 (0.0%)
+
+      More cores could save the most, if the parallel work scales perfectly.
+      0:00:06.0 (10.0%) of parallel work came in bursts inside other phases, and is credited.
+      0:00:03.0 (5.0%) of parallel work ran on fewer than 1.5 cores, and may only be threads that take turns.
+      0:00:10.0 (16.7%) wasn't sampled, and the bounds leave it out.
+      0:00:05.0 (8.3%) was too brief to label. Try a shorter --min-phase.
+
+      """
+  })
+}
+
+test "taking turns for under 1% of the run gets no remark" with scenarios {
+  with_tool(() => {
+    printed = report_of([(60, one_thread), (1, taking_turns), (59, one_thread)])
+    expect printed == """
+      solver
+      Started 2027-01-01T00:00:00Z, and exited with code 0 after 0:02:00.0.
+      Sampled every 1s. The minimum phase length is 10s.
+
+      phase   |SSSSSSSSSSSSSSSSSSSSSSSSSSSSSSSSSSSSSSSSSSSSSSSSSSSSSSSSSSSS| 0:02:00.0
+      cores   |████████████████████████████████████████████████████████████| 1.0
+      threads |▆▆▆▆▆▆▆▆▆▆▆▆▆▆▆▆▆▆▆▆▆▆▆▆▆▆▆▆▆▆█▆▆▆▆▆▆▆▆▆▆▆▆▆▆▆▆▆▆▆▆▆▆▆▆▆▆▆▆▆| 1.3
+      memory  |████████████████████████████████████████████████████████████| 500.0 MB
+      read    |                                                            | 0 B/s
+      written |                                                            | 0 B/s
+      R reading, S single-threaded work, P parallel work, W writing, . unexplained waiting, ? gap
+
+           from     length  phase                 cores  threads    memory  read  written
+      0:00:00.0  0:02:00.0  single-threaded work    1.0      1.0  500.0 MB   0 B      0 B
+
+      Most that could be saved  2x                4x                no limit
+      by more cores             0:00:00.5 (0.4%)  0:00:00.8 (0.6%)  0:00:01.0 (0.8%)
+      by a faster disk          0:00:00.0 (0.0%)  0:00:00.0 (0.0%)  0:00:00.0 (0.0%)
+
+      In these phases, neither more cores nor a faster disk could save 1% of the run.
+
+      """
+  })
+}
+
+test "taking turns for exactly 1% of the run gets a remark" with scenarios {
+  with_tool(() => {
+    expect report_of([(99, one_thread), (1, taking_turns)])
+      .contains("0:00:01.0 (1.0%) of parallel work ran on fewer than 1.5 cores")
+  })
+}

@@ -39,6 +39,8 @@ fn has_traffic(used: Usage) -> Bool { used.read_bytes + used.written_bytes > 0 }
 
 fn is_parallel(sample: Judged) -> Bool { sample.label == "parallel work" }
 
+fn busy_cores(sample: Judged) -> F64 { F64(sample.used?.cpu_ms else 0) / F64(sample.ms) }
+
 fn waits_for_storage(sample: Judged) -> Bool {
   used = sample.used else return false
   if is_transfer(sample.label) and threads(used, sample.ms) < 0.9 { return true }
@@ -205,9 +207,13 @@ fn bounds_row(title: Str, ms: Int, percents: [Int], length: Int) -> List<Text> {
 }
 
 fn expect_remarks(printed: [Str], rows: [Row], cores: Int) {
-  var underused = 0, bursts = 0, unsampled = 0, brief = 0, hidden = 0
+  var underused = 0, bursts = 0, turns = 0, unsampled = 0, brief = 0, hidden = 0
   for row in rows {
     hidden += time_where(row.samples, sample => sample.used?.has_hidden_traffic == true)
+    if labels.has(row.label) {
+      turns += time_where(row.samples, sample => is_parallel(sample) and busy_cores(sample) < 1.5)
+    }
+
     if row.label == "gap: not sampled" {
       unsampled += row.ms()
     } else if row.label == "gap: too brief to label" {
@@ -223,6 +229,7 @@ fn expect_remarks(printed: [Str], rows: [Row], cores: Int) {
   due: List<(Int, Text)> = [
     (underused, "of parallel work didn't fill {cores} cores"),
     (bursts, "of parallel work came in bursts"),
+    (turns, "of parallel work ran on fewer than 1.5 cores"),
     (unsampled, "wasn't sampled"),
     (brief, "was too brief"),
     (hidden, "had storage traffic"),
