@@ -55,15 +55,22 @@ A wait for a flush, such as a long fsync after heavy writing, is writing, and a 
 
 Nothing finer than a sample is seen. Each sample gets one activity, so a change can be measured up to an interval too long or too short at each end. Keep `--min-phase` at several intervals.
 
-Work that alternates within one sample is judged by that sample's average, so single-threaded moments inside a parallel sample can't be told apart. A shorter `--interval` shows more of them.
+Work that alternates within one sample is judged by that sample's average, which can credit cores with too little as well as too much. A sample that averages 1.5 threads is credited in full, with its single-threaded moments, and one that averages less isn't credited at all, despite its parallel ones. A shorter `--interval` tells more of them apart.
 
 Record on a quiet machine if you can. When cores are scarce, threads that only take turns at a lock wait for one too, and can pass for parallel work. The counters can't tell them from a parallel solver on one core, so they're still credited. If parallel work on fewer than 1.5 busy cores makes up 1% of the run or more, the report gives its time, and says that it "may only be threads that take turns". Then record again with cores to spare, where only real parallel work keeps more of them busy.
+
+Short-lived workers can be missed, and the report gives no warning. Linux keeps no totals for those whose parent ignores SIGCHLD, or that are orphaned under `attach` before a sample sees them, so their work can look like unexplained waiting. Threads that end between samples leave no record of their wait for a core, so on too few cores they can look single-threaded.
+
+Only root sees the last sample's traffic. For anyone else, a result that's written in the run's last interval is missing from `written`.
+
+NOTES.md lists the known limits.
 
 ## What's proved
 The proofs start from a run's samples, and hold whatever is in them. They don't show that a sample is true to what the program did. They're about calls that return, so they don't rule out a crash.
 
 **Labels and phases**
 - Each sample has the activity that NOTES.md gives for its counters, its length and the samples before it.
+- Every sample of a flush is writing. A flush never reaches across a gap, and never takes in a sample of single-threaded or parallel work.
 - Phases and gaps cover the run from its start to its last sample, without overlap. Each sample is in exactly one.
 - Every phase holds at least the minimum phase length of its own activity, so one shorter burst can't be padded into a phase. Several that are close together can add up to one. No phase includes unsampled time.
 - Sampled time is too brief to label only as a whole stretch between gaps in sampling, or the run's ends, in which no activity adds up to the minimum.
@@ -71,7 +78,7 @@ The proofs start from a run's samples, and hold whatever is in them. They don't 
 
 **Bounds**
 - With no limit, the bound for more cores is exactly the time of the samples in phases that had 1.5 active threads or more. It never includes a single-threaded or waiting sample, or a gap.
-- With no limit, the bound for a faster disk is exactly the time of the samples in phases that show a wait for storage, as NOTES.md defines it. It never includes a gap, or a sample with no traffic and no thread in uninterruptible sleep.
+- With no limit, the bound for a faster disk is exactly the time of the samples in phases that show a wait for storage, as NOTES.md defines it. Every sample of a flush shows one. The bound never includes a gap, or a sample with no traffic and no thread in uninterruptible sleep.
 - With N times the cores or the disk's speed, the bound is that time less 1/N of it, rounded up to a millisecond.
 - The minimum phase length never changes a bound, while no time is too brief to label. None is in a run that was sampled throughout, once one activity adds up to the minimum.
 
