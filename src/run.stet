@@ -135,17 +135,16 @@ pub fn Run.extend_to(edit self, end: Millis, used: Usage?) {
   @can_flush_follow = is_flush or used?.is_heavy_write(length) == true
 }
 
-// Whatever the rule for a flush, it can't hide work, and it can't claim a wait that it didn't see
-// begin: every sample that it relabels is idle, and leads back to a heavy write with no gap
-// between.
+// A flush never hides work. Nor does it reach across a gap: each of its samples leads back to a
+// heavy write through sampled time alone.
 pub proof fn flush_stays_in_bounds(whole: Run, at: Size) {
   spec slices = whole.slices
 
   require at < slices.size and is_in_flush(slices, at)
 
   claim slices[at].seen is some(seen) and every previous: Activity? {
-    activity_due(seen.usage, slices[at].end - slices[at].start, previous) is not :single_threaded
-      | :parallel
+    otherwise = activity_due(seen.usage, slices[at].end - slices[at].start, previous)
+    otherwise is not :single_threaded | :parallel
   }
 
   claim any from in 0..at {
