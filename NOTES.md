@@ -40,6 +40,7 @@
 
 ## Known limits
 - Threads that wait for a core count as active, so that real parallel work on too few cores is credited. Threads that take turns at a lock wait too, and the counters can't tell the two apart.
+- Slow reading straight after heavy writing can pass for a flush. And a sample that catches the flushing thread on a processor ends the flush, though the fsync goes on.
 - A sample is judged by its average. One that mixes parallel and single-threaded work is credited in full from 1.5 threads, and below that not at all.
 - There's no warning that short-lived workers may have been missed. Linux keeps no totals for them if their parent ignores SIGCHLD, or if under `attach` they're orphaned before a sample sees them. Threads that end between samples leave no record of their wait for a core.
 - A change of level that's gradual, or has a dip near it, begins no phase. The bounds are the same either way.

@@ -51,7 +51,7 @@ A faster disk could save the most, if the transfers wait for nothing else.
 
 The bounds assume perfect scaling, so expect to save less. More cores get credit for every sample of parallel work in any phase, whatever the phase's label. If bursts inside other phases make up 1% of the run or more, the report gives their time. A faster disk gets credit for samples, in any phase, that show a wait for storage. A sample can count for both, so don't add the two. Neither gets credit for a gap, including a stretch that's too brief to label.
 
-A wait for a flush, such as a long fsync after heavy writing, is writing, and a faster disk gets credit for it. The counters don't say what a thread is waiting for, so slow reading (under 1 MB/s) straight after heavy writing can pass for a flush.
+A wait for a flush, such as a long fsync after heavy writing, is writing, and a faster disk gets credit for it. The counters don't say what a thread is waiting for, so slow reading (under 1 MB/s) straight after heavy writing can pass for a flush. A flush also ends at the first sample that catches no thread in uninterruptible sleep, so the rest of a real one can still show as reading or waiting.
 
 Nothing finer than a sample is seen. Each sample gets one activity, so a change can be measured up to an interval too long or too short at each end. Keep `--min-phase` at several intervals.
 
