@@ -141,7 +141,10 @@ fn best_divisions(slices: [Slice], min_phase: MinPhase) -> List<Division?> {
   var searches = Activity.all.map(activity => Search(slices, activity, min_phase))
   var best: List<Division?> = [none]
   for to in 1..slices.size + 1 {
+    // Each shorter prefix has its entry.
     invariant best.size == to
+
+    // Those entries are final, so the searches can build on them.
     invariant every n, division in best { is_settled(division, n, best, slices, min_phase) }
     invariant searches.size == Activity.all.size
     invariant every i, search in searches {
@@ -152,7 +155,10 @@ fn best_divisions(slices: [Slice], min_phase: MinPhase) -> List<Division?> {
 
     var candidates = List<Division>()
     for at, edit search in searches {
+      // There's one search for each activity.
       invariant searches.size == Activity.all.size
+
+      // Those before this one have reached `to`, and the rest are a slice behind.
       invariant every i, each in searches {
         each.activity == Activity.all[i]
           and are_running_totals(each.time_before, slices, each.activity)
