@@ -1,5 +1,8 @@
 # Notes
 
+## Open questions
+- Should `estimate` say "none of these could save 1% of the run" when a column shows that one could? By the ticket, only the winner's saving is held to 1%. So it says that when the better machines are all passed over for memory, and when the first of two runs that print alike saves just under 1% and the second just over.
+
 ## Rules that must always hold
 1. Phases and sampling gaps cover the whole run, and never overlap.
 2. A change shorter than the minimum phase length never becomes its own phase.
@@ -11,6 +14,9 @@
 8. With no limit on cores, the bound is exactly the time of the parallel samples in phases. So the minimum phase length never changes it, while no time is too brief to label.
 9. Every sample of a flush is writing, and counts toward the bound for a faster disk when it's in a phase.
 10. A flush never reaches across a gap, and never takes in a sample of single-threaded or parallel work.
+11. In an estimate, no machine shortens a gap or unexplained waiting, and cores alone shorten only parallel work.
+12. With more threads, one upgrade alone saves exactly the report's bound for its factor. Both together save at least the larger bound, and at most their sum.
+13. The run with the same threads is never shorter than the run with more, nor longer than the recorded one.
 
 ## Other rules
 - A flush can follow any sample that writes 20 MB/s or more, and more than it reads, whatever that sample's activity. It goes on through each next sample that has a thread in uninterruptible sleep, fewer than 0.5 active threads, and reads of less than 1 MB/s. The first other sample ends it, and so does a gap in sampling.
@@ -37,6 +43,14 @@
 - Linux keeps no trace of what a process did after its last sample if nobody in the run reaps it, and only shows root the traffic of one that has exited. Up to an interval of either can be missed. If such a process goes in the same interval as its parent ends or reaps another, it can be mistaken for one that was reaped, and that sample's totals are then off by the difference.
 - The report only remarks on what affects 1% of the run or more. The cores that it says weren't filled are those that the tool itself could use.
 - A remark gives the time of the parallel samples, in phases of any label, that had fewer than 1.5 busy cores. It comes after the one on bursts, and before the one on time that wasn't sampled.
+
+### Estimates
+- A sample that the report credits to more cores has its length divided by the core factor, one that it credits to the disk by the disk factor, and one that it credits to both by the larger. The run with more threads is the exact sum, rounded down to a millisecond. Other times may be off by 10 ms before they're printed.
+- With the same threads, a sample's core factor is at most its active threads divided by its busy cores, unless it has no processor time. That cap comes before the choice of the larger factor.
+- A machine's `cores` and `memory` are plain digits, with no sign or point, and `GB` is in capitals. There are no spaces or empty parts.
+- A machine's form is checked before the recording is read, and its cores against the recording's afterward, even if that has no samples.
+- The shortest run wins, and of those that print alike, the first given. The saving that's printed, and held to 1% of the recorded run, is that machine's own, in milliseconds.
+- A machine's memory is compared in bytes with that of every sample, even in time that's too brief to label. The peak is printed as in the report, so 8GB can be passed over for a run that "used 8.0 GB".
 
 ## Known limits
 - Threads that wait for a core count as active, so that real parallel work on too few cores is credited. Threads that take turns at a lock wait too, and the counters can't tell the two apart.
