@@ -10,7 +10,8 @@ pub table Upgrade | label: Str {
 }
 
 // How many times the cores, or the disk's speed.
-pub type Factor = Decimal(2) where 1 <= it <= 1_000_000
+pub type Factor = Hundredths where 1 <= it <= 1_000_000
+pub type Hundredths = Decimal(2)
 
 // The time in a chapter that the upgrade might shorten.
 fn improvable_time(chapter: Chapter, upgrade: Upgrade) -> Int {
