@@ -49,7 +49,7 @@ spec fn could_help(upgrade: Upgrade, slice: Slice) -> Bool {
   }
 }
 
-fn waited_for_storage(slice: Slice) -> Bool {
+pub fn waited_for_storage(slice: Slice) -> Bool {
   slice.seen is some(seen) and seen.usage.waited_for_storage(slice.length(), seen.activity)
 }
 
