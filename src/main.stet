@@ -6,10 +6,14 @@ import sockets
 import system
 import unix
 import ./attach
+import ./changes { MinPhase }
+import ./estimate { Candidate }
 import ./launch
+import ./machines { Machine }
 import ./recording { Recording }
 import ./report
 import ./savings
+import ./speedup { Speedup }
 
 // This tool never signals what it watches.
 claim never uses Exec.signal
@@ -39,7 +43,7 @@ data Chapters {
   min_phase: PhaseLength?,        // the shortest change that can be a phase (default: 10 samples)
   factors: List<savings.Factor>,  // bound N times the cores or disk speed (default: 2 and 4)
   command: Subcommand,
-}
+} where factors.is_empty() or command is not :estimate(_, _), "estimate doesn't take --factor"
 
 type Subcommand =
   // start a program, record it, and report on standard error
@@ -48,11 +52,18 @@ type Subcommand =
   | attach(pid: attach.Pid, Sampling)
   // report on a recording, even one that's still being made
   | report(recording: cli.File)
+  // estimate a recorded run on other machines, given by --machine and not by --factor
+  | estimate(recording: cli.File, Comparison)
 
 data Sampling {
   out: cli.File,            // where to save the recording, which has to be a new file
   interval: Interval = 1s,  // the time between samples
 }
+
+data Comparison {
+  // one or more of cores, disk and memory, as in cores=16,disk=2.5,memory=32GB
+  machines: List<Text>,
+} where machines.size > 0, "--machine is needed"
 
 type Interval = Duration where 50ms <= it <= 24h, "has to be from 50ms to 24h"
 type PhaseLength = Duration where 1ms <= it <= 8760h, "has to be from 1ms to a year"
@@ -62,35 +73,67 @@ Chapters is cli.Cli {
 }
 
 Sampling is cli.Cli { out as "-o --out FILE", interval as "--interval DURATION" }
+Comparison is cli.Cli { machines as "--machine MACHINE" }
 
 const default_phase_samples = 10
 const default_factors: List<savings.Factor> = [2, 4]
 
-fn Chapters.report_on(self, saved: Recording) -> Text {
-  // The default is ten of the recording's own intervals. What's asked for is never shortened.
-  claim before report.write(_, minimum, _) {
-    if @min_phase is some(length) {
-      (minimum - 1) * 1000 < length.micros() <= minimum * 1000
-    } else {
-      minimum == 10 * saved.header.interval_ms
-    }
-  }
-
+fn Chapters.min_phase_for(self, saved: Recording) -> MinPhase {
   asked = @min_phase.map(length => length.round_up(1ms).ms())
-  min_phase = asked else (saved.header.interval_ms * default_phase_samples)
-  report.write(saved, min_phase, if @factors.is_empty() { default_factors } else { @factors })
+  asked else (saved.header.interval_ms * default_phase_samples)
+}
+
+// The default is ten of the recording's own intervals. What's asked for is never shortened.
+spec fn is_minimum_due(minimum: Int, asked: PhaseLength?, saved: Recording) -> Bool {
+  length = asked else return minimum == 10 * saved.header.interval_ms
+  (minimum - 1) * 1000 < length.micros() <= minimum * 1000
+}
+
+fn Chapters.report_on(self, saved: Recording) -> Text {
+  claim before report.write(_, minimum, _) { is_minimum_due(minimum, @min_phase, saved) }
+
+  factors = if @factors.is_empty() { default_factors } else { @factors }
+  report.write(saved, @min_phase_for(saved), factors)
 }
 
 fn complain(exit_code: u8, message: Str) -> u8 {
   io.report(exit_code, "chapters: {system.unquoted_line(message)}")
 }
 
+fn refuse_recording(file: cli.File, damage: recording.Damaged) -> u8 {
+  complain(1, "{file.text()}: line {damage.line_number}: {damage.problem}")
+}
+
+fn refuse_machine(name: Str, problem: machines.Problem) -> u8 {
+  complain(2, "--machine \"{name}\": {problem.message}")
+}
+
 fn Chapters.report_file(self, file: cli.File) -> u8 {
   saved = recording.parse(io.read(file.path())) catch recording.Damaged(e) {
-    return complain(1, "{file.text()}: line {e.line_number}: {e.problem}")
+    return refuse_recording(file, e)
   }
 
   io.with_stdout(add => add(@report_on(saved)))
+  0
+}
+
+fn Chapters.estimate_file(self, file: cli.File, names: [Text]) -> u8 {
+  var offered = List<Machine>()
+  for name in names {
+    offered.push(machines.parse(name) catch e { return refuse_machine(name, e) })
+  }
+
+  saved = recording.parse(io.read(file.path())) catch recording.Damaged(e) {
+    return refuse_recording(file, e)
+  }
+
+  var candidates = List<Candidate>()
+  for machine in offered {
+    faster = Speedup(machine, saved.header.cores) catch e { return refuse_machine(machine.name, e) }
+    candidates.push(Candidate { machine, speedup: faster })
+  }
+
+  io.with_stdout(add => add(estimate.write(saved, @min_phase_for(saved), candidates)))
   0
 }
 
@@ -138,6 +181,7 @@ fn Chapters.carry_out(self) -> u8 {
     :run(program, arguments, sampling) => @run_program(program, arguments.texts(), sampling)
     :attach(pid, sampling) => @attach_to(pid, sampling)
     :report(file) => @report_file(file)
+    :estimate(file, comparison) => @estimate_file(file, comparison.machines)
   }
 }
 

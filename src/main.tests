@@ -585,3 +585,44 @@ test "taking turns for exactly 1% of the run gets a remark" with scenarios {
       .contains("0:00:01.0 (1.0%) of parallel work ran on fewer than 1.5 cores")
   })
 }
+
+test "estimate quotes a machine that it refuses" with scenarios {
+  with_tool(() => {
+    write_file("four", file_of(recording_of(run_of("Q".repeat(each(10, 0))))))
+    (name, problem) = each(
+      ("cores=2,disk=3", "cores has to be a whole number, from the recording's cores to 1000000"),
+      ("disk=2,disk=3", "cores, disk and memory can each be given only once"),
+      ("gpu=1", "expected cores=N, disk=N or memory=NGB, with commas between them"),
+    )
+    expect run_command("estimate four --machine cores=8 --machine {name}")
+      == CommandResult { exit_code: 2, stderr: "chapters: --machine \"{name}\": {problem}\n" }
+  })
+}
+
+test "estimate needs a machine and takes no factor, and report takes no machine" with scenarios {
+  with_tool(() => {
+    (command, problem) = each(
+      ("estimate x", "--machine is needed"),
+      ("estimate x --machine disk=2 --factor 2", "estimate doesn't take --factor"),
+      ("--factor 2 estimate x --machine disk=2", "estimate doesn't take --factor"),
+      ("estimate x --machine=", `--machine "": expected`),
+      ("report x --machine disk=2", "unknown option --machine"),
+    )
+    printed = run_command(command)
+    expect printed.exit_code == 2 and printed.stdout == ""
+    expect printed.stderr.contains(problem)
+  })
+}
+
+test "estimate treats a missing, empty or damaged recording as report does" with scenarios {
+  with_tool(() => {
+    write_file("blank", "")
+    write_file("empty", file_of(recording_of(Run())))
+    write_file("damaged", file_of(recording_of(run_of("QQQ"))).replace("2000", "1000"))
+
+    name = each("missing", "blank", "empty", "damaged")
+    printed = run_command("estimate {name} --machine cores=8 --min-phase 2s")
+    expect printed == run_command("report {name} --min-phase 2s")
+    expect printed.exit_code == if name == "empty" { 0 } else { 1 }
+  })
+}

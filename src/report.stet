@@ -26,9 +26,7 @@ pub fn write(saved: Recording, min_phase: MinPhase, factors: [Factor]) -> Text {
   }
 
   chapters = timeline.divide(saved.run, min_phase)
-  if chapters.is_empty() {
-    return heading(saved, min_phase) + "No samples were taken.\n"
-  }
+  if chapters.is_empty() { return without_samples(saved, min_phase) }
 
   length = saved.run.length()
   findings: List<Text> = [
@@ -42,7 +40,11 @@ pub fn write(saved: Recording, min_phase: MinPhase, factors: [Factor]) -> Text {
   opening + findings.join("\n") + caveats.join("") + "\n"
 }
 
-fn heading(saved: Recording, min_phase: MinPhase) -> Text {
+pub fn without_samples(saved: Recording, min_phase: MinPhase) -> Text {
+  heading(saved, min_phase) + "No samples were taken.\n"
+}
+
+pub fn heading(saved: Recording, min_phase: MinPhase) -> Text {
   header = saved.header
   started = time.Timestamp.of(header.started.round_down(1s))
   """

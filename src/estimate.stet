@@ -1,0 +1,54 @@
+// The text that compares machines.
+import unicode
+import ./changes { MinPhase }
+import ./machines { Machine }
+import ./recording { Recording }
+import ./report
+import ./run
+import ./speedup { Speedup, Threads }
+import ./timeline { Chapter }
+import ./units { clock }
+import ./usage { Activity }
+
+// A machine, and how it compares with the one that the run was recorded on.
+pub data Candidate { machine: Machine, speedup: Speedup }
+
+pub fn write(saved: Recording, min_phase: MinPhase, candidates: [Candidate]) -> Text {
+  chapters = timeline.divide(saved.run, min_phase)
+  if chapters.is_empty() { return report.without_samples(saved, min_phase) }
+
+  length = saved.run.length()
+  "{report.heading(saved, min_phase)}\n{time_table(chapters, length, candidates)}"
+}
+
+fn time_table(chapters: [Chapter], length: Int, candidates: [Candidate]) -> Text {
+  titles: List<Text> = ["Time spent", "recorded"]
+  var rows: List<List<Text>> = [titles + candidates.map(each => each.machine.name)]
+  for activity in Activity.all {
+    savings = candidates.map(each => each.speedup.saving_on(chapters, activity))
+    rows.push(row_of(activity.label, time_in_phases(chapters, activity), savings))
+  }
+
+  rows.push(row_of("gaps", time_in_gaps(chapters), candidates.map(_ => 0)))
+  for threads in Threads.all {
+    savings = candidates.map(each => each.speedup.saving(chapters, threads))
+    rows.push(row_of("run with {threads.label}", length, savings))
+  }
+
+  unicode.format_table(rows, [:left] + List.filled(candidates.size + 1, unicode.Align.right))
+}
+
+fn row_of(title: Str, recorded: Int, savings: [Int]) -> List<Text> {
+  opening: List<Text> = [title, clock(recorded)]
+  opening + savings.map(saving => clock(recorded - saving))
+}
+
+fn time_in_phases(chapters: [Chapter], activity: Activity) -> Int {
+  chapters.sum(chapter => {
+    if chapter.kind is :phase(_) { run.time_on(chapter.slices, activity) } else { 0 }
+  })
+}
+
+fn time_in_gaps(chapters: [Chapter]) -> Int {
+  chapters.sum(chapter => if chapter.kind is :phase(_) { 0 } else { chapter.length() })
+}
