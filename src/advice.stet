@@ -45,10 +45,10 @@ fn bounds_row(chapters: [Chapter], length: Int, factors: [Factor], upgrade: Upgr
   row
 }
 
-fn share(time: Int, length: Int) -> Text { "{clock(time)} ({percent(time, length)})" }
+pub fn share(time: Int, length: Int) -> Text { "{clock(time)} ({percent(time, length)})" }
 
 // Less than 1% of the run isn't worth a sentence.
-fn matters(time: Int, length: Int) -> Bool { time * 100 >= length }
+pub fn matters(time: Int, length: Int) -> Bool { time * 100 >= length }
 
 pub fn verdict(chapters: [Chapter], length: Int) -> Text {
   // It recommends an upgrade exactly when that has the larger bound, and could save 1% of the run.

@@ -1,5 +1,6 @@
 // The text that compares machines.
 import unicode
+import ./advice
 import ./changes { MinPhase }
 import ./machines { Machine }
 import ./recording { Recording }
@@ -18,7 +19,14 @@ pub fn write(saved: Recording, min_phase: MinPhase, candidates: [Candidate]) -> 
   if chapters.is_empty() { return report.without_samples(saved, min_phase) }
 
   length = saved.run.length()
-  "{report.heading(saved, min_phase)}\n{time_table(chapters, length, candidates)}"
+  peak = run.peak_memory(saved.run.slices)
+  eligible = candidates.filter(each => each.machine.has_room_for(peak))
+  conclusions = Threads.all.map(threads => verdict(chapters, length, eligible, threads))
+    + passed_over(candidates, peak)
+    + advice.caveats(saved, chapters)
+
+  opening = "{report.heading(saved, min_phase)}\n{time_table(chapters, length, candidates)}\n"
+  opening + conclusions.join("\n") + "\n"
 }
 
 fn time_table(chapters: [Chapter], length: Int, candidates: [Candidate]) -> Text {
@@ -51,4 +59,26 @@ fn time_in_phases(chapters: [Chapter], activity: Activity) -> Int {
 
 fn time_in_gaps(chapters: [Chapter]) -> Int {
   chapters.sum(chapter => if chapter.kind is :phase(_) { 0 } else { chapter.length() })
+}
+
+fn verdict(chapters: [Chapter], length: Int, candidates: [Candidate], threads: Threads) -> Text {
+  savings = candidates.map(each => each.speedup.saving(chapters, threads))
+  if winner(savings, length) is some(at) and advice.matters(savings[at], length) {
+    saving = advice.share(savings[at], length)
+    "With {threads.label}, {candidates[at].machine.name} could save the most: {saving}."
+  } else {
+    "With {threads.label}, none of these could save 1% of the run."
+  }
+}
+
+// The position of the shortest run, or of the first of those that print alike.
+fn winner(savings: [Int], length: Int) -> Size? {
+  savings.find_min_by(saving => units.to_tenths(length - saving))
+}
+
+fn passed_over(candidates: [Candidate], peak: Size) -> List<Text> {
+  used = units.bytes(F64(peak))
+  candidates
+    .filter(each => not each.machine.has_room_for(peak))
+    .map(each => "{each.machine.name} is passed over: the run used {used} of memory.")
 }

@@ -1,4 +1,5 @@
 import ./sketches { recording_of, run_of }
+import ./usage { Usage, idle }
 
 // On a recording of four cores.
 fn candidates_of(names: [Str]) -> List<Candidate> {
@@ -22,4 +23,54 @@ test "the table has a column for each machine, and counts both kinds of gap" {
     run with the same threads  0:00:20.0       0:00:18.0  0:00:18.5
 
     """
+}
+
+// The lines after the table.
+fn conclusions_on(whole: run.Run, names: [Str]) -> List<Text> {
+  text = write(recording_of(whole), 3000, candidates_of(names))
+  text.lines()[14..].map(line => "{line}")
+}
+
+test "each run has its own winner" {
+  expect conclusions_on(run_of("RRRRQQQQQQ"), ["cores=5", "cores=8", "disk=2"]) == [
+    "With more threads, cores=8 could save the most: 0:00:03.0 (30.0%).",
+    "With the same threads, disk=2 could save the most: 0:00:02.0 (20.0%).",
+  ]
+}
+
+test "of runs that print alike, the first wins, with its own saving" {
+  // These leave 1049, 950 and 1052 ms.
+  expect conclusions_on(run_of("RRRR"), ["disk=3.81", "disk=4.21"])[0]
+    == "With more threads, disk=3.81 could save the most: 0:00:03.0 (73.8%)."
+  expect conclusions_on(run_of("RRRR"), ["disk=3.8", "disk=3.81"])[0].contains("disk=3.81 could")
+}
+
+test "the winner is named if its own saving is 1% of the run" {
+  whole = run_of("RR" + "S".repeat(98))
+  expect conclusions_on(whole, ["disk=2", "disk=1.99"])[0]
+    == "With more threads, disk=2 could save the most: 0:00:01.0 (1.0%)."
+  expect conclusions_on(whole, ["disk=1.99", "disk=2"])[0]
+    == "With more threads, none of these could save 1% of the run."
+}
+
+test "a machine that's a byte short is passed over, even if that leaves none" {
+  var whole = run_of("QQQ")
+  whole.extend_to(4000, Usage { ..idle, cpu_ms: 4000, memory_bytes: 2_000_000_000 })
+  expect conclusions_on(whole, ["cores=8,memory=2GB"]).size == 2
+
+  whole.extend_to(5000, Usage { ..idle, cpu_ms: 4000, memory_bytes: 2_000_000_001 })
+  expect conclusions_on(whole, ["cores=8,memory=2GB", "memory=1GB"]) == [
+    "With more threads, none of these could save 1% of the run.",
+    "With the same threads, none of these could save 1% of the run.",
+    "cores=8,memory=2GB is passed over: the run used 2.0 GB of memory.",
+    "memory=1GB is passed over: the run used 2.0 GB of memory.",
+  ]
+}
+
+test "a run that's all one gap has no winner, and needs no memory" {
+  expect conclusions_on(run_of("??"), ["cores=8,memory=1GB"]) == [
+    "With more threads, none of these could save 1% of the run.",
+    "With the same threads, none of these could save 1% of the run.",
+    "0:00:02.0 (100.0%) wasn't sampled, and the bounds leave it out.",
+  ]
 }

@@ -12,6 +12,11 @@ pub data Machine {
   memory: Gigabytes? = none,
 }
 
+pub fn Machine.has_room_for(self, bytes: Size) -> Bool {
+  gigabytes = @memory else return true
+  bytes <= gigabytes * 1_000_000_000
+}
+
 pub table Problem | message: Str {
   unknown_part    | "expected cores=N, disk=N or memory=NGB, with commas between them"
   repeated_part   | "cores, disk and memory can each be given only once"

@@ -6,7 +6,7 @@ import ./advice
 import ./changes { MinPhase }
 import ./chart
 import ./recording { Ending, Recording }
-import ./run { Slice }
+import ./run { Slice, peak_memory }
 import ./savings { Factor }
 import ./timeline { Chapter, Kind }
 import ./units { clock }
@@ -115,18 +115,6 @@ fn label(kind: Kind) -> Text {
     :unsampled => "gap: not sampled"
     :too_brief => "gap: too brief to label"
   }
-}
-
-// A machine that's bought with this much memory has room for every sample.
-fn peak_memory(slices: [Slice]) -> Size {
-  proved require slices.size > 0 and slices[0].is_sampled()
-  claim every slice in slices {
-    if slice.seen is some(seen) { seen.usage.memory_bytes <= result }
-  }
-
-  claim any slice in slices { slice.seen?.usage.memory_bytes == result }
-
-  slices.filter_map(slice => slice.seen?.usage.memory_bytes).max() else panic("there are samples")
 }
 
 // In bytes. Many samples can add up to more than an Int.

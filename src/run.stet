@@ -62,6 +62,22 @@ pub fn mean(slices: [Slice], measure: Measure) -> F64 {
   area / time
 }
 
+// A machine that's bought with this much memory has room for every sample. It's 0 if there are
+// none.
+pub fn peak_memory(slices: [Slice]) -> Size {
+  claim every slice in slices {
+    if slice.seen is some(seen) { seen.usage.memory_bytes <= result }
+  }
+
+  claim if any slice in slices { slice.seen is not none } {
+    any slice in slices { slice.seen?.usage.memory_bytes == result }
+  } else {
+    result == 0
+  }
+
+  slices.filter_map(slice => slice.seen?.usage.memory_bytes).max() else 0
+}
+
 // Each slice begins where the one before it ends.
 pub spec fn are_adjacent(slices: [Slice]) -> Bool {
   every i in 1..slices.size { slices[i - 1].end == slices[i].start }

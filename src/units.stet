@@ -1,8 +1,11 @@
 // Numbers as the report shows them.
 
+// The nearest number of tenths of a second. Two times print alike exactly if these are equal.
+pub fn to_tenths(ms: Int) -> Int { (ms + 50) / 100 }
+
 // Hours, minutes and seconds, to the nearest tenth.
 pub fn clock(ms: Int) -> Text {
-  tenths = (ms + 50) / 100
+  tenths = to_tenths(ms)
   seconds = tenths / 10
   "{seconds / 3600}:{(seconds / 60 % 60).zero_pad(2)}:{(seconds % 60).zero_pad(2)}.{tenths % 10}"
 }
