@@ -1,5 +1,6 @@
 // These tests run the real main on a simulated machine.
 import server/scenarios { CommandResult, run_command, write_file }
+import ./plain_estimate { Offer, expect_estimate }
 import ./plain_report { Sample, expect_findings }
 import ./run { Run }
 import ./sketches { file_of, recording_of, run_of }
@@ -227,13 +228,9 @@ fn recording_text(samples: [Sample], interval_ms: Int, cores: Int) -> Text {
   text
 }
 
-test "the printed findings are those of a plain model" (
-  spells: Spells,
-  interval: Choice,
-  minimum: Choice,
-  factors: Choice,
-) with scenarios {
-  interval_ms = [150, 250, 500, 1000, 2000, 7000, 60_000, 3_600_000][interval]
+const intervals = [150, 250, 500, 1000, 2000, 7000, 60_000, 3_600_000]
+
+fn uneven_samples(spells: [Spell], interval_ms: Int) -> List<Sample> {
   var samples = List<Sample>()
   for spell in spells {
     for _ in 0..spell.count {
@@ -243,6 +240,17 @@ test "the printed findings are those of a plain model" (
     }
   }
 
+  samples
+}
+
+test "the printed findings are those of a plain model" (
+  spells: Spells,
+  interval: Choice,
+  minimum: Choice,
+  factors: Choice,
+) with scenarios {
+  interval_ms = intervals[interval]
+  samples = uneven_samples(spells, interval_ms)
   min_phase = interval_ms * if minimum == 0 { 10 } else { minimum * 2 - 1 }
   percents: List<Int> = if factors == 0 { [200, 400] } else { [800, 75 + factors * 25] }
   var command = "report cone"
@@ -845,5 +853,43 @@ test "a recording that's cut short gets an estimate, though no machine helps it"
       With the same threads, none of these could save 1% of the run.
 
       """
+  })
+}
+
+// A choice of 0 leaves that part out. Some factors are close enough for their runs to print alike.
+data Wish { cores: Choice, disk: Choice, memory: Choice } where cores + disk + memory > 0
+type Wishes = List<Wish> where 1 <= it.size <= 4
+
+// For a recording of five cores.
+fn Wish.offer(self) -> Offer {
+  cores = [5, 5, 6, 7, 10, 16, 999, 1000][@cores]
+  disk = [100, 100, 101, 140, 250, 251, 700, 100_000][@disk]
+
+  var parts = List<Text>()
+  if @disk > 0 { parts.push("disk={F64(disk) / 100.0}") }
+  if @memory > 0 { parts.push("memory={@memory}GB") }
+  if @cores > 0 { parts.push("cores={cores}") }
+  Offer { name: parts.join(","), cores, disk, memory: if @memory > 0 { @memory } else { none } }
+}
+
+test "the printed estimate is that of a plain model" (
+  spells: Spells,
+  interval: Choice,
+  minimum: Choice,
+  wishes: Wishes,
+) with scenarios {
+  interval_ms = intervals[interval]
+  samples = uneven_samples(spells, interval_ms)
+  min_phase = interval_ms * if minimum == 0 { 10 } else { minimum * 2 - 1 }
+  option = if minimum == 0 { "" } else { " --min-phase {min_phase}ms" }
+  offers = wishes.map(wish => wish.offer())
+
+  with_tool(() => {
+    printed = estimate_of(
+      recording_text(samples, interval_ms, 5),
+      offers.map(offer => "--machine {offer.name}").join(" ") + option,
+    )
+    reported = run_command("report cone{option}").stdout
+    expect_estimate(printed, reported, samples, min_phase, 5, offers)
   })
 }

@@ -7,11 +7,11 @@ import ./usage { Usage }
 pub data Sample { start: Int, end: Int, used: Usage? }
 
 // `label` is none if the sample has no usage.
-data Judged { start: Int, ms: Int, label: Text?, used: Usage? }
+pub data Judged { start: Int, ms: Int, label: Text?, used: Usage? }
 
 data Row { label: Text, samples: List<Judged> }
 
-const labels: List<Text> = [
+pub const labels: List<Text> = [
   "reading",
   "single-threaded work",
   "parallel work",
@@ -37,11 +37,11 @@ fn label_of(used: Usage, ms: Int, previous: Text?) -> Text {
 
 fn has_traffic(used: Usage) -> Bool { used.read_bytes + used.written_bytes > 0 }
 
-fn is_parallel(sample: Judged) -> Bool { sample.label == "parallel work" }
+pub fn is_parallel(sample: Judged) -> Bool { sample.label == "parallel work" }
 
 fn busy_cores(sample: Judged) -> F64 { F64(sample.used?.cpu_ms else 0) / F64(sample.ms) }
 
-fn waits_for_storage(sample: Judged) -> Bool {
+pub fn waits_for_storage(sample: Judged) -> Bool {
   used = sample.used else return false
   if is_transfer(sample.label) and threads(used, sample.ms) < 0.9 { return true }
   used.blocked_threads > 0 and (is_transfer(sample.label) or has_traffic(used))
@@ -69,7 +69,7 @@ fn flushes(samples: [Sample]) -> Set<Int> {
   found
 }
 
-fn judge(samples: [Sample]) -> List<Judged> {
+pub fn judge(samples: [Sample]) -> List<Judged> {
   in_flushes = flushes(samples)
   var judged = List<Judged>()
   for at, Sample { start, end, used } in samples {
@@ -81,7 +81,7 @@ fn judge(samples: [Sample]) -> List<Judged> {
   judged
 }
 
-fn time_where(samples: [Judged], is_counted: fn(Judged) -> Bool) -> Int {
+pub fn time_where(samples: [Judged], is_counted: fn(Judged) -> Bool) -> Int {
   samples.sum(sample => if is_counted(sample) { sample.ms } else { 0 })
 }
 
@@ -91,16 +91,16 @@ fn Row.total(self, amount: fn(Usage) -> Int) -> F64 {
   F64(@samples.filter_map(sample => sample.used).sum(used => amount(used)))
 }
 
-fn clock(ms: Int) -> Text {
+pub fn clock(ms: Int) -> Text {
   tenths = ms / 100 + if ms % 100 >= 50 { 1 } else { 0 }
   "{tenths / 36_000}:{(tenths % 36_000 / 600).zero_pad(2)}:{(tenths % 600 / 10).zero_pad(2)}.{tenths % 10}"
 }
 
-fn share(ms: Int, length: Int) -> Text {
+pub fn share(ms: Int, length: Int) -> Text {
   "{clock(ms)} ({(F64(100 * ms) / F64(length)).to_fixed(1)}%)"
 }
 
-fn cells(line: Str) -> List<Text> {
+pub fn cells(line: Str) -> List<Text> {
   line.split_text("  ").map(cell => "{cell.trim()}").filter(cell => not cell.is_empty())
 }
 
