@@ -40,7 +40,7 @@ spec fn helped_time(slices: [Slice], upgrade: Upgrade) -> Int {
   slices.sum(slice => if could_help(upgrade, slice) { slice.end - slice.start } else { 0 })
 }
 
-spec fn could_help(upgrade: Upgrade, slice: Slice) -> Bool {
+pub spec fn could_help(upgrade: Upgrade, slice: Slice) -> Bool {
   seen = slice.seen else return false
   ms = slice.end - slice.start
   match upgrade {

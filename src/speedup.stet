@@ -2,7 +2,7 @@
 import ./machines { Machine, Problem }
 import ./recording
 import ./run { Slice }
-import ./savings
+import ./savings { could_help }
 import ./timeline { Chapter }
 import ./usage { Activity, Usage }
 
@@ -22,6 +22,9 @@ const fineness = 10_000_000_000
 
 // Fails if the machine has fewer cores than the recording.
 pub fn Speedup.new(machine: Machine, recorded_cores: recording.Cores) -> Speedup {
+  claim fails == (machine.cores is some(given) and given < recorded_cores)
+  claim if succeeds { is_speedup_of(result, machine, recorded_cores) }
+
   (cores, before) = if machine.cores is some(given) { (given, recorded_cores) } else { (1, 1) }
   if cores < before { fail Problem.bad_cores }
 
@@ -33,19 +36,43 @@ pub fn Speedup.new(machine: Machine, recorded_cores: recording.Cores) -> Speedup
   }
 }
 
+// An upgrade leaves a millisecond divided by its factor, and one that's left out saves nothing.
+pub spec fn is_speedup_of(faster: Speedup, machine: Machine, recorded_cores: Int) -> Bool {
+  cores = machine.cores else recorded_cores
+  disk_percent = machine.disk?.units else 100
+  (faster.parts - faster.by_cores) * cores == faster.parts * recorded_cores
+    and (faster.parts - faster.by_disk) * disk_percent == faster.parts * 100
+}
+
 // The milliseconds saved, rounded up, so that what's left of the run is rounded down.
 pub fn Speedup.saving(self, chapters: [Chapter], threads: Threads) -> Int {
+  claim result >= 0
+  claim is_rounded_up(result, parts_due(self, chapters, threads, none), @parts)
+
   @to_ms(@parts_saved(chapters, threads, none))
 }
 
 // The same for the samples of one activity, with more threads.
 pub fn Speedup.saving_on(self, chapters: [Chapter], activity: Activity) -> Int {
+  claim is_rounded_up(result, parts_due(self, chapters, :more, activity), @parts)
+
   @to_ms(@parts_saved(chapters, :more, activity))
 }
 
-fn Speedup.to_ms(self, parts: i128) -> Int { Int((parts + @parts - 1) / @parts) }
+fn Speedup.to_ms(self, parts: i128) -> Int {
+  proved require parts >= 0
+  claim result >= 0 and is_rounded_up(result, parts, @parts)
+
+  Int((parts + @parts - 1) / @parts)
+}
+
+spec fn is_rounded_up(ms: Int, parts: Int, per_ms: Int) -> Bool {
+  (ms - 1) * per_ms < parts <= ms * per_ms
+}
 
 fn Speedup.parts_saved(self, chapters: [Chapter], threads: Threads, only: Activity?) -> i128 {
+  claim result >= 0 and result == parts_due(self, chapters, threads, only)
+
   var total: i128 = 0
   for chapter in chapters {
     if chapter.kind is not :phase(_) { continue }
@@ -60,6 +87,8 @@ fn Speedup.parts_saved(self, chapters: [Chapter], threads: Threads, only: Activi
 
 // The parts saved of each millisecond of a sample in a phase. The larger factor saves more.
 fn Speedup.gain(self, slice: Slice, threads: Threads) -> i128 {
+  claim result >= 0 and result == gain_due(self, slice, threads)
+
   seen = slice.seen else return 0
   by_cores = if seen.activity == :parallel { @core_gain(seen.usage, threads) } else { 0 }
   by_disk = if savings.waited_for_storage(slice) { @by_disk } else { 0 }
@@ -74,4 +103,29 @@ fn Speedup.core_gain(self, used: Usage, threads: Threads) -> i128 {
     // A factor of active threads over busy cores saves just the share spent waiting for a core.
     :same => min(@by_cores, @parts * used.queued_ms / (used.cpu_ms + used.queued_ms))
   }
+}
+
+// The rule in NOTES.md, by the report's own tests of what each upgrade is credited with.
+spec fn gain_due(faster: Speedup, slice: Slice, threads: Threads) -> Int {
+  used = slice.seen?.usage else return 0
+  by_disk = if could_help(:disk, slice) { faster.by_disk } else { 0 }
+  if not could_help(:cores, slice) { return by_disk }
+  if threads == :more or used.cpu_ms == 0 { return max(faster.by_cores, by_disk) }
+
+  active_ms = used.cpu_ms + used.queued_ms
+  left_at_cap = (faster.parts * used.cpu_ms + active_ms - 1) / active_ms
+  max(min(faster.by_cores, faster.parts - left_at_cap), by_disk)
+}
+
+spec fn slices_due(faster: Speedup, slices: [Slice], threads: Threads, only: Activity?) -> Int {
+  slices.sum(slice => {
+    is_counted = only is none or slice.seen?.activity == only
+    if is_counted { gain_due(faster, slice, threads) * (slice.end - slice.start) } else { 0 }
+  })
+}
+
+spec fn parts_due(faster: Speedup, chapters: [Chapter], threads: Threads, only: Activity?) -> Int {
+  chapters.sum(chapter => {
+    if chapter.kind is :phase(_) { slices_due(faster, chapter.slices, threads, only) } else { 0 }
+  })
 }
