@@ -36,7 +36,7 @@ pub spec fn full_credit(chapters: [Chapter], upgrade: Upgrade) -> Int {
   chapters.sum(chapter => credit_due(chapter, upgrade))
 }
 
-spec fn helped_time(slices: [Slice], upgrade: Upgrade) -> Int {
+pub spec fn helped_time(slices: [Slice], upgrade: Upgrade) -> Int {
   slices.sum(slice => if could_help(upgrade, slice) { slice.end - slice.start } else { 0 })
 }
 

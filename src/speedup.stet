@@ -1,8 +1,10 @@
 // The time that more cores and a faster disk would save together.
+part speedup_rules
+
 import ./machines { Machine, Problem }
 import ./recording
 import ./run { Slice }
-import ./savings { could_help }
+import ./savings { Factor, Upgrade, could_help, full_credit, helped_time }
 import ./timeline { Chapter }
 import ./usage { Activity, Usage }
 
@@ -47,27 +49,23 @@ pub spec fn is_speedup_of(faster: Speedup, machine: Machine, recorded_cores: Int
 // The milliseconds saved, rounded up, so that what's left of the run is rounded down.
 pub fn Speedup.saving(self, chapters: [Chapter], threads: Threads) -> Int {
   claim result >= 0
-  claim is_rounded_up(result, parts_due(self, chapters, threads, none), @parts)
+  claim result == ms_due(self, chapters, threads, none)
 
   @to_ms(@parts_saved(chapters, threads, none))
 }
 
 // The same for the samples of one activity, with more threads.
 pub fn Speedup.saving_on(self, chapters: [Chapter], activity: Activity) -> Int {
-  claim is_rounded_up(result, parts_due(self, chapters, :more, activity), @parts)
+  claim result == ms_due(self, chapters, :more, activity)
 
   @to_ms(@parts_saved(chapters, :more, activity))
 }
 
 fn Speedup.to_ms(self, parts: i128) -> Int {
   proved require parts >= 0
-  claim result >= 0 and is_rounded_up(result, parts, @parts)
+  claim result >= 0 and result == rounded_up(parts, @parts)
 
   Int((parts + @parts - 1) / @parts)
-}
-
-spec fn is_rounded_up(ms: Int, parts: Int, per_ms: Int) -> Bool {
-  (ms - 1) * per_ms < parts <= ms * per_ms
 }
 
 fn Speedup.parts_saved(self, chapters: [Chapter], threads: Threads, only: Activity?) -> i128 {
@@ -128,4 +126,12 @@ spec fn parts_due(faster: Speedup, chapters: [Chapter], threads: Threads, only: 
   chapters.sum(chapter => {
     if chapter.kind is :phase(_) { slices_due(faster, chapter.slices, threads, only) } else { 0 }
   })
+}
+
+spec fn ms_due(faster: Speedup, chapters: [Chapter], threads: Threads, only: Activity?) -> Int {
+  rounded_up(parts_due(faster, chapters, threads, only), faster.parts)
+}
+
+spec fn rounded_up(parts: Int, per_ms: Int) -> Int {
+  if per_ms > 0 { parts.ceil_div(per_ms) } else { 0 }
 }
