@@ -15,6 +15,12 @@ import ./usage { Activity }
 pub data Candidate { machine: Machine, speedup: Speedup }
 
 pub fn write(saved: Recording, min_phase: MinPhase, candidates: [Candidate]) -> Text {
+  // The verdicts choose from exactly those machines that every sample would have fitted in.
+  claim before verdict(_, _, given, _) {
+    (every each in given { candidates.has(each) and fits(saved.run, each.machine) })
+      and (every each in candidates { given.has(each) or not fits(saved.run, each.machine) })
+  }
+
   chapters = timeline.divide(saved.run, min_phase)
   if chapters.is_empty() { return report.without_samples(saved, min_phase) }
 
@@ -27,6 +33,13 @@ pub fn write(saved: Recording, min_phase: MinPhase, candidates: [Candidate]) -> 
 
   opening = "{report.heading(saved, min_phase)}\n{time_table(chapters, length, candidates)}\n"
   opening + conclusions.join("\n") + "\n"
+}
+
+spec fn fits(whole: run.Run, machine: Machine) -> Bool {
+  gigabytes = machine.memory else return true
+  every slice in whole.slices {
+    if slice.seen is some(seen) { seen.usage.memory_bytes <= gigabytes * 1000 * 1000 * 1000 }
+  }
 }
 
 fn time_table(chapters: [Chapter], length: Int, candidates: [Candidate]) -> Text {
@@ -73,6 +86,14 @@ fn verdict(chapters: [Chapter], length: Int, candidates: [Candidate], threads: T
 
 // The position of the shortest run, or of the first of those that print alike.
 fn winner(savings: [Int], length: Int) -> Size? {
+  claim (result is none) == savings.is_empty()
+  claim if result is some(best) {
+    best < savings.size and every at, saving in savings {
+      lead = units.to_tenths(length - saving) - units.to_tenths(length - savings[best])
+      lead > 0 or (lead == 0 and best <= at)
+    }
+  }
+
   savings.find_min_by(saving => units.to_tenths(length - saving))
 }
 

@@ -118,6 +118,15 @@ fn Chapters.report_file(self, file: cli.File) -> u8 {
 }
 
 fn Chapters.estimate_file(self, file: cli.File, names: [Text]) -> u8 {
+  // The minimum is the report's, and each machine is compared with this recording's own cores.
+  claim before estimate.write(recorded, minimum, given) {
+    is_minimum_due(minimum, @min_phase, recorded)
+      and given.size == names.size
+      and every each in given {
+        speedup.is_speedup_of(each.speedup, each.machine, recorded.header.cores)
+      }
+  }
+
   var offered = List<Machine>()
   for name in names {
     offered.push(machines.parse(name) catch e { return refuse_machine(name, e) })
