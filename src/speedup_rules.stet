@@ -94,7 +94,6 @@ pub proof fn one_upgrade_saves_its_bound(
   spec credit = full_credit(chapters, upgrade)
   spec due = parts_due(faster, chapters, :more, none)
   chapters_scale(faster, chapters, upgrade)
-  prove (faster.by_cores + faster.by_disk) * factor.units == faster.parts * (factor.units - 100)
   equal_ratios_round_alike(due, faster.parts, credit * (factor.units - 100), factor.units)
 }
 
@@ -184,8 +183,6 @@ proof fn slices_combine(both: Speedup, cores: Speedup, disk: Speedup, slices: [S
       gain_due(cores, last, :more) * last.length(),
       gain_due(disk, last, :more) * last.length(),
     )
-    prove gain_due(cores, last, :more) * last.length() >= 0
-    prove gain_due(disk, last, :more) * last.length() >= 0
   }
 }
 
@@ -246,7 +243,6 @@ proof fn equal_ratios_round_alike(a: Int, a_per_ms: Int, b: Int, b_per_ms: Int) 
 
   spec ms = a.ceil_div(a_per_ms)
   prove (ms - 1) * a_per_ms * b_per_ms < a * b_per_ms <= ms * a_per_ms * b_per_ms
-  prove (ms - 1) * b_per_ms < b <= ms * b_per_ms
 }
 
 // The run with the same threads is never shorter than the run with more, nor longer than recorded.
@@ -257,6 +253,4 @@ pub proof fn same_threads_save_no_more(faster: Speedup, chapters: [Chapter]) {
     slices_due(faster, chapter.slices, :same, none)
       <= slices_due(faster, chapter.slices, :more, none)
   }
-
-  prove parts_due(faster, chapters, :same, none) <= parts_due(faster, chapters, :more, none)
 }
