@@ -8,14 +8,16 @@ Build it with `stet release -o out/chapters`, and put out/ on your PATH.
     chapters run -o cone.jsonl ./solver cone.mesh       # start it, and report when it ends
     chapters attach "$(pgrep -n solver)" -o late.jsonl  # or watch one of yours that's running
     chapters report cone.jsonl --min-phase 2m --factor 1.5 --factor 8
+    chapters estimate cone.jsonl --machine cores=8 --machine cores=16,disk=2.5,memory=32GB
 
-`report` also works on a recording that's still being made, or was cut short.
+`report` and `estimate` also work on a recording that's still being made, or was cut short.
 
 | Option | Meaning | Default |
 |-|-|-|
 | `--interval` | the time between samples, from 50ms to 24h | 1s |
 | `--min-phase` | the minimum phase length | 10 intervals |
-| `--factor` | how many times the cores, or the disk's speed, to give a bound for | 2 and 4 |
+| `--factor` | how many times the cores, or the disk's speed, to give a bound for. Not for `estimate` | 2 and 4 |
+| `--machine` | a machine for `estimate`, which needs at least one | |
 
 `run` reports on standard error, and exits with the program's code, or with 126 or 127 if it can't be started. Otherwise 1 is a failure of the tool's own, and 2 is a wrong command line.
 
@@ -65,6 +67,43 @@ Only root sees the last sample's traffic. For anyone else, a result that's writt
 
 NOTES.md lists the known limits.
 
+## Estimating the run on other machines
+The report's two bounds can't be added, so `estimate` works out whole machines. Each `--machine` gives one or more of these, once, in any order, with commas between them.
+
+| Part | Meaning | If it's left out |
+|-|-|-|
+| `cores=16` | a whole number, from the recording's cores to 1000000. The core factor is this divided by the recording's cores | the same cores |
+| `disk=2.5` | the disk factor, which is how many times as fast it is, from 1 to 1000000 with up to two decimal places | the same disk |
+| `memory=32GB` | whole gigabytes of 10^9 bytes, from 1GB to 1000000GB | enough |
+
+This is for four threads that were recorded on two cores.
+```
+solver
+Started 2027-01-01T00:00:00Z, and exited with code 0 after 0:01:20.0.
+Sampled every 1s. The minimum phase length is 10s.
+
+Time spent                  recorded    cores=8  cores=16,disk=2.5,memory=32GB
+reading                    0:00:10.0  0:00:10.0                      0:00:04.0
+single-threaded work       0:00:10.0  0:00:10.0                      0:00:10.0
+parallel work              0:00:40.0  0:00:10.0                      0:00:05.0
+writing                    0:00:10.0  0:00:10.0                      0:00:04.0
+unexplained waiting        0:00:10.0  0:00:10.0                      0:00:10.0
+gaps                       0:00:00.0  0:00:00.0                      0:00:00.0
+run with more threads      0:01:20.0  0:00:50.0                      0:00:33.0
+run with the same threads  0:01:20.0  0:01:00.0                      0:00:48.0
+
+With more threads, cores=16,disk=2.5,memory=32GB could save the most: 0:00:47.0 (58.8%).
+With the same threads, cores=16,disk=2.5,memory=32GB could save the most: 0:00:32.0 (40.0%).
+```
+A sample that the report credits to more cores has its length divided by the core factor, and one that it credits to the disk, by the disk factor. One that's credited to both is divided by the larger only. All other time keeps its length. The first six rows show the run with more threads. A sample in a phase counts under its own activity, whatever the phase's label, and `gaps` is the time that wasn't sampled or was too brief to label.
+
+- **The run with more threads** assumes that the program gets more threads in step with the cores, and scales perfectly. It's optimistic, like the report's bounds.
+- **The run with the same threads** assumes that you move the program as it is. More cores then only help threads that were waiting for one, so a sample's core factor is at most its active threads divided by its busy cores. Two threads that had a core each gain nothing. This is an estimate and no bound, since the real run can be shorter as well as longer: three threads on two cores gave 20.0 seconds for four cores, and really took 18.0.
+
+For each run, the shortest wins, and of those that print alike, the first given. It's named if it saves 1% of the recorded run or more. A machine with less memory than any sample used keeps its column, but can't win, and a line says that it's passed over. More memory never shortens a run. The report's remarks come last.
+
+The run with more threads is exact to a millisecond. The other times may be off by 10 ms before they're rounded for printing.
+
 ## What's proved
 The proofs start from a run's samples, and hold whatever is in them. They don't show that a sample is true to what the program did. They're about calls that return, so they don't rule out a crash.
 
@@ -87,6 +126,13 @@ The proofs start from a run's samples, and hold whatever is in them. They don't 
 - Each bound is in its own upgrade's row, in the order of the factors.
 - The verdict names one upgrade exactly when that has the larger bound, and could save 1% of the run.
 
+**Estimates.** These are about the milliseconds that a machine saves, before they're taken from the recorded times for the table.
+- With more threads, the saving is exactly what dividing each credited sample by its factor gives, rounded up to a millisecond. That holds for the run, and for each activity.
+- No machine shortens a gap or unexplained waiting, and cores alone shorten only parallel work.
+- With more threads, one upgrade alone saves exactly the report's bound for its factor. Both together save at least as much as either alone, and at most the sum.
+- The same threads never save more than more threads do, nor less than nothing.
+- The verdicts choose from exactly the machines that have room for every sample.
+
 **Recording**
 - The correction for timing error never leaves one thread's work looking parallel, and changes nothing but the active time of such a sample. Working out how much time the counters could cover, and applying the correction, is only tested.
 - Once the write of a sample fails, the recorder writes no more.
@@ -99,7 +145,8 @@ The proofs start from a run's samples, and hold whatever is in them. They don't 
 - That the program keeps its streams and its exit code, and outlives the tool's being killed or its disk filling.
 - Where the boundaries fall, that a steady activity of the minimum length always gets a phase, and that a brief change of level within one activity never does.
 - Reading the options, the `cores` and `threads` columns, the remarks, the chart, the headings, the formatting of numbers and tables, and that the report is printed.
+- Reading a machine, the cells of an estimate's table, the machine and the saving that each verdict names, the lines for machines that are passed over, and that the run with the same threads is within 10 ms.
 
-Generated recordings go through the whole `report` command, and its tables, verdict and remarks are compared with a plain model's. The scripts in test/ run real workloads, and a week's worth of samples.
+Generated recordings go through the whole `report` and `estimate` commands, and their tables, verdicts and remarks are compared with a plain model's. The scripts in test/ run real workloads, a report on a week's worth of samples, and an estimate on a million.
 
 A recording's lines are checked as it's read, for their ranges and their order.
