@@ -1,7 +1,7 @@
 # Notes
 
 ## Open questions
-- Should `estimate` say "none of these could save 1% of the run" when a column shows that one could? By the ticket, only the winner's saving is held to 1%. So it says that when the better machines are all passed over for memory, and when the first of two runs that print alike saves just under 1% and the second just over.
+- When `--from` falls partway through a flush, or another wait that follows reading or writing, should the part forget what came before it? The ticket makes the part "a run of its own", but rule 9 says that every sample of a flush is writing. So for now only the phases are found afresh, and each sample keeps the activity that it has in the full report. Otherwise the rest of a long fsync would turn into unexplained waiting, and lose its credit for a faster disk.
 
 ## Rules that must always hold
 1. Phases and sampling gaps cover the whole run, and never overlap.
@@ -17,6 +17,7 @@
 11. In an estimate, no machine shortens a gap or unexplained waiting, and cores alone shorten only parallel work.
 12. With more threads, one upgrade alone saves exactly the report's bound for its factor. Both together save at least the larger bound, and at most their sum.
 13. The run with the same threads is never shorter than the run with more, nor longer than the recorded one.
+14. With `--from` or `--to`, the table's rows cover exactly the part, without overlap, and no hardware is credited with time outside it.
 
 ## Other rules
 - A flush can follow any sample that writes 20 MB/s or more, and more than it reads, whatever that sample's activity. It goes on through each next sample that has a thread in uninterruptible sleep, fewer than 0.5 active threads, and reads of less than 1 MB/s. The first other sample ends it, and so does a gap in sampling.
@@ -44,12 +45,19 @@
 - The report only remarks on what affects 1% of the run or more. The cores that it says weren't filled are those that the tool itself could use.
 - A remark gives the time of the parallel samples, in phases of any label, that had fewer than 1.5 busy cores. It comes after the one on bursts, and before the one on time that wasn't sampled.
 
+### Parts of a run
+- The part is the samples, and the gaps in sampling, that lie wholly between `--from` and `--to`. Its phases, chart, bounds, shares, verdict and remarks go by the part alone, but each sample keeps the activity that it has in the whole run.
+- The two times aren't rounded to a millisecond, so `--from 1.0001s` leaves out a sample that begins at 1s.
+- `--to 0s` by itself is an empty part, and not a wrong command line. Any part of a recording with no samples is empty too. A part that holds only a gap isn't, and gets a report.
+- Two gaps that were recorded one after the other make one row, but each is in or out of the part by itself.
+- Both options come after the word `report`.
+
 ### Estimates
 - A sample that the report credits to more cores has its length divided by the core factor, one that it credits to the disk by the disk factor, and one that it credits to both by the larger. The run with more threads is the exact sum, rounded down to a millisecond. Other times may be off by 10 ms before they're printed.
 - With the same threads, a sample's core factor is at most its active threads divided by its busy cores, unless it has no processor time. That cap comes before the choice of the larger factor.
 - A machine's `cores` and `memory` are plain digits, with no sign or point, and `GB` is in capitals. There are no spaces or empty parts.
 - A machine's form is checked before the recording is read, and its cores against the recording's afterward, even if that has no samples.
-- The shortest run wins, and of those that print alike, the first given. The saving that's printed, and held to 1% of the recorded run, is that machine's own, in milliseconds.
+- The shortest run wins, and of those that print alike, the first given. The saving that's printed, and held to 1% of the recorded run, is that machine's own, in milliseconds. So "none of these could save 1% of the run" can stand beside a column that does.
 - A machine's memory is compared in bytes with that of every sample, even in time that's too brief to label. The peak is printed as in the report, so 8GB can be passed over for a run that "used 8.0 GB".
 
 ## Known limits
