@@ -102,6 +102,8 @@ A sample that the report credits to more cores has its length divided by the cor
 
 For each run, the shortest wins, and of those that print alike, the first given. It's named if it saves 1% of the recorded run or more. A machine with less memory than any sample used keeps its column, but can't win, and a line says that it's passed over. More memory never shortens a run. The report's remarks come last.
 
+"None of these could save 1% of the run" leaves out the machines that are passed over, so one of those may save much more. And only the winner's saving is held to 1%: if the first of two runs that print alike saves just under 1% and the second just over, neither is named.
+
 The run with more threads is exact to a millisecond. The other times may be off by 10 ms before they're rounded for printing.
 
 ## What's proved
