@@ -1,6 +1,5 @@
 // The part of the report that says what hardware could save, and what the bounds leave out.
 import unicode
-import ./recording { Recording }
 import ./run
 import ./savings { Factor, Upgrade }
 import ./timeline { Chapter }
@@ -75,9 +74,7 @@ spec fn wins(chapters: [Chapter], length: Int, upgrade: Upgrade, other: Upgrade)
   saved > savings.full_credit(chapters, other) and 100 * saved >= length
 }
 
-pub fn caveats(saved: Recording, chapters: [Chapter]) -> List<Text> {
-  slices = saved.run.slices
-  cores = saved.header.cores
+pub fn caveats(slices: [run.Slice], chapters: [Chapter], cores: Int) -> List<Text> {
   underused = time_in(chapters, chapter => leaves_cores_idle(chapter, cores))
   bursts = chapters.sum(chapter => burst_time(chapter))
   in_doubt = chapters.sum(chapter => doubtful_time(chapter))
@@ -97,7 +94,7 @@ pub fn caveats(saved: Recording, chapters: [Chapter]) -> List<Text> {
     (hidden, "had storage traffic that Linux wouldn't show, so the disk may matter more."),
   ]
 
-  length = saved.run.length()
+  length = run.length_of(slices)
   remarks
     .filter(((time, _)) => matters(time, length))
     .map(((time, remark)) => "{share(time, length)} {remark}")

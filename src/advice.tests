@@ -1,7 +1,7 @@
-import ./sketches { recording_of, run_of }
+import ./sketches { run_of }
 import ./usage { Usage, idle }
 
-fn chapters_of(sketch: Str) -> List<Chapter> { timeline.divide(run_of(sketch), 3000) }
+fn chapters_of(sketch: Str) -> List<Chapter> { timeline.divide(run_of(sketch).slices, 3000) }
 
 test "the table has a bound for each upgrade and factor" {
   expect bounds_table(chapters_of("RRRSSSPPPPPP"), 12_000, [1.5, 10]) == """
@@ -23,9 +23,7 @@ test "the verdict names the upgrade with the larger bound" {
   expect verdict(chapters_of(sketch), sketch.size * 1000).starts_with(opening)
 }
 
-fn caveats_on(sketch: Str) -> List<Text> {
-  caveats(recording_of(run_of(sketch)), chapters_of(sketch))
-}
+fn caveats_on(sketch: Str) -> List<Text> { caveats(run_of(sketch).slices, chapters_of(sketch), 4) }
 
 test "the caveats say what the bounds count and leave out" {
   expect caveats_on("RRRQQQ") == []
@@ -39,9 +37,15 @@ test "the caveats say what the bounds count and leave out" {
 }
 
 test "hidden traffic is pointed out" {
-  var saved = recording_of(run_of("..."))
-  saved.run.extend_to(4000, Usage { ..idle, has_hidden_traffic: true })
-  expect caveats(saved, timeline.divide(saved.run, 3000)) == [
+  var whole = run_of("...")
+  whole.extend_to(4000, Usage { ..idle, has_hidden_traffic: true })
+  expect caveats(whole.slices, timeline.divide(whole.slices, 3000), 4) == [
     "0:00:01.0 (25.0%) had storage traffic that Linux wouldn't show, so the disk may matter more.",
   ]
+}
+
+test "a caveat's share is of the slices that it's given, wherever they begin" {
+  later = run_of("??????SSSS?").slices[6..]
+  expect caveats(later, timeline.divide(later, 3000), 4)
+    == ["0:00:01.0 (20.0%) wasn't sampled, and the bounds leave it out."]
 }

@@ -1,5 +1,5 @@
 // The timeline as a strip of letters, with a bar chart of each measure below it.
-import ./run { Run, Slice }
+import ./run { Slice }
 import ./timeline { Chapter }
 import ./units
 import ./usage { Activity, Measure }
@@ -19,15 +19,18 @@ table title(measure: Measure) -> Str {
 // The time that one character stands for.
 data Column { start: Int, end: Int }
 
-pub fn draw(whole: Run, chapters: [Chapter], max_width: Int) -> Text {
-  length = whole.length()
+pub fn draw(slices: [Slice], chapters: [Chapter], max_width: Int) -> Text {
+  origin = slices[0].start
+  length = run.length_of(slices)
   width = min(max_width, length)
-  columns =
-    List.filled_by(width, i => Column { start: length * i / width, end: length * (i + 1) / width })
+  columns = List.filled_by(width, i => Column {
+    start: origin + length * i / width,
+    end: origin + length * (i + 1) / width,
+  })
 
   var text = row("phase", columns.map(column => column.letter(chapters)), units.clock(length))
   for measure in Measure.all {
-    text += bar_row(measure, columns.map(column => column.level(whole.slices, measure)))
+    text += bar_row(measure, columns.map(column => column.level(slices, measure)))
   }
 
   key = Activity.all.map(activity => "{activity.letter} {activity.label}")

@@ -21,7 +21,7 @@ pub fn write(saved: Recording, min_phase: MinPhase, candidates: [Candidate]) -> 
       and (every each in candidates { given.has(each) or not fits(saved.run, each.machine) })
   }
 
-  chapters = timeline.divide(saved.run, min_phase)
+  chapters = timeline.divide(saved.run.slices, min_phase)
   if chapters.is_empty() { return report.without_samples(saved, min_phase) }
 
   length = saved.run.length()
@@ -29,7 +29,7 @@ pub fn write(saved: Recording, min_phase: MinPhase, candidates: [Candidate]) -> 
   eligible = candidates.filter(each => each.machine.has_room_for(peak))
   conclusions = Threads.all.map(threads => verdict(chapters, length, eligible, threads))
     + passed_over(candidates, peak)
-    + advice.caveats(saved, chapters)
+    + advice.caveats(saved.run.slices, chapters, saved.header.cores)
 
   opening = "{report.heading(saved, min_phase)}\n{time_table(chapters, length, candidates)}\n"
   opening + conclusions.join("\n") + "\n"

@@ -10,7 +10,7 @@ fn candidates_of(names: [Str]) -> List<Candidate> {
 }
 
 test "the table has a column for each machine, and counts both kinds of gap" {
-  chapters = timeline.divide(run_of("RRRSSSQSSS?QQ?QQQ..."), 3000)
+  chapters = timeline.divide(run_of("RRRSSSQSSS?QQ?QQQ...").slices, 3000)
   expect time_table(chapters, 20_000, candidates_of(["disk=3,cores=8", "disk=2"])) == """
     Time spent                  recorded  disk=3,cores=8     disk=2
     reading                    0:00:03.0       0:00:01.0  0:00:01.5

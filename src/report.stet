@@ -15,7 +15,7 @@ const chart_width = 60
 
 pub fn write(saved: Recording, min_phase: MinPhase, factors: [Factor]) -> Text {
   // The tables and the verdict are those of this run, divided by this minimum.
-  claim if saved.run.length() > 0 and timeline.divide(saved.run, min_phase) returns divided {
+  claim if saved.run.length() > 0 and timeline.divide(saved.run.slices, min_phase) returns divided {
     result.contains(
       [
         chapter_table(divided),
@@ -25,7 +25,7 @@ pub fn write(saved: Recording, min_phase: MinPhase, factors: [Factor]) -> Text {
     )
   }
 
-  chapters = timeline.divide(saved.run, min_phase)
+  chapters = timeline.divide(saved.run.slices, min_phase)
   if chapters.is_empty() { return without_samples(saved, min_phase) }
 
   length = saved.run.length()
@@ -35,8 +35,9 @@ pub fn write(saved: Recording, min_phase: MinPhase, factors: [Factor]) -> Text {
     advice.verdict(chapters, length),
   ]
 
-  opening = "{heading(saved, min_phase)}\n{chart.draw(saved.run, chapters, chart_width)}\n"
-  caveats = advice.caveats(saved, chapters).map(caveat => "\n{caveat}")
+  opening = "{heading(saved, min_phase)}\n{chart.draw(saved.run.slices, chapters, chart_width)}\n"
+  caveats =
+    advice.caveats(saved.run.slices, chapters, saved.header.cores).map(caveat => "\n{caveat}")
   opening + findings.join("\n") + caveats.join("") + "\n"
 }
 

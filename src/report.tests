@@ -2,7 +2,7 @@ import ./sketches { recording_of, run_of }
 import ./usage
 
 test "the table has a row for each phase and gap" {
-  expect chapter_table(timeline.divide(run_of("RRRMMMM??W?QQQ"), 3000)) == """
+  expect chapter_table(timeline.divide(run_of("RRRMMMM??W?QQQ").slices, 3000)) == """
          from     length  phase                    cores  threads  memory      read  written
     0:00:00.0  0:00:03.0  reading                    0.1      0.1     0 B  150.0 MB      0 B
     0:00:03.0  0:00:04.0  single-threaded work       1.0      1.0  2.0 GB       0 B      0 B
@@ -76,7 +76,7 @@ test "a row has the peak of memory, the total traffic, and averages by time" {
     })
   }
 
-  expect timeline.divide(sampled, 5000).map(chapter => row_of(chapter))
+  expect timeline.divide(sampled.slices, 5000).map(chapter => row_of(chapter))
     == [["0:00:00.0", "0:00:05.0", "parallel work", "3.2", "3.8", "70.0 MB", "3.0 kB", "6.0 kB"]]
 }
 

@@ -20,6 +20,9 @@ pub fn Slice.shows(self, activity: Activity) -> Bool {
   @seen is some(seen) and seen.activity == activity
 }
 
+// From the start of the first slice to the end of the last. There has to be one.
+pub fn length_of(slices: [Slice]) -> Int { slices[slices.size - 1].end - slices[0].start }
+
 // How long these slices spent on an activity.
 pub fn time_on(slices: [Slice], activity: Activity) -> Int {
   claim result == exact_time_on(slices, activity)

@@ -97,7 +97,7 @@ pub proof fn bound_ignores_phases(
   upgrade: Upgrade,
   factor: Factor?,
 ) {
-  spec chapters = timeline.divide(whole, min_phase)
+  spec chapters = timeline.divide(whole.slices, min_phase)
 
   require every chapter in chapters { chapter.kind is not :too_brief }
 
@@ -119,11 +119,11 @@ pub proof fn unbroken_run_gets_full_credit(
   require every slice in whole.slices { slice.seen is not none }
   require not is_too_brief(whole.slices, min_phase)
 
-  claim if bound(timeline.divide(whole, min_phase), upgrade, factor) returns saved {
+  claim if bound(timeline.divide(whole.slices, min_phase), upgrade, factor) returns saved {
     is_best_saving(saved, helped_time(whole.slices, upgrade), factor)
   }
 
-  spec chapters = timeline.divide(whole, min_phase)
+  spec chapters = timeline.divide(whole.slices, min_phase)
   prove every chapter in chapters { chapter.slices[0].seen is not none }
   prove every chapter in chapters { chapter.kind is not :unsampled }
   prove every chapter in chapters { chapter.kind is not :too_brief }

@@ -1,7 +1,7 @@
 import ./sketches { run_of }
 
 fn saved(sketch: Str, upgrade: Upgrade, factor: Factor? = none) -> Int {
-  bound(timeline.divide(run_of(sketch), 3000), upgrade, factor)
+  bound(timeline.divide(run_of(sketch).slices, 3000), upgrade, factor)
 }
 
 test "each upgrade scales its own share of the run" {
@@ -35,7 +35,7 @@ test "a wait for storage is judged by the sample's own length, whatever the inte
     sampled.extend_to(sampled.length() + ms, used)
   }
 
-  chapters = timeline.divide(sampled, ms)
+  chapters = timeline.divide(sampled.slices, ms)
   expect bound(chapters, :disk, none) == ms
   expect bound(chapters, :cores, none) == 0
 }

@@ -2,7 +2,7 @@ import ./run { Run }
 import ./sketches { run_of }
 import ./usage { idle }
 
-fn chapters_of(sketch: Str) -> List<Chapter> { timeline.divide(run_of(sketch), 3000) }
+fn chapters_of(sketch: Str) -> List<Chapter> { timeline.divide(run_of(sketch).slices, 3000) }
 
 // What a machine saves with more threads, and with the same.
 fn saved(chapters: [Chapter], name: Str, recorded_cores: Int = 2) -> List<Int> {
@@ -13,7 +13,7 @@ fn saved(chapters: [Chapter], name: Str, recorded_cores: Int = 2) -> List<Int> {
 fn steady(count: Int, ms: Int, used: Usage) -> List<Chapter> {
   var whole = Run()
   for _ in 0..count { whole.extend_to(whole.length() + ms, used) }
-  timeline.divide(whole, ms)
+  timeline.divide(whole.slices, ms)
 }
 
 test "each upgrade shortens its own samples, and memory shortens none" {

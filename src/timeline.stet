@@ -1,6 +1,6 @@
-// Divides a run into chapters, each of which is a phase or a gap.
+// Divides a run, or a part of one, into chapters, each of which is a phase or a gap.
 import ./changes { MinPhase, Part, are_phases, is_too_brief }
-import ./run { Run, Slice, are_adjacent, exact_time_on }
+import ./run { Slice, are_adjacent, exact_time_on }
 import ./steps
 import ./usage { Activity, Millis }
 
@@ -57,12 +57,11 @@ spec fn keeps_brief_time_whole(chapters: [Chapter]) -> Bool {
   }
 }
 
-pub fn divide(whole: Run, min_phase: MinPhase) -> List<Chapter> {
-  claim is_division_of(result, whole.slices, min_phase)
-  claim if whole.length() > 0 { covers(result, 0, whole.length()) }
+pub fn divide(slices: [Slice], min_phase: MinPhase) -> List<Chapter> {
+  proved require are_adjacent(slices)
+  claim is_division_of(result, slices, min_phase)
   claim keeps_brief_time_whole(result)
 
-  slices = whole.slices
   var chapters = List<Chapter>(), from = 0
   while from < slices.size {
     invariant 0 <= from <= slices.size
@@ -137,4 +136,9 @@ fn find_phases(stretch: [Slice], min_phase: MinPhase) -> List<Part> {
   }
 
   phases
+}
+
+// A whole run's chapters lead from its start to its last sample.
+pub proof fn whole_run_is_covered(whole: run.Run, min_phase: MinPhase) {
+  claim if whole.length() > 0 { covers(divide(whole.slices, min_phase), 0, whole.length()) }
 }

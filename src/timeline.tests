@@ -2,7 +2,7 @@ import ./sketches { Stretch, run_from, run_of }
 
 // Each chapter's start and end in seconds, and its kind.
 fn outline(sketch: Str, min_seconds: Int) -> List<(Int, Int, Kind)> {
-  divide(run_of(sketch), min_seconds * 1000)
+  divide(run_of(sketch).slices, min_seconds * 1000)
     .map(chapter => (chapter.start() / 1000, chapter.end() / 1000, chapter.kind))
 }
 
@@ -43,7 +43,7 @@ test "sampled time is only left unlabeled if it has no phase to join, and can't 
   stretches: List<Stretch>,
   min_seconds: SomeMinimum,
 ) {
-  chapters = divide(run_from(stretches), min_seconds * 1000)
+  chapters = divide(run_from(stretches).slices, min_seconds * 1000)
   for at, chapter in chapters {
     if chapter.kind is not :too_brief { continue }
     expect Activity.all.all(activity => run.time_on(chapter.slices, activity) < min_seconds * 1000)
