@@ -14,6 +14,7 @@ import ./recording { Recording }
 import ./report
 import ./savings
 import ./speedup { Speedup }
+import ./window { Window }
 
 // This tool never signals what it watches.
 claim never uses Exec.signal
@@ -50,8 +51,8 @@ type Subcommand =
   | run(program: Text, arguments: cli.Rest, Sampling)
   // record a running process until it ends, or until Ctrl-C
   | attach(pid: attach.Pid, Sampling)
-  // report on a recording, even one that's still being made
-  | report(recording: cli.File)
+  // report on a recording or a part of it, even one that's still being made
+  | report(recording: cli.File, Window)
   // estimate a recorded run on other machines, given by --machine and not by --factor
   | estimate(recording: cli.File, Comparison)
 
@@ -89,11 +90,11 @@ spec fn is_minimum_due(minimum: Int, asked: PhaseLength?, saved: Recording) -> B
   (minimum - 1) * 1000 < length.micros() <= minimum * 1000
 }
 
-fn Chapters.report_on(self, saved: Recording) -> Text {
-  claim before report.write(_, minimum, _) { is_minimum_due(minimum, @min_phase, saved) }
+fn Chapters.report_on(self, saved: Recording, window: Window = Window {}) -> Text {
+  claim before report.write(_, _, minimum, _) { is_minimum_due(minimum, @min_phase, saved) }
 
   factors = if @factors.is_empty() { default_factors } else { @factors }
-  report.write(saved, @min_phase_for(saved), factors)
+  report.write(saved, window, @min_phase_for(saved), factors)
 }
 
 fn complain(exit_code: u8, message: Str) -> u8 {
@@ -108,12 +109,12 @@ fn refuse_machine(name: Str, problem: machines.Problem) -> u8 {
   complain(2, "--machine \"{name}\": {problem.message}")
 }
 
-fn Chapters.report_file(self, file: cli.File) -> u8 {
+fn Chapters.report_file(self, file: cli.File, window: Window) -> u8 {
   saved = recording.parse(io.read(file.path())) catch recording.Damaged(e) {
     return refuse_recording(file, e)
   }
 
-  io.with_stdout(add => add(@report_on(saved)))
+  io.with_stdout(add => add(@report_on(saved, window)))
   0
 }
 
@@ -189,7 +190,7 @@ fn Chapters.carry_out(self) -> u8 {
   match @command {
     :run(program, arguments, sampling) => @run_program(program, arguments.texts(), sampling)
     :attach(pid, sampling) => @attach_to(pid, sampling)
-    :report(file) => @report_file(file)
+    :report(file, window) => @report_file(file, window)
     :estimate(file, comparison) => @estimate_file(file, comparison.machines)
   }
 }

@@ -893,3 +893,70 @@ test "the printed estimate is that of a plain model" (
     expect_estimate(printed, reported, samples, min_phase, 5, offers)
   })
 }
+
+test "a part is from 0s to a year, and has to end later than it begins" with scenarios {
+  with_tool(() => {
+    write_file("short", file_of(recording_of(run_of("S".repeat(12)))))
+    (options, problem) = each(
+      ("--from 5s --to 5000ms", "--to has to be later than --from"),
+      ("--to 4s --from 5s", "--to has to be later than --from"),
+      ("--from 0s --to 0s", "--to has to be later than --from"),
+      ("--from -1ms", "--from has to be a length of time"),
+      ("--to 8760h1ms", "--to: has to be from 0s to a year"),
+      ("--from 5", "--from has to be a length of time"),
+    )
+    printed = run_command("report short {options}")
+    expect printed.exit_code == 2 and printed.stdout == ""
+    expect printed.stderr.contains(problem)
+  })
+}
+
+test "only report takes --from and --to" with scenarios {
+  with_tool(() => {
+    write_file("short", file_of(recording_of(run_of("S".repeat(12)))))
+    option = each("--from", "--to")
+    printed = run_command(
+      each(
+        "estimate short --machine cores=4 {option} 5s",
+        "{option} 5s estimate short --machine cores=4",
+        "attach 1 -o new {option} 5s",
+        "run -o new {option} 5s solver",
+      )
+    )
+    expect printed.exit_code == 2 and printed.stdout == ""
+    expect printed.stderr.contains("unknown option {option}")
+  })
+}
+
+test "an empty part has the heading and one more line" with scenarios {
+  with_tool(() => {
+    saved = recording_of(run_of(each("", "SSS")))
+    write_file("cone", file_of(saved))
+    options = each("--to 0s", "--from 8760h", "--from 1.0001s --to 2.9999s", "--from 1us --to 2us")
+    expect run_command("report cone {options}") == CommandResult {
+      exit_code: 0,
+      stdout: report.heading(saved, 10_000) + "No samples lie wholly in that part.\n",
+    }
+  })
+}
+
+test "a damaged recording is refused, though the damage is outside the part" with scenarios {
+  with_tool(() => {
+    write_file("damaged", file_of(recording_of(run_of("SSSSSSSSS"))).replace("5000", "4000"))
+    printed = run_command("report damaged {each("--to 2s", "--from 7s", "--from 1h")}")
+    expect printed == CommandResult {
+      exit_code: 1,
+      stderr: "chapters: damaged: line 6: it isn't later than the sample before it\n",
+    }
+  })
+}
+
+test "a part that holds the whole run only adds a line to the report" with scenarios {
+  with_tool(() => {
+    write_file("cone", file_of(recording_of(run_of("??RRRSSSQSSS?W"))))
+    printed = run_command("report cone --min-phase 3s {each("--from 0s", "--to 8760h")}").stdout
+    var lines = printed.lines()
+    expect lines.remove(3) == "Below, the run is only the part from 0:00:00.0 to 0:00:14.0."
+    expect lines == run_command("report cone --min-phase 3s").stdout.lines()
+  })
+}

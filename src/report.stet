@@ -10,34 +10,42 @@ import ./run { Slice, peak_memory }
 import ./savings { Factor }
 import ./timeline { Chapter, Kind }
 import ./units { clock }
+import ./window { Window }
 
 const chart_width = 60
 
-pub fn write(saved: Recording, min_phase: MinPhase, factors: [Factor]) -> Text {
-  // The tables and the verdict are those of this run, divided by this minimum.
-  claim if saved.run.length() > 0 and timeline.divide(saved.run.slices, min_phase) returns divided {
+pub fn write(saved: Recording, window: Window, min_phase: MinPhase, factors: [Factor]) -> Text {
+  spec shown = window.part_of(saved.run)
+
+  // The tables and the verdict are those of this part of the run, divided by this minimum.
+  claim if shown.size > 0 and timeline.divide(shown, min_phase) returns divided {
     result.contains(
       [
         chapter_table(divided),
-        advice.bounds_table(divided, saved.run.length(), factors),
-        advice.verdict(divided, saved.run.length()),
+        advice.bounds_table(divided, shown[shown.size - 1].end - shown[0].start, factors),
+        advice.verdict(divided, shown[shown.size - 1].end - shown[0].start),
       ].join("\n")
     )
   }
 
-  chapters = timeline.divide(saved.run.slices, min_phase)
-  if chapters.is_empty() { return without_samples(saved, min_phase) }
+  slices = window.part_of(saved.run)
+  if slices.is_empty() {
+    if not window.has_limit() { return without_samples(saved, min_phase) }
+    return heading(saved, min_phase) + "No samples lie wholly in that part.\n"
+  }
 
-  length = saved.run.length()
+  chapters = timeline.divide(slices, min_phase)
+  length = run.length_of(slices)
   findings: List<Text> = [
     chapter_table(chapters),
     advice.bounds_table(chapters, length, factors),
     advice.verdict(chapters, length),
   ]
 
-  opening = "{heading(saved, min_phase)}\n{chart.draw(saved.run.slices, chapters, chart_width)}\n"
-  caveats =
-    advice.caveats(saved.run.slices, chapters, saved.header.cores).map(caveat => "\n{caveat}")
+  var opening = heading(saved, min_phase)
+  if window.has_limit() { opening += extent(slices) }
+  opening += "\n{chart.draw(slices, chapters, chart_width)}\n"
+  caveats = advice.caveats(slices, chapters, saved.header.cores).map(caveat => "\n{caveat}")
   opening + findings.join("\n") + caveats.join("") + "\n"
 }
 
@@ -54,6 +62,12 @@ pub fn heading(saved: Recording, min_phase: MinPhase) -> Text {
     Sampled every {Duration.from_ms(header.interval_ms)}. The minimum phase length is {Duration.from_ms(min_phase)}.
 
     """
+}
+
+// Where the part really begins and ends, which may be well inside the times that were asked for.
+fn extent(slices: [Slice]) -> Text {
+  (start, end) = (slices[0].start, slices[slices.size - 1].end)
+  "Below, the run is only the part from {clock(start)} to {clock(end)}.\n"
 }
 
 fn outcome(ending: Ending?) -> Text {

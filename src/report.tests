@@ -15,7 +15,7 @@ test "the table has a row for each phase and gap" {
 }
 
 test "a whole report, in which neither kind of gap is drawn as a phase" {
-  expect write(recording_of(run_of("RRR?WW?QQQ")), 3000, [8, 1.5]) == """
+  expect write(recording_of(run_of("RRR?WW?QQQ")), Window {}, 3000, [8, 1.5]) == """
     solver cone.mesh
     Started 1970-01-01T00:00:00Z, and exited with code 0 after 0:00:10.0.
     Sampled every 1s. The minimum phase length is 3s.
@@ -90,7 +90,7 @@ test "any recording has a report" (
 ) {
   var saved = Recording { header, run: run.Run() }
   for (length, used) in samples { saved.run.extend_to(saved.run.length() + length, used) }
-  text = write(saved, min_phase, factors)
+  text = write(saved, Window {}, min_phase, factors)
   expect text.contains("the recording breaks off after {clock(saved.run.length())}")
   expect not text.lines()[1..].any(line => line.contains("NaN"))
 }

@@ -1,4 +1,5 @@
 // Chooses the part of a run that lies between two times.
+import cli
 import ./run { Run, Slice }
 
 // A time that's left out sets no limit on that side.
@@ -7,6 +8,8 @@ pub data Window {
   to: Limit? = none,    // leave out what ends after this time since the run's start
 } where are_in_order(from, to), "--to has to be later than --from"
 
+pub Window is cli.Cli { from as "--from TIME", to as "--to TIME" }
+
 pub type Limit = Duration where 0s <= it <= 8760h, "has to be from 0s to a year"
 
 fn are_in_order(from: Limit?, to: Limit?) -> Bool {
@@ -14,6 +17,8 @@ fn are_in_order(from: Limit?, to: Limit?) -> Bool {
   later = to else return true
   earlier < later
 }
+
+pub fn Window.has_limit(self) -> Bool { @from is not none or @to is not none }
 
 // The slices that lie wholly inside. Each keeps its times, and the activity that it has in the
 // whole run, so that a flush is still writing when the write that began it is left out.
