@@ -960,3 +960,197 @@ test "a part that holds the whole run only adds a line to the report" with scena
     expect lines == run_command("report cone --min-phase 3s").stdout.lines()
   })
 }
+
+fn part_report(file: Str, options: Str) -> Text {
+  write_file("cone", file)
+  printed = run_command("report cone {options}")
+  expect printed.exit_code == 0 and printed.stderr == ""
+  printed.stdout
+}
+
+const writer = Usage { ..asleep, cpu_ms: 100, written_bytes: 30_000_000 }
+
+fn file_with_five_phases() -> Text {
+  samples =
+    samples_of([(10, reader), (20, one_thread), (30, four_threads), (10, writer), (10, asleep)])
+  recording_text(samples, 1000, 2) + clean_exit
+}
+
+fn file_with_gap() -> Text {
+  samples = samples_of([(15, one_thread), (15, four_threads), (6, none), (15, reader)])
+  recording_text(samples, 1000, 2) + clean_exit
+}
+
+test "a part is a run of its own, but its rows count from the real start" with scenarios {
+  with_tool(() => {
+    expect part_report(file_with_five_phases(), "--from 15s --to 1m") == """
+      solver
+      Started 2027-01-01T00:00:00Z, and exited with code 0 after 0:01:20.0.
+      Sampled every 1s. The minimum phase length is 10s.
+      Below, the run is only the part from 0:00:15.0 to 0:01:00.0.
+
+      phase   |SSSSSSSSSSSSSSSSSSSSPPPPPPPPPPPPPPPPPPPPPPPPPPPPPPPPPPPPPPPP| 0:00:45.0
+      cores   |▄▄▄▄▄▄▄▄▄▄▄▄▄▄▄▄▄▄▄▄████████████████████████████████████████| 2.0
+      threads |▂▂▂▂▂▂▂▂▂▂▂▂▂▂▂▂▂▂▂▂████████████████████████████████████████| 4.0
+      memory  |████████████████████████████████████████████████████████████| 500.0 MB
+      read    |                                                            | 0 B/s
+      written |                                                            | 0 B/s
+      R reading, S single-threaded work, P parallel work, W writing, . unexplained waiting, ? gap
+
+           from     length  phase                 cores  threads    memory  read  written
+      0:00:15.0  0:00:15.0  single-threaded work    1.0      1.0  500.0 MB   0 B      0 B
+      0:00:30.0  0:00:30.0  parallel work           2.0      4.0  500.0 MB   0 B      0 B
+
+      Most that could be saved  2x                 4x                 no limit
+      by more cores             0:00:15.0 (33.3%)  0:00:22.5 (50.0%)  0:00:30.0 (66.7%)
+      by a faster disk          0:00:00.0 (0.0%)   0:00:00.0 (0.0%)   0:00:00.0 (0.0%)
+
+      More cores could save the most, if the parallel work scales perfectly.
+
+      """
+  })
+}
+
+test "a part can leave out the gap before a late attach" with scenarios {
+  with_tool(() => {
+    var samples: List<Sample> = [Sample { start: 0, end: 7_200_400, used: none }]
+    for each in samples_of([(12, four_threads), (12, one_thread), (12, writer)]) {
+      samples.push(Sample { ..each, start: each.start + 7_200_400, end: each.end + 7_200_400 })
+    }
+
+    expect part_report(recording_text(samples, 1000, 2) + clean_exit, "--from 2h") == """
+      solver
+      Started 2027-01-01T00:00:00Z, and exited with code 0 after 2:00:36.4.
+      Sampled every 1s. The minimum phase length is 10s.
+      Below, the run is only the part from 2:00:00.4 to 2:00:36.4.
+
+      phase   |PPPPPPPPPPPPPPPPPPPPSSSSSSSSSSSSSSSSSSSSWWWWWWWWWWWWWWWWWWWW| 0:00:36.0
+      cores   |████████████████████▄▄▄▄▄▄▄▄▄▄▄▄▄▄▄▄▄▄▄▄                    | 2.0
+      threads |████████████████████▂▂▂▂▂▂▂▂▂▂▂▂▂▂▂▂▂▂▂▂                    | 4.0
+      memory  |████████████████████████████████████████████████████████████| 500.0 MB
+      read    |                                                            | 0 B/s
+      written |                                        ████████████████████| 30.0 MB/s
+      R reading, S single-threaded work, P parallel work, W writing, . unexplained waiting, ? gap
+
+           from     length  phase                 cores  threads    memory  read   written
+      2:00:00.4  0:00:12.0  parallel work           2.0      4.0  500.0 MB   0 B       0 B
+      2:00:12.4  0:00:12.0  single-threaded work    1.0      1.0  500.0 MB   0 B       0 B
+      2:00:24.4  0:00:12.0  writing                 0.1      0.1  500.0 MB   0 B  360.0 MB
+
+      Most that could be saved  2x                 4x                 no limit
+      by more cores             0:00:06.0 (16.7%)  0:00:09.0 (25.0%)  0:00:12.0 (33.3%)
+      by a faster disk          0:00:06.0 (16.7%)  0:00:09.0 (25.0%)  0:00:12.0 (33.3%)
+
+      More cores and a faster disk could save as much as each other.
+
+      """
+  })
+}
+
+test "a part goes by the minimum phase length and the factors that are given" with scenarios {
+  with_tool(() => {
+    expect part_report(file_with_five_phases(), "--to 35.5s --min-phase 5s --factor 8") == """
+      solver
+      Started 2027-01-01T00:00:00Z, and exited with code 0 after 0:01:20.0.
+      Sampled every 1s. The minimum phase length is 5s.
+      Below, the run is only the part from 0:00:00.0 to 0:00:35.0.
+
+      phase   |RRRRRRRRRRRRRRRRRSSSSSSSSSSSSSSSSSSSSSSSSSSSSSSSSSSPPPPPPPPP| 0:00:35.0
+      cores   |                 ▂▄▄▄▄▄▄▄▄▄▄▄▄▄▄▄▄▄▄▄▄▄▄▄▄▄▄▄▄▄▄▄▄▄▆████████| 2.0
+      threads |                 ▁▂▂▂▂▂▂▂▂▂▂▂▂▂▂▂▂▂▂▂▂▂▂▂▂▂▂▂▂▂▂▂▂▂▅████████| 4.0
+      memory  |████████████████████████████████████████████████████████████| 500.0 MB
+      read    |█████████████████▄                                          | 50.0 MB/s
+      written |                                                            | 0 B/s
+      R reading, S single-threaded work, P parallel work, W writing, . unexplained waiting, ? gap
+
+           from     length  phase                 cores  threads    memory      read  written
+      0:00:00.0  0:00:10.0  reading                 0.1      0.1  500.0 MB  500.0 MB      0 B
+      0:00:10.0  0:00:20.0  single-threaded work    1.0      1.0  500.0 MB       0 B      0 B
+      0:00:30.0  0:00:05.0  parallel work           2.0      4.0  500.0 MB       0 B      0 B
+
+      Most that could be saved  8x                 no limit
+      by more cores             0:00:04.4 (12.5%)  0:00:05.0 (14.3%)
+      by a faster disk          0:00:08.8 (25.0%)  0:00:10.0 (28.6%)
+
+      A faster disk could save the most, if the transfers wait for nothing else.
+
+      """
+  })
+}
+
+test "a part's phases are found afresh, so what's left of one may be too brief" with scenarios {
+  with_tool(() => {
+    expect part_report(file_with_gap(), "--from 10500ms --to 41s") == """
+      solver
+      Started 2027-01-01T00:00:00Z, and exited with code 0 after 0:00:51.0.
+      Sampled every 1s. The minimum phase length is 10s.
+      Below, the run is only the part from 0:00:11.0 to 0:00:41.0.
+
+      phase   |PPPPPPPPPPPPPPPPPPPPPPPPPPPPPPPPPPPPPP??????????????????????| 0:00:30.0
+      cores   |▄▄▄▄▄▄▄▄██████████████████████████████????????????          | 2.0
+      threads |▂▂▂▂▂▂▂▂██████████████████████████████????????????          | 4.0
+      memory  |██████████████████████████████████████????????????██████████| 500.0 MB
+      read    |                                      ????????????██████████| 50.0 MB/s
+      written |                                      ????????????          | 0 B/s
+      R reading, S single-threaded work, P parallel work, W writing, . unexplained waiting, ? gap
+
+           from     length  phase                    cores  threads    memory      read  written
+      0:00:11.0  0:00:19.0  parallel work              1.8      3.4  500.0 MB       0 B      0 B
+      0:00:30.0  0:00:06.0  gap: not sampled
+      0:00:36.0  0:00:05.0  gap: too brief to label    0.1      0.1  500.0 MB  250.0 MB      0 B
+
+      Most that could be saved  2x                 4x                 no limit
+      by more cores             0:00:07.5 (25.0%)  0:00:11.3 (37.5%)  0:00:15.0 (50.0%)
+      by a faster disk          0:00:00.0 (0.0%)   0:00:00.0 (0.0%)   0:00:00.0 (0.0%)
+
+      More cores could save the most, if the parallel work scales perfectly.
+      0:00:06.0 (20.0%) wasn't sampled, and the bounds leave it out.
+      0:00:05.0 (16.7%) was too brief to label. Try a shorter --min-phase.
+
+      """
+  })
+}
+
+test "a part may reach past the end of a recording that's cut short" with scenarios {
+  with_tool(() => {
+    samples = samples_of([(12, one_thread), (12, four_threads)])
+    file = recording_text(samples, 1000, 2) + `{"sample":{"at_`
+    expect part_report(file, "--from 0s --to 1h") == """
+      solver
+      Started 2027-01-01T00:00:00Z, and the recording breaks off after 0:00:24.0.
+      Sampled every 1s. The minimum phase length is 10s.
+      Below, the run is only the part from 0:00:00.0 to 0:00:24.0.
+
+      phase   |SSSSSSSSSSSSSSSSSSSSSSSSSSSSSSPPPPPPPPPPPPPPPPPPPPPPPPPPPPPP| 0:00:24.0
+      cores   |▄▄▄▄▄▄▄▄▄▄▄▄▄▄▄▄▄▄▄▄▄▄▄▄▄▄▄▄▄▄██████████████████████████████| 2.0
+      threads |▂▂▂▂▂▂▂▂▂▂▂▂▂▂▂▂▂▂▂▂▂▂▂▂▂▂▂▂▂▂██████████████████████████████| 4.0
+      memory  |████████████████████████████████████████████████████████████| 500.0 MB
+      read    |                                                            | 0 B/s
+      written |                                                            | 0 B/s
+      R reading, S single-threaded work, P parallel work, W writing, . unexplained waiting, ? gap
+
+           from     length  phase                 cores  threads    memory  read  written
+      0:00:00.0  0:00:12.0  single-threaded work    1.0      1.0  500.0 MB   0 B      0 B
+      0:00:12.0  0:00:12.0  parallel work           2.0      4.0  500.0 MB   0 B      0 B
+
+      Most that could be saved  2x                 4x                 no limit
+      by more cores             0:00:06.0 (25.0%)  0:00:09.0 (37.5%)  0:00:12.0 (50.0%)
+      by a faster disk          0:00:00.0 (0.0%)   0:00:00.0 (0.0%)   0:00:00.0 (0.0%)
+
+      More cores could save the most, if the parallel work scales perfectly.
+
+      """
+  })
+}
+
+test "a gap that begins before the part isn't split" with scenarios {
+  with_tool(() => {
+    expect part_report(file_with_gap(), "--from 31s --to 36.5s") == """
+      solver
+      Started 2027-01-01T00:00:00Z, and exited with code 0 after 0:00:51.0.
+      Sampled every 1s. The minimum phase length is 10s.
+      No samples lie wholly in that part.
+
+      """
+  })
+}
