@@ -1,7 +1,7 @@
 // These tests run the real main on a simulated machine.
 import server/scenarios { CommandResult, run_command, write_file }
 import ./plain_estimate { Offer, expect_estimate }
-import ./plain_report { Sample, expect_findings }
+import ./plain_report { Sample, expect_findings, judge }
 import ./run { Run }
 import ./sketches { file_of, recording_of, run_of }
 import ./usage { Usage, idle }
@@ -261,7 +261,7 @@ test "the printed findings are those of a plain model" (
     write_file("cone", recording_text(samples, interval_ms, 5))
     printed = run_command(command)
     expect printed.exit_code == 0 and printed.stderr == ""
-    expect_findings(printed.stdout, samples, min_phase, 5, percents)
+    expect_findings(printed.stdout, judge(samples), min_phase, 5, percents)
   })
 }
 
@@ -1152,5 +1152,64 @@ test "a gap that begins before the part isn't split" with scenarios {
       No samples lie wholly in that part.
 
       """
+  })
+}
+
+test "a part that begins in a flush still has it as writing, and credits the disk" with scenarios {
+  with_tool(() => {
+    samples = samples_of([(20, four_writers), (40, Usage { ..blocked, read_bytes: each(0, 8192) })])
+    printed = part_report(recording_text(samples, 1000, 2), "--from 30s --to 50s")
+    expect printed.contains("0:00:30.0  0:00:20.0  writing  ")
+    expect printed.contains(
+      "by a faster disk          0:00:10.0 (50.0%)  0:00:15.0 (75.0%)  0:00:20.0 (100.0%)"
+    )
+  })
+}
+
+test "a part that holds only a gap gets a report, and credits nothing" with scenarios {
+  with_tool(() => {
+    printed = part_report(file_with_gap(), "--from 29.5s --to 36.5s")
+    kept = judge([Sample { start: 30_000, end: 36_000, used: none }])
+    expect printed.lines()[3] == "Below, the run is only the part from 0:00:30.0 to 0:00:36.0."
+    expect_findings(printed, kept, 10_000, 2, [200, 400])
+  })
+}
+
+// A time at the end of a sample, or a millisecond to either side.
+data Mark { sample: Size, nudge: Nudge }
+type Nudge = Int where -1 <= it <= 1
+
+fn Mark.ms(self, samples: [Sample]) -> Int { samples[@sample % samples.size].end + @nudge }
+
+test "the printed findings for a part are those of a plain model" (
+  spells: Spells,
+  interval: Choice,
+  minimum: Count,
+  marks: (Mark, Mark),
+) with scenarios {
+  interval_ms = intervals[interval]
+  samples = uneven_samples(spells, interval_ms)
+  (one, other) = (marks.0.ms(samples), marks.1.ms(samples))
+  min_phase = interval_ms * minimum
+
+  with_tool(() => {
+    var limits: List<(Int?, Int?)> = [(one, none), (none, other)]
+    if one != other { limits.push((min(one, other), max(one, other))) }
+    for (from, to) in limits {
+      var options = "--min-phase {min_phase}ms"
+      if from is some(ms) { options += " --from {ms}ms" }
+      if to is some(ms) { options += " --to {ms}ms" }
+      printed = part_report(recording_text(samples, interval_ms, 5), options)
+
+      kept = plain_report.part_between(samples, from, to)
+      expect printed.lines()[..3]
+        == run_command("report cone --min-phase {min_phase}ms").stdout.lines()[..3]
+      expect printed.lines()[3] == plain_report.line_on(kept)
+      if kept.is_empty() {
+        expect printed.lines().size == 4
+      } else {
+        expect_findings(printed, kept, min_phase, 5, [200, 400])
+      }
+    }
   })
 }

@@ -104,11 +104,26 @@ pub fn cells(line: Str) -> List<Text> {
   line.split_text("  ").map(cell => "{cell.trim()}").filter(cell => not cell.is_empty())
 }
 
+// The samples and gaps that lie wholly between two times. They're judged before any are left out.
+pub fn part_between(samples: [Sample], from: Int?, to: Int?) -> List<Judged> {
+  var kept = judge(samples)
+  if from is some(earliest) { kept.retain(sample => sample.start >= earliest) }
+  if to is some(latest) { kept.retain(sample => sample.start + sample.ms <= latest) }
+  kept
+}
+
+// The heading's fourth line.
+pub fn line_on(kept: [Judged]) -> Text {
+  start = kept.first()?.start else return "No samples lie wholly in that part."
+  end = start + kept.sum(sample => sample.ms)
+  "Below, the run is only the part from {clock(start)} to {clock(end)}."
+}
+
 // The samples have to be 100 ms or longer, so that a printed time names just one of them.
 // `percents` are the factors, in hundredths.
 pub fn expect_findings(
   report: Str,
-  samples: [Sample],
+  samples: [Judged],
   min_phase: Int,
   cores: Int,
   percents: [Int],
@@ -118,7 +133,7 @@ pub fn expect_findings(
   printed = phases.lines()[1..].map(line => cells(line))
 
   var rows = List<Row>()
-  for sample in judge(samples) {
+  for sample in samples {
     if printed.get(rows.size) is some(next) and next[0] == clock(sample.start) {
       rows.push(Row { label: next[2], samples: [] })
     }

@@ -20,6 +20,13 @@ for minimum in 2s 10s 12h; do
   test "$(grep -c '24:00:00.0  parallel work' out)" = 3
 done
 
+# The last hour of the third day, and the first two of the fourth.
+"$PROGRAM" report week --from 71h --to 74h > out
+grep -q 'only the part from 71:00:00.0 to 74:00:00.0' out
+grep -q '71:00:00.0  1:00:00.0  single-threaded work' out
+grep -q '72:00:00.0  2:00:00.0  parallel work' out
+grep -q 'by more cores .* 1:58:00.0 (65.6%)$' out
+
 # report_quickly LEVEL: reports on four days in which memory follows a formula of the second, t.
 # It should take a second, though the minimum phase length is 115,200 samples.
 report_quickly() {
