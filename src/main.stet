@@ -91,7 +91,9 @@ spec fn is_minimum_due(minimum: Int, asked: PhaseLength?, saved: Recording) -> B
 }
 
 fn Chapters.report_on(self, saved: Recording, window: Window = Window {}) -> Text {
-  claim before report.write(_, _, minimum, _) { is_minimum_due(minimum, @min_phase, saved) }
+  claim before report.write(_, limits, minimum, _) {
+    limits == window and is_minimum_due(minimum, @min_phase, saved)
+  }
 
   factors = if @factors.is_empty() { default_factors } else { @factors }
   report.write(saved, window, @min_phase_for(saved), factors)

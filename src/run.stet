@@ -86,6 +86,16 @@ pub spec fn are_adjacent(slices: [Slice]) -> Bool {
   every i in 1..slices.size { slices[i - 1].end == slices[i].start }
 }
 
+// So no two overlap.
+pub proof fn never_overlap(slices: [Slice]) {
+  require are_adjacent(slices)
+  claim every j in 0..slices.size {
+    every i in 0..j { slices[i].end <= slices[j].start }
+  }
+
+  if slices.size > 1 { never_overlap(slices[..slices.size - 1]) }
+}
+
 pub proof fn time_fits_in_span(slices: [Slice], activity: Activity) {
   require slices.size > 0 and are_adjacent(slices)
   claim slices[0].start < slices[slices.size - 1].end

@@ -3,6 +3,7 @@ import ./changes { MinPhase, is_too_brief }
 import ./run { Run, Slice, exact_time_on }
 import ./timeline { Chapter }
 import ./usage { shows_storage_wait }
+import ./window { Window, is_inside }
 
 pub table Upgrade | label: Str {
   cores           | "more cores"
@@ -92,17 +93,19 @@ pub fn bound(chapters: [Chapter], upgrade: Upgrade, factor: Factor?) -> Int {
 // While no time is too brief to label, the samples alone decide a bound. So the minimum phase
 // length can't change it.
 pub proof fn bound_ignores_phases(
-  whole: Run,
+  slices: [Slice],
   min_phase: MinPhase,
   upgrade: Upgrade,
   factor: Factor?,
 ) {
-  spec chapters = timeline.divide(whole.slices, min_phase)
+  require run.are_adjacent(slices)
+
+  spec chapters = timeline.divide(slices, min_phase)
 
   require every chapter in chapters { chapter.kind is not :too_brief }
 
   claim if bound(chapters, upgrade, factor) returns saved {
-    is_best_saving(saved, helped_time(whole.slices, upgrade), factor)
+    is_best_saving(saved, helped_time(slices, upgrade), factor)
   }
 
   credits_add_up(chapters, upgrade)
@@ -127,7 +130,36 @@ pub proof fn unbroken_run_gets_full_credit(
   prove every chapter in chapters { chapter.slices[0].seen is not none }
   prove every chapter in chapters { chapter.kind is not :unsampled }
   prove every chapter in chapters { chapter.kind is not :too_brief }
-  bound_ignores_phases(whole, min_phase, upgrade, factor)
+  bound_ignores_phases(whole.slices, min_phase, upgrade, factor)
+}
+
+// No hardware is credited with time outside a part, nor with more than the part's length.
+pub proof fn credit_stays_in_part(
+  whole: Run,
+  limits: Window,
+  min_phase: MinPhase,
+  upgrade: Upgrade,
+  factor: Factor?,
+) {
+  spec inside = whole.slices.filter(slice => is_inside(slice, limits))
+  spec chapters = timeline.divide(limits.part_of(whole), min_phase)
+
+  claim if bound(chapters, upgrade, factor) returns saved { saved <= helped_time(inside, upgrade) }
+  claim if limits.from is some(from)
+      and limits.to is some(to)
+      and bound(chapters, upgrade, factor) returns saved {
+    saved * 1000 <= to.micros() - from.micros()
+  }
+
+  credits_add_up(chapters, upgrade)
+  if inside.size > 0 { helped_time_fits_in_span(inside, upgrade) }
+}
+
+proof fn helped_time_fits_in_span(slices: [Slice], upgrade: Upgrade) {
+  require slices.size > 0 and run.are_adjacent(slices)
+  claim helped_time(slices, upgrade) <= slices[slices.size - 1].end - slices[0].start
+
+  if slices.size > 1 { helped_time_fits_in_span(slices[..slices.size - 1], upgrade) }
 }
 
 // However long a flush goes on after a heavy write, it's writing, and in a phase the bound for a
@@ -143,12 +175,12 @@ pub proof fn flush_gets_credit(whole: Run, from: Size, to: Size) {
 }
 
 proof fn credits_add_up(chapters: [Chapter], upgrade: Upgrade) {
-  require every chapter in chapters {
-    chapter.kind is :phase(_) or every slice in chapter.slices { slice.seen is none }
-  }
+  spec helped = helped_time(chapters.flat_map(chapter => chapter.slices), upgrade)
 
-  claim full_credit(chapters, upgrade)
-    == helped_time(chapters.flat_map(chapter => chapter.slices), upgrade)
+  claim full_credit(chapters, upgrade) <= helped
+  claim if every chapter in chapters { chapter.kind is not :too_brief } {
+    full_credit(chapters, upgrade) == helped
+  }
 
   if chapters.size > 0 { credits_add_up(chapters[..chapters.size - 1], upgrade) }
 }

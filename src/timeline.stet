@@ -3,6 +3,7 @@ import ./changes { MinPhase, Part, are_phases, is_too_brief }
 import ./run { Slice, are_adjacent, exact_time_on }
 import ./steps
 import ./usage { Activity, Millis }
+import ./window { Window, is_inside }
 
 pub type Kind =
   | phase(Activity)
@@ -140,5 +141,15 @@ fn find_phases(stretch: [Slice], min_phase: MinPhase) -> List<Part> {
 
 // A whole run's chapters lead from its start to its last sample.
 pub proof fn whole_run_is_covered(whole: run.Run, min_phase: MinPhase) {
-  claim if whole.length() > 0 { covers(divide(whole.slices, min_phase), 0, whole.length()) }
+  claim if whole.length() > 0 and divide(whole.slices, min_phase) returns chapters {
+    covers(chapters, 0, whole.length())
+  }
+}
+
+// A part's chapters hold exactly what lies between the two times, and none reaches outside them.
+pub proof fn part_is_covered(whole: run.Run, limits: Window, min_phase: MinPhase) {
+  claim if divide(limits.part_of(whole), min_phase) returns chapters {
+    is_division_of(chapters, whole.slices.filter(slice => is_inside(slice, limits)), min_phase)
+      and every chapter in chapters { window.spans(limits, chapter.start(), chapter.end()) }
+  }
 }
