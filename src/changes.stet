@@ -146,7 +146,11 @@ fn best_divisions(slices: [Slice], min_phase: MinPhase) -> List<Division?> {
 
     // Those entries are final, so the searches can build on them.
     invariant every n, division in best { is_settled(division, n, best, slices, min_phase) }
+
+    // There's one search for each activity.
     invariant searches.size == Activity.all.size
+
+    // Each has reached the slice before.
     invariant every i, search in searches {
       search.activity == Activity.all[i]
         and are_running_totals(search.time_before, slices, search.activity)

@@ -42,9 +42,9 @@ proof fn only_the_middle_is_kept(window: Window, slices: [Slice], from: Int, to:
 
   filter_none(slices[..from], slice => is_inside(slice, window))
   filter_all(slices[from..to], slice => is_inside(slice, window))
+
+  // What follows the middle is dropped, like what comes before it.
   filter_none(slices[to..], slice => is_inside(slice, window))
-  filter_join(slices[..from], slices[from..to], slice => is_inside(slice, window))
-  filter_join(slices[..to], slices[to..], slice => is_inside(slice, window))
 }
 
 pub spec fn is_inside(slice: Slice, window: Window) -> Bool {
