@@ -8,6 +8,7 @@ Build it with `stet release -o out/chapters`, and put out/ on your PATH.
     chapters run -o cone.jsonl ./solver cone.mesh       # start it, and report when it ends
     chapters attach "$(pgrep -n solver)" -o late.jsonl  # or watch one of yours that's running
     chapters report cone.jsonl --min-phase 2m --factor 1.5 --factor 8
+    chapters report cone.jsonl --from 2h --to 2h15m
     chapters estimate cone.jsonl --machine cores=8 --machine cores=16,disk=2.5,memory=32GB
 
 `report` and `estimate` also work on a recording that's still being made, or was cut short.
@@ -17,6 +18,7 @@ Build it with `stet release -o out/chapters`, and put out/ on your PATH.
 | `--interval` | the time between samples, from 50ms to 24h | 1s |
 | `--min-phase` | the minimum phase length | 10 intervals |
 | `--factor` | how many times the cores, or the disk's speed, to give a bound for. Not for `estimate` | 2 and 4 |
+| `--from`, `--to` | the part of the run to report on, each as a time since its start, from 0s to a year. Only for `report` | no limit |
 | `--machine` | a machine for `estimate`, which needs at least one | |
 
 `run` reports on standard error, and exits with the program's code, or with 126 or 127 if it can't be started. Otherwise 1 is a failure of the tool's own, and 2 is a wrong command line.
@@ -66,6 +68,17 @@ Short-lived workers can be missed, and the report gives no warning. Linux keeps 
 Only root sees the last sample's traffic. For anyone else, a result that's written in the run's last interval is missing from `written`.
 
 NOTES.md lists the known limits.
+
+## Looking at one part of a run
+To see a long run in more detail, or to leave out the gap before a late `attach`, give `report` `--from`, `--to` or both. They're written like `--min-phase`, and `--to` has to be later than `--from`. A time past the recording's end is fine.
+
+The part is the samples, and the gaps in sampling, that lie wholly between the two times. One that begins at `--from`, or ends at `--to`, is inside. Nothing is split, so the heading gets a fourth line with the part's real ends:
+
+    Below, the run is only the part from 2:00:00.4 to 2:14:59.6.
+
+If the part is empty, that line is "No samples lie wholly in that part.", nothing follows, and the exit code is 0. A damaged recording is refused wherever the damage is.
+
+The part is reported as a run of its own. Its phases are found afresh, so what's left of one at either end can join its neighbor, or be too brief to label. The chart, the bounds, the shares, the verdict and the remarks go by the part alone, while the `from` column still counts from the real start. Each sample keeps the activity that it has in the whole run, so a flush is still writing if the part begins partway through it.
 
 ## Estimating the run on other machines
 The report's two bounds can't be added, so `estimate` works out whole machines. Each `--machine` gives one or more of these, once, in any order, with commas between them.
@@ -128,6 +141,11 @@ The proofs start from a run's samples, and hold whatever is in them. They don't 
 - Each bound is in its own upgrade's row, in the order of the factors.
 - The verdict names one upgrade exactly when that has the larger bound, and could save 1% of the run.
 
+**Parts**
+- A part is exactly the samples and gaps that lie wholly between the two times, each with the activity that it has in the whole run. With neither time, it's the whole run.
+- Its phases and gaps cover exactly the part, without overlap, and the report's table, bounds and verdict are made from those.
+- No bound is more than the time of the samples inside the part that its upgrade could help, nor more than the time from `--from` to `--to`.
+
 **Estimates.** These are about the milliseconds that a machine saves, before they're taken from the recorded times for the table.
 - With more threads, the saving is exactly what dividing each credited sample by its factor gives, rounded up to a millisecond. That holds for the run, and for each activity.
 - No machine shortens a gap or unexplained waiting, and cores alone shorten only parallel work.
@@ -146,9 +164,9 @@ The proofs start from a run's samples, and hold whatever is in them. They don't 
 - That a recording reads back, even if it was cut short by a kill, a disk fault or a power cut.
 - That the program keeps its streams and its exit code, and outlives the tool's being killed or its disk filling.
 - Where the boundaries fall, that a steady activity of the minimum length always gets a phase, and that a brief change of level within one activity never does.
-- Reading the options, the `cores` and `threads` columns, the remarks, the chart, the headings, the formatting of numbers and tables, and that the report is printed.
+- Reading the options, including `--from` and `--to`, the `cores` and `threads` columns, the remarks, the chart, the headings with their line on a part, the formatting of numbers and tables, and that the report is printed.
 - Reading a machine, the cells of an estimate's table, the machine and the saving that each verdict names, the lines for machines that are passed over, and that the run with the same threads is within 10 ms.
 
-Generated recordings go through the whole `report` and `estimate` commands, and their tables, verdicts and remarks are compared with a plain model's. The scripts in test/ run real workloads, a report on a week's worth of samples, and an estimate on a million.
+Generated recordings go through the whole `report` command, in full and in parts, and through `estimate`, and their tables, verdicts and remarks are compared with a plain model's. The scripts in test/ run real workloads, reports on a week's worth of samples and on a part of it, and an estimate on a million.
 
 A recording's lines are checked as it's read, for their ranges and their order.
