@@ -120,23 +120,24 @@ For each run, the shortest wins, and of those that print alike, the first given.
 The run with more threads is exact to a millisecond. The other times may be off by 10 ms before they're rounded for printing.
 
 ## What's proved
-The proofs start from a run's samples, and hold whatever is in them. They don't show that a sample is true to what the program did. They're about calls that return, so they don't rule out a crash.
+The proofs take a recording as given. They hold for any samples, but don't show that those are true to what the program did. They also trust the recording's number of cores, which is how many the tool could use, even if the program had fewer or more. And they don't rule out a crash.
 
 **Labels and phases**
-- Each sample has the activity that NOTES.md gives for its counters, its length and the samples before it.
+- Each sample gets its activity by the rules in NOTES.md.
 - Every sample of a flush is writing. A flush never reaches across a gap, and never takes in a sample of single-threaded or parallel work.
 - Phases and gaps cover the run from its start to its last sample, without overlap. Each sample is in exactly one.
-- Every phase holds at least the minimum phase length of its own activity, so one shorter burst can't be padded into a phase. Several that are close together can add up to one. No phase includes unsampled time.
-- Sampled time is too brief to label only as a whole stretch between gaps in sampling, or the run's ends, in which no activity adds up to the minimum.
+- Every phase holds at least the minimum phase length of its own activity, so one shorter burst can't be padded into a phase. Several that are close together can add up to one.
+- No phase includes unsampled time.
+- Only a whole stretch of unbroken sampling can be too brief to label, and only if no activity in it adds up to the minimum.
 - The minimum is ten of the recording's intervals, or else `--min-phase` rounded up to a millisecond.
 
 **Bounds**
 - With no limit, the bound for more cores is exactly the time of the samples in phases that had 1.5 active threads or more. It never includes a single-threaded or waiting sample, or a gap.
 - With no limit, the bound for a faster disk is exactly the time of the samples in phases that show a wait for storage, as NOTES.md defines it. Every sample of a flush shows one. The bound never includes a gap, or a sample with no traffic and no thread in uninterruptible sleep.
 - With N times the cores or the disk's speed, the bound is that time less 1/N of it, rounded up to a millisecond.
-- The minimum phase length never changes a bound, while no time is too brief to label. None is in a run that was sampled throughout, once one activity adds up to the minimum.
+- The minimum phase length can only change a bound by making time too brief to label. That can't happen if the run was sampled throughout, and some activity adds up to the minimum.
 
-**The report.** These stop at the numbers and the cells that are handed over for formatting.
+**The report.** These are proved of the numbers, before they're rounded and laid out.
 - The table has a row for each phase and gap, with its start, its length and its label. A sampled one also has its peak memory and its total traffic.
 - Each bound is in its own upgrade's row, in the order of the factors.
 - The verdict names one upgrade exactly when that has the larger bound, and could save 1% of the run.
@@ -146,17 +147,18 @@ The proofs start from a run's samples, and hold whatever is in them. They don't 
 - Its phases and gaps cover exactly the part, without overlap, and the report's table, bounds and verdict are made from those.
 - No bound is more than the time of the samples inside the part that its upgrade could help, nor more than the time from `--from` to `--to`.
 
-**Estimates.** These are about the milliseconds that a machine saves, before they're taken from the recorded times for the table.
+**Estimates.** The time that a machine saves is proved, but not the table that's made from it.
 - With more threads, the saving is exactly what dividing each credited sample by its factor gives, rounded up to a millisecond. That holds for the run, and for each activity.
 - No machine shortens a gap or unexplained waiting, and cores alone shorten only parallel work.
 - With more threads, one upgrade alone saves exactly the report's bound for its factor. Both together save at least as much as either alone, and at most the sum.
 - The same threads never save more than more threads do, nor less than nothing.
-- The verdicts choose from exactly the machines that have room for every sample.
+- The verdicts choose from exactly the machines that have as much memory as every sample shows. A peak between two samples isn't seen.
 
 **Recording**
-- The correction for timing error never leaves one thread's work looking parallel, and changes nothing but the active time of such a sample. Working out how much time the counters could cover, and applying the correction, is only tested.
-- Once the write of a sample fails, the recorder writes no more.
-- The tool makes no call to send a signal, and only opens for writing, or removes, a file that it has just created.
+- Counters that are read a little late can make one thread look like parallel work. Given how long they could cover, the correction always cuts such a sample down to one busy thread, and changes nothing else. Working out that time, and applying the correction to each sample, is only tested.
+- Once a write to the recording fails, no more is written. That's proved of the step that saves each line. That nothing else writes to the file, or forgets the failure, is only tested.
+- The tool makes no call to send the program a signal. That watching never ends the program in some other way is only tested.
+- The tool only opens for writing, or removes, a file that it has just created.
 
 ## What's only tested
 - Reading /proc, telling the program's processes from others, and noticing gaps in sampling.
@@ -169,4 +171,4 @@ The proofs start from a run's samples, and hold whatever is in them. They don't 
 
 Generated recordings go through the whole `report` command, in full and in parts, and through `estimate`, and their tables, verdicts and remarks are compared with a plain model's. The scripts in test/ run real workloads, reports on a week's worth of samples and on a part of it, and an estimate on a million.
 
-A recording's lines are checked as it's read, for their ranges and their order.
+A recording's lines are checked as it's read, for their ranges and their order. Missing lines aren't noticed. A zero byte is taken for a power cut, so the recording breaks off there, and the rest is neither checked nor reported.
