@@ -1213,3 +1213,46 @@ test "the printed findings for a part are those of a plain model" (
     }
   })
 }
+
+// The letters of the chart's first row.
+fn phase_row(whole: Run, options: Str) -> Text {
+  line = part_report(file_of(recording_of(whole)), options)
+    .lines()
+    .first_where(each => each.starts_with("phase   |"))
+  line?.split('|').get(1) else panic("there's no chart")
+}
+
+test "a sweep that's mostly parallel is charted as parallel, though its phases are shorter"
+    with scenarios {
+  var sweep = Run()
+  for _ in 0..166 {
+    for (seconds, cpu_ms, gigabytes) in [
+      (30, 4000, 1),
+      (30, 4000, 2),
+      (30, 4000, 4),
+      (40, 1000, 1),
+    ] {
+      used = Usage { ..idle, cpu_ms, memory_bytes: gigabytes * 1_000_000_000 }
+      for _ in 0..seconds { sweep.extend_to(sweep.length() + 1000, used) }
+    }
+  }
+
+  with_tool(() => { expect phase_row(sweep, "--min-phase 10s") == "P".repeat(60) })
+}
+
+test "a column adds up the phases of each letter, and a tie goes to the first" with scenarios {
+  with_tool(() => {
+    sweep = "QSSQQ".repeat(6) + "S".repeat(135) + "SWWSS".repeat(3) + "W".repeat(120)
+    expect phase_row(run_of(sweep), "--min-phase 1s")
+      == "P".repeat(6) + "S".repeat(30) + "W".repeat(24)
+    expect phase_row(run_of("QSSQ.SQQS.RWQQWR.WSQ" + "S".repeat(280)), "--min-phase 1s")
+      == "PSWR" + "S".repeat(56)
+  })
+}
+
+test "a column adds up gaps of both kinds" with scenarios {
+  with_tool(() => {
+    gaps = run_of("R".repeat(10) + "?S?QQQQ?S???" + "Q".repeat(288))
+    expect phase_row(gaps, "--min-phase 2s --from 10s") == "??" + "P".repeat(58)
+  })
+}
