@@ -1,4 +1,4 @@
-import ./sketches { run_of }
+import ./sketches { Stretch, run_from, run_of }
 import ./usage
 
 test "the chart shows the phases above the measures, to scale" {
@@ -27,4 +27,33 @@ test "slices that begin partway through a run fill the chart" {
   alone = run_of("MMMM??PPPP").slices
   expect draw(later, timeline.divide(later, 3000), 7)
     == draw(alone, timeline.divide(alone, 3000), 7)
+}
+
+type Width = Int where 1 <= it <= 7
+
+test "each column has the letter of most of its milliseconds, or the first of those that tie" (
+  stretches: [Stretch; 16],
+  width: Width,
+  left_out: Size,
+) {
+  // Slices of exactly a second make ties common.
+  is_even = each(false, true)
+  whole =
+    run_from(stretches.map(each => if is_even { Stretch { ..each, slice_ms: 1000 } } else { each }))
+  slices = whole.slices[left_out % whole.slices.size..]
+  chapters = timeline.divide(slices, 2000)
+  by_ms = chapters
+    .map(chapter => {
+      letter = if chapter.kind is :phase(activity) { activity.letter } else { "?" }
+      letter.repeat(chapter.length())
+    })
+    .join("")
+
+  printed = draw(slices, chapters, width).split('|').get(1) else panic("there's a row of phases")
+  expect printed.size == width
+  for at, letter in printed.bytes {
+    column = by_ms.bytes[by_ms.size * at / width..by_ms.size * (at + 1) / width]
+    times = Map.of("RSPW.?".bytes, other => (other, column.count(each => each == other)))
+    expect column.first_where(each => times[each] == times.values().max()) == letter
+  }
 }
