@@ -53,6 +53,8 @@ A faster disk could save the most, if the transfers wait for nothing else.
 ```
 `cores` is the average number of busy cores, and `threads` adds the threads that were waiting for one. In the table, `memory` is the peak. The number beside a bar chart is its full height.
 
+A column of the `phase` row gets the letter whose phases together fill the most of it, and gaps of both kinds count together as `?`. On a tie, the letter that comes first in the column wins.
+
 The bounds assume perfect scaling, so expect to save less. More cores get credit for every sample of parallel work in any phase, whatever the phase's label. If bursts inside other phases make up 1% of the run or more, the report gives their time. A faster disk gets credit for samples, in any phase, that show a wait for storage. A sample can count for both, so don't add the two. Neither gets credit for a gap, including a stretch that's too brief to label.
 
 A wait for a flush, such as a long fsync after heavy writing, is writing, and a faster disk gets credit for it. The counters don't say what a thread is waiting for, so slow reading (under 1 MB/s) straight after heavy writing can pass for a flush. A flush also ends at the first sample that catches no thread in uninterruptible sleep, so the rest of a real one can still show as reading or waiting.

@@ -60,11 +60,18 @@ fn bar(level: F64?, top: F64) -> Text {
   bars[(height / top * F64(bars.size - 1)).round().to_int() else panic("a level is finite")]
 }
 
-// The letter of the chapter that fills most of the column.
+// The letter whose chapters together fill most of the column. A map keeps the order of its keys,
+// so on a tie it's the one that comes first.
 fn Column.letter(self, chapters: [Chapter]) -> Text {
-  widest = chapters.max_by(chapter => min(chapter.end(), @end) - max(chapter.start(), @start))
-    else panic("the chapters cover the run")
-  if widest.kind is :phase(activity) { activity.letter } else { gap_letter }
+  var times = Map<Text, Int>()
+  for chapter in chapters {
+    overlap = min(chapter.end(), @end) - max(chapter.start(), @start)
+    if overlap <= 0 { continue }
+    letter = if chapter.kind is :phase(activity) { activity.letter } else { gap_letter }
+    times.get_or_insert(letter, 0) += overlap
+  }
+
+  times.keys().min_by(letter => -times[letter]) else panic("the chapters cover the run")
 }
 
 fn Column.level(self, slices: [Slice], measure: Measure) -> F64? {
