@@ -1256,3 +1256,52 @@ test "a column adds up gaps of both kinds" with scenarios {
     expect phase_row(gaps, "--min-phase 2s --from 10s") == "??" + "P".repeat(58)
   })
 }
+
+// The lines that follow the verdict, for a run that was recorded on four cores. An estimate has to
+// end with the same.
+fn remarks_on(spells: [(Int, Usage?)]) -> List<Text> {
+  file = recording_text(samples_of(spells), 1000, 4) + clean_exit
+  conclusions = [part_report(file, "--min-phase 10s"), estimate_of(file, "--machine cores=8")].map(
+    printed => copy (printed.split_text("\n\n").last() else panic("there's a verdict"))
+  )
+  expect conclusions[0].lines()[1..] == conclusions[1].lines()[2..]
+  conclusions[0].lines()[1..].map(line => "{line}")
+}
+
+fn rounds(count: Int, round: [(Int, Usage?)]) -> List<(Int, Usage?)> {
+  List.filled(count, copy round).flat_map(spells => spells)
+}
+
+const two_cores = Usage { ..asleep, cpu_ms: 2000 }
+const four_cores = Usage { ..asleep, cpu_ms: 4000 }
+
+test "parallel work that fills every core gets no remark, whatever comes between" with scenarios {
+  with_tool(() => {
+    expect remarks_on(rounds(6, [(6, four_cores), (4, one_thread)])) == []
+
+    // A burst in another phase isn't judged at all.
+    opening: List<(Int, Usage?)> = [(12, one_thread), (3, two_cores), (12, one_thread)]
+    expect remarks_on(
+      opening + rounds(3, [(7, four_cores), (3, writer)]) + rounds(1, [(7, four_cores)])
+    ) == ["0:00:03.0 (4.7%) of parallel work came in bursts inside other phases, and is credited."]
+  })
+}
+
+test "the remark on unfilled cores counts only a phase's parallel samples" with scenarios {
+  with_tool(() => {
+    expect remarks_on(rounds(6, [(6, two_cores), (4, one_thread)]))
+      == ["0:00:36.0 (60.0%) of parallel work didn't fill 4 cores. Try more threads first."]
+  })
+}
+
+test "threads that average exactly three quarters of the cores fill them" with scenarios {
+  with_tool(() => {
+    just_under = Usage { ..asleep, cpu_ms: 2999 }
+    spells = rounds(3, [(3, two_cores), (3, four_threads), (2, one_thread)])
+      + rounds(1, [(3, two_cores), (3, four_cores), (10, asleep)])
+      + rounds(2, [(7, just_under), (3, writer)])
+      + rounds(1, [(7, just_under), (10, asleep)])
+    expect remarks_on(spells)
+      == ["0:00:21.0 (27.3%) of parallel work didn't fill 4 cores. Try more threads first."]
+  })
+}
