@@ -75,20 +75,11 @@ spec fn wins(chapters: [Chapter], length: Int, upgrade: Upgrade, other: Upgrade)
 }
 
 pub fn caveats(slices: [run.Slice], chapters: [Chapter], cores: Int) -> List<Text> {
-  underused = time_in(chapters, chapter => leaves_cores_idle(chapter, cores))
-  bursts = chapters.sum(chapter => burst_time(chapter))
-  in_doubt = chapters.sum(chapter => doubtful_time(chapter))
   unsampled = time_in(chapters, chapter => chapter.kind == :unsampled)
   brief = time_in(chapters, chapter => chapter.kind == :too_brief)
   hidden = slices.sum(slice => if has_hidden_traffic(slice) { slice.length() } else { 0 })
 
-  remarks: List<(Int, Text)> = [
-    (underused, "of parallel work didn't fill {cores} cores. Try more threads first."),
-    (bursts, "of parallel work came in bursts inside other phases, and is credited."),
-    (
-      in_doubt,
-      "of parallel work ran on fewer than 1.5 cores, and may only be threads that take turns.",
-    ),
+  remarks = remarks_on_parallel_work(chapters, cores) + [
     (unsampled, "wasn't sampled, and the bounds leave it out."),
     (brief, "was too brief to label. Try a shorter --min-phase."),
     (hidden, "had storage traffic that Linux wouldn't show, so the disk may matter more."),
@@ -98,6 +89,23 @@ pub fn caveats(slices: [run.Slice], chapters: [Chapter], cores: Int) -> List<Tex
   remarks
     .filter(((time, _)) => matters(time, length))
     .map(((time, remark)) => "{share(time, length)} {remark}")
+}
+
+fn remarks_on_parallel_work(chapters: [Chapter], cores: Int) -> List<(Int, Text)> {
+  // None gives more time than the bound for more cores with no limit.
+  claim every remark in result { 0 <= remark.0 <= savings.full_credit(chapters, :cores) }
+
+  underused = time_in(chapters, chapter => leaves_cores_idle(chapter, cores))
+  bursts = chapters.sum(chapter => burst_time(chapter))
+  in_doubt = chapters.sum(chapter => doubtful_time(chapter))
+  [
+    (underused, "of parallel work didn't fill {cores} cores. Try more threads first."),
+    (bursts, "of parallel work came in bursts inside other phases, and is credited."),
+    (
+      in_doubt,
+      "of parallel work ran on fewer than 1.5 cores, and may only be threads that take turns.",
+    ),
+  ]
 }
 
 fn time_in(chapters: [Chapter], is_counted: fn(Chapter) -> Bool) -> Int {

@@ -235,8 +235,10 @@ fn expect_remarks(printed: [Str], rows: [Row], cores: Int) {
       brief += row.ms()
     } else if row.label != "parallel work" {
       bursts += time_where(row.samples, sample => is_parallel(sample))
-    } else if row.total(used => used.cpu_ms + used.queued_ms) < 0.75 * F64(cores * row.ms()) {
-      underused += row.ms()
+    } else {
+      parallel = Row { ..row, samples: row.samples.filter(sample => is_parallel(sample)) }
+      active_ms = parallel.total(used => used.cpu_ms + used.queued_ms)
+      if active_ms < 0.75 * F64(cores * parallel.ms()) { underused += parallel.ms() }
     }
   }
 
