@@ -18,6 +18,7 @@
 12. With more threads, one upgrade alone saves exactly the report's bound for its factor. Both together save at least the larger bound, and at most their sum.
 13. The run with the same threads is never shorter than the run with more, nor longer than the recorded one.
 14. With `--from` or `--to`, the table's rows cover exactly the part, without overlap, and no hardware is credited with time outside it.
+15. The remark on cores that weren't filled never gives more time than the bound for more cores with no limit.
 
 ## Other rules
 - A flush can follow any sample that writes 20 MB/s or more, and more than it reads, whatever that sample's activity. It goes on through each next sample that has a thread in uninterruptible sleep, fewer than 0.5 active threads, and reads of less than 1 MB/s. The first other sample ends it, and so does a gap in sampling.
@@ -43,6 +44,7 @@
 - A recording holds the program's command line. The program gets every environment variable except those that begin with STET_. It starts with the default for SIGPIPE, SIGCHLD and SIGXFSZ, even if the tool's caller ignored them. A script needs a `#!` line.
 - Linux keeps no trace of what a process did after its last sample if nobody in the run reaps it, and only shows root the traffic of one that has exited. Up to an interval of either can be missed. If such a process goes in the same interval as its parent ends or reaps another, it can be mistaken for one that was reaped, and that sample's totals are then off by the difference.
 - The report only remarks on what affects 1% of the run or more. The cores that it says weren't filled are those that the tool itself could use.
+- For that remark, each phase of parallel work is judged by its parallel samples alone. If their active threads, averaged over their time, are under three quarters of the cores, it counts those samples' time. It counts nothing else.
 - A remark gives the time of the parallel samples, in phases of any label, that had fewer than 1.5 busy cores. It comes after the one on bursts, and before the one on time that wasn't sampled.
 
 ### Parts of a run

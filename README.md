@@ -143,6 +143,7 @@ The proofs take a recording as given. They hold for any samples, but don't show 
 - The table has a row for each phase and gap, with its start, its length and its label. A sampled one also has its peak memory and its total traffic.
 - Each bound is in its own upgrade's row, in the order of the factors.
 - The verdict names one upgrade exactly when that has the larger bound, and could save 1% of the run.
+- No remark on parallel work, such as the one on cores that weren't filled, gives more time than the bound for more cores with no limit. Which samples each one counts is only tested.
 
 **Parts**
 - A part is exactly the samples and gaps that lie wholly between the two times, each with the activity that it has in the whole run. With neither time, it's the whole run.

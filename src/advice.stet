@@ -95,7 +95,7 @@ fn remarks_on_parallel_work(chapters: [Chapter], cores: Int) -> List<(Int, Text)
   // None gives more time than the bound for more cores with no limit.
   claim every remark in result { 0 <= remark.0 <= savings.full_credit(chapters, :cores) }
 
-  underused = time_in(chapters, chapter => leaves_cores_idle(chapter, cores))
+  underused = chapters.sum(chapter => underused_time(chapter, cores))
   bursts = chapters.sum(chapter => burst_time(chapter))
   in_doubt = chapters.sum(chapter => doubtful_time(chapter))
   [
@@ -112,13 +112,24 @@ fn time_in(chapters: [Chapter], is_counted: fn(Chapter) -> Bool) -> Int {
   chapters.sum(chapter => if is_counted(chapter) { chapter.length() } else { 0 })
 }
 
-fn leaves_cores_idle(chapter: Chapter, cores: Int) -> Bool {
-  chapter.kind == :phase(:parallel)
-    and run.mean(chapter.slices, :active_threads) < 0.75 * F64(cores)
+// The time of a parallel phase's parallel samples, if they average under 3/4 of the cores.
+fn underused_time(chapter: Chapter, cores: Int) -> Int {
+  claim 0 <= result <= savings.full_credit([chapter], :cores)
+
+  if chapter.kind != :phase(:parallel) { return 0 }
+  time = run.time_on(chapter.slices, :parallel)
+  active_ms = chapter.slices.sum(slice => i128(parallel_active_ms(slice)))
+  if 4 * active_ms < 3 * i128(cores) * time { time } else { 0 }
+}
+
+fn parallel_active_ms(slice: run.Slice) -> Int {
+  if slice.seen is some(seen) and seen.activity == :parallel { seen.usage.active_ms() } else { 0 }
 }
 
 // Parallel work inside a phase with another label.
 fn burst_time(chapter: Chapter) -> Int {
+  claim 0 <= result <= savings.full_credit([chapter], :cores)
+
   :phase(activity) = chapter.kind else return 0
   if activity == :parallel { 0 } else { run.time_on(chapter.slices, :parallel) }
 }

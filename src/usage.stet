@@ -42,7 +42,7 @@ const flush_read_limit = 1000  // A file system reads a little of its own while 
 
 // A thread that's waiting for a processor counts as active, so that eight threads on one core are
 // still parallel work.
-fn Usage.active_ms(self) -> Int { @cpu_ms + @queued_ms }
+pub fn Usage.active_ms(self) -> Int { @cpu_ms + @queued_ms }
 
 pub type Measure = busy_cores | active_threads | memory | read_rate | write_rate
 
