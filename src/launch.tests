@@ -1,0 +1,63 @@
+import exec { FakeExec, Orphan, Script, Scripts }
+import sim
+import system { FakeDisk, FakeLog }
+import tasks
+import unix { FakeProcess }
+import ./fake_proc { Fake }
+
+with Fs, Disk, FileInfo, FileControl = FakeDisk.new(),
+  Process = FakeProcess.new(),
+  Log = FakeLog.new(),
+  Signals = sockets.FakeSignals.new(),
+  Exec, Scripts = FakeExec.new()
+
+fn put(process: Fake) {
+  for (path, text) in process.files() { Fs.files[path] = text.bytes }
+}
+
+// An orphan of the solver's. Its times are in tenths of a second, and few pids are in use.
+data Helper { pause: Tenths, life: Tenths, ticks: u8, pid: Pid }
+type Tenths = Int where 0 <= it <= 12
+type Pid = Int where 7000 <= it <= 7002
+
+// Starts the helper, lets it end, and expects it to be gone a millisecond later.
+fn Helper.play(self) {
+  _ = tasks.sleep(100ms * @pause + 9ms)
+  started_ticks = recorder.since_boot_ms() / 10
+  process = Fake { pid: @pid, parent: Process.pid(), started_ticks }
+  put(Fake { ..process, cpu_ticks: Int(@ticks) / 2, read_bytes: 5 })
+
+  _ = tasks.sleep(100ms * @life)
+  put(Fake { ..process, state: "Z", cpu_ticks: @ticks, read_bytes: 7 })
+  Exec.orphans.push(Orphan { pid: @pid })
+  Signals.after(0s, :chld)
+
+  _ = tasks.sleep(1ms)
+  expect Exec.take_adopted(pid: @pid) called and Exec.orphans.is_empty()
+  for (path, _) in process.files() { _ = Fs.files.swap_remove(path) }
+}
+
+// The helpers come one after another, and never at the very moment of a sample.
+fn play_solver(helpers: [Helper]) {
+  _ = tasks.sleep(5ms)
+  put(Fake { pid: Exec.pid.calls[0].result else panic("it has started"), parent: Process.pid() })
+  for helper in helpers { helper.play() }
+}
+
+test "each orphan goes as soon as it ends, its work counts once, and samples keep their times" (
+  helpers: [Helper; 8],
+) {
+  sim.set_max_delay(0ms)
+  interval_ms = each(300, 1000, 3_600_000)
+  Exec.register("solver", Script { steps: [:sleep(20_050ms)] })
+  (outcome, _) =
+    tasks.all(() => record("solver", [], "out", interval_ms), () => play_solver(helpers))
+
+  slices = outcome.watcher.recording.run.slices
+  expect slices.map(slice => Int(slice.end))
+    == List.filled_by(20_050 / interval_ms, at => (at + 1) * interval_ms) + [20_050]
+
+  used = slices.map(slice => slice.seen?.usage else panic("there's no gap"))
+  expect used.sum(each => each.cpu_ms) == helpers.sum(helper => Int(helper.ticks) * 10)
+  expect used.sum(each => each.read_bytes) == 7 * helpers.size
+}
