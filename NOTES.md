@@ -9,7 +9,7 @@
 3. Extra cores are never credited with a single-threaded or waiting sample, or with a gap. This goes by each sample's own activity, and not by its phase's label.
 4. Time that wasn't sampled is never labeled, and no hardware is credited with it.
 5. Work is counted once, however the solver's processes come and go.
-6. Watching never costs me the run: the solver goes on whatever happens to this tool.
+6. Watching never costs me the run: the solver goes on whatever happens to this tool, and never waits for the next sample.
 7. An earlier recording is never overwritten, and one that was cut short can still be read.
 8. With no limit on cores, the bound is exactly the time of the parallel samples in phases. So the minimum phase length never changes it, while no time is too brief to label.
 9. Every sample of a flush is writing, and counts toward the bound for a faster disk when it's in a phase.
@@ -39,6 +39,7 @@
 - Samples more than three intervals apart have a gap between them. The time before `attach` is a gap, and so is the time after the last sample if the process was gone before another. What's used during a gap isn't reported.
 - The run ends when the named process does, even if it leaves descendants running.
 - Only the named process and its descendants count, and not a job that the tool inherits from its shell. But under `run`, a process that such a job starts and orphans within one interval is taken for the program's.
+- Under `run`, the tool adopts the program's orphans, and reaps each as soon as it ends. Its work goes into the next sample, which comes no sooner for that.
 - Under `run`, Ctrl-C is left to the program. SIGTERM or SIGHUP to the tool stops the watching, prints the report and leaves the program running. Under `attach`, Ctrl-C does that too.
 - If the recording can't be written partway through, sampling goes on and the report is complete. The exit code is then 1, unless the program's own isn't 0.
 - A recording holds the program's command line. The program gets every environment variable except those that begin with STET_. It starts with the default for SIGPIPE, SIGCHLD and SIGXFSZ, even if the tool's caller ignored them. A script needs a `#!` line.
@@ -69,3 +70,4 @@
 - There's no warning that short-lived workers may have been missed. Linux keeps no totals for them if their parent ignores SIGCHLD, or if under `attach` they're orphaned before a sample sees them. Threads that end between samples leave no record of their wait for a core.
 - A change of level that's gradual, or has a dip near it, begins no phase. The bounds are the same either way.
 - Only root sees the last sample's traffic.
+- An orphan that ends while the tool is stopped, or is reading or saving a sample, isn't reaped until that's over. Reading takes about 20 ms for each thousand threads, and longer if the tool has to wait for a core.

@@ -166,6 +166,7 @@ The proofs take a recording as given. They hold for any samples, but don't show 
 ## What's only tested
 - Reading /proc, telling the program's processes from others, and noticing gaps in sampling.
 - That work is counted once, and in the right sample, which is compared with a model of Linux's accounts.
+- That an orphan is reaped when it ends, and not at the next sample.
 - That a recording reads back, even if it was cut short by a kill, a disk fault or a power cut.
 - That the program keeps its streams and its exit code, and outlives the tool's being killed or its disk filling.
 - Where the boundaries fall, that a steady activity of the minimum length always gets a phase, and that a brief change of level within one activity never does.

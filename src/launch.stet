@@ -22,9 +22,11 @@ pub fn record(program: Str, arguments: [Text], out: Path, interval_ms: IntervalM
     cores: Process.cpu_count(),
   }
 
+  caught: List<SignalKind> = [:term, :hup, :chld]
+
   // The terminal sends Ctrl-C to the program too, and it's for the program to decide whether to
   // end.
-  sockets.ignore_signals([:int, :quit], () => sockets.receive_signals([:term, :hup], signals => {
+  sockets.ignore_signals([:int, :quit], () => sockets.receive_signals(caught, signals => {
     var watcher = Recorder.create(out, header)
 
     // Adopting orphans keeps a worker in sight after the launcher that started it has gone.

@@ -20,9 +20,9 @@ data Helper { pause: Tenths, life: Tenths, ticks: u8, pid: Pid }
 type Tenths = Int where 0 <= it <= 12
 type Pid = Int where 7000 <= it <= 7002
 
-// Starts the helper, lets it end, and expects it to be gone a millisecond later.
+// Starts the helper, lets it end, and expects it to be gone a millisecond after its SIGCHLD.
 fn Helper.play(self) {
-  _ = tasks.sleep(100ms * @pause + 9ms)
+  _ = tasks.sleep(100ms * @pause + 8ms)
   started_ticks = recorder.since_boot_ms() / 10
   process = Fake { pid: @pid, parent: Process.pid(), started_ticks }
   put(Fake { ..process, cpu_ticks: Int(@ticks) / 2, read_bytes: 5 })
@@ -30,29 +30,43 @@ fn Helper.play(self) {
   _ = tasks.sleep(100ms * @life)
   put(Fake { ..process, state: "Z", cpu_ticks: @ticks, read_bytes: 7 })
   Exec.orphans.push(Orphan { pid: @pid })
-  Signals.after(0s, :chld)
 
-  _ = tasks.sleep(1ms)
+  _ = tasks.sleep(2ms)
   expect Exec.take_adopted(pid: @pid) called and Exec.orphans.is_empty()
   for (path, _) in process.files() { _ = Fs.files.swap_remove(path) }
 }
 
-// The helpers come one after another, and never at the very moment of a sample.
-fn play_solver(helpers: [Helper]) {
-  _ = tasks.sleep(5ms)
-  put(Fake { pid: Exec.pid.calls[0].result else panic("it has started"), parent: Process.pid() })
-  for helper in helpers { helper.play() }
+// Records a solver whose helpers come one after another, and never at the very moment of a sample.
+fn record_solver(length: Duration, helpers: [Helper], interval_ms: IntervalMillis) -> Outcome {
+  sim.set_max_delay(0ms)
+  Exec.register("solver", Script { steps: [:sleep(length)] })
+
+  // A wait on the fake only sees the signals that were due when it began.
+  var signal_at = 4ms
+  for helper in helpers {
+    signal_at += 100ms * (helper.pause + helper.life) + 10ms
+    Signals.after(signal_at, :chld)
+  }
+
+  tasks.all(
+    () => record("solver", [], "out", interval_ms),
+    () => {
+      _ = tasks.sleep(5ms)
+      put(Fake {
+        pid: Exec.pid.calls[0].result else panic("it has started"),
+        parent: Process.pid(),
+      })
+
+      for helper in helpers { helper.play() }
+    },
+  ).0
 }
 
 test "each orphan goes as soon as it ends, its work counts once, and samples keep their times" (
   helpers: [Helper; 8],
 ) {
-  sim.set_max_delay(0ms)
   interval_ms = each(300, 1000, 3_600_000)
-  Exec.register("solver", Script { steps: [:sleep(20_050ms)] })
-  (outcome, _) =
-    tasks.all(() => record("solver", [], "out", interval_ms), () => play_solver(helpers))
-
+  outcome = record_solver(20_050ms, helpers, interval_ms)
   slices = outcome.watcher.recording.run.slices
   expect slices.map(slice => Int(slice.end))
     == List.filled_by(20_050 / interval_ms, at => (at + 1) * interval_ms) + [20_050]
@@ -60,4 +74,11 @@ test "each orphan goes as soon as it ends, its work counts once, and samples kee
   used = slices.map(slice => slice.seen?.usage else panic("there's no gap"))
   expect used.sum(each => each.cpu_ms) == helpers.sum(helper => Int(helper.ticks) * 10)
   expect used.sum(each => each.read_bytes) == 7 * helpers.size
+}
+
+test "an orphan that can't be read still goes at once, and leaves a gap" {
+  Fs.files["/proc/7000/task/7001/stat"] = "nonsense".bytes
+  outcome = record_solver(2500ms, [Helper { pause: 11, life: 1, ticks: 9, pid: 7000 }], 1000)
+  expect outcome.watcher.recording.run.slices.map(slice => slice.is_sampled())
+    == [true, false, true]
 }

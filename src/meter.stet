@@ -2,12 +2,21 @@
 import ./procfs { Effort, Reading, Stat, Thread, Traffic }
 import ./usage { Millis, Usage }
 
-// The last reading of each process and thread.
-pub type Meter { processes: Map<Int, Account>, threads: Map<Int, Thread> }
+pub type Meter {
+  // The last reading of each process and thread.
+  processes: Map<Int, Account>,
+  threads: Map<Int, Thread>,
+  // The orphans that this tool has reaped since. Those that the last reading had may have reaped
+  // others that it had, so they wait for the next. The rest can be any number, and are added up.
+  known_orphans: List<Reading> = [],
+  unseen_orphans: Gain = Gain {},
+}
 
 // `counted` is how much of the process's totals has been put in a Usage already. `lead_ns` is
 // processor time that has been too, though its totals don't show it yet.
 data Account { stat: Stat, traffic: Traffic?, counted: Totals = Totals {}, lead_ns: i128 = 0 }
+
+fn Account.new(first: Reading) -> Account { Account { stat: first.stat, traffic: first.traffic } }
 
 const ns_per_ms = 1_000_000
 
@@ -46,6 +55,18 @@ fn Totals.catch_up(edit self, reading: Reading) -> Totals {
   gain
 }
 
+// What some processes have used since the last reading.
+data Gain { cpu_ns: i128 = 0, queued_ns: Int = 0, read: Int = 0, written: Int = 0 }
+
+// Brings an account up to its reading. `threads` have only the times that they've gained.
+fn Gain.collect(edit self, edit account: Account, reading: Reading, threads: [Thread]) {
+  totals = account.counted.catch_up(reading)
+  @cpu_ns += account.unround(totals.cpu_ms, threads.sum(thread => thread.running_ns))
+  @queued_ns += threads.sum(thread => thread.queued_ns)
+  @read += totals.read
+  @written += totals.written
+}
+
 // Moves as much of what was counted for a reaped child as this account's totals have room for.
 // If its traffic is hidden, it takes all of the child's, which will be there when it shows again.
 fn Account.take_over(edit self, edit child: Totals) {
@@ -74,40 +95,45 @@ pub fn Meter.knows(self, stat: Stat) -> Bool {
 // Totals that ran backward, or grew by more than any machine could use.
 pub data ImpossibleCounters {}
 
-// `readings` has all of the program's processes, `elapsed_ms` after the last call. Even if this
+// Takes the last reading of an orphan that this tool reaps, whose work the next `advance` has.
+pub fn Meter.add_orphan(edit self, last: Reading) {
+  if @knows(last.stat) { return @known_orphans.push(last) }
+  var account = Account(last)
+  @unseen_orphans.collect(edit account, last, last.threads)
+}
+
+// `present` has all of the program's processes, `elapsed_ms` after the last call. Even if this
 // fails, the next call measures from them.
-pub fn Meter.advance(edit self, readings: [Reading], elapsed_ms: Int) -> Usage {
-  var accounts = Map<Int, Account>()
-  for reading in readings {
-    stat = reading.stat
-    accounts[stat.pid] = if @knows(stat) {
-      Account { ..@processes[stat.pid], stat, traffic: reading.traffic }
-    } else {
-      Account { stat, traffic: reading.traffic }
+pub fn Meter.advance(edit self, present: [Reading], elapsed_ms: Int) -> Usage {
+  readings = replace(edit @known_orphans, []) + present
+
+  // A new process may have a reaped orphan's pid, so the accounts that go on are kept apart.
+  var continued = Map<Int, Account>()
+  for Reading { stat, traffic, .. } in readings {
+    if @knows(stat) {
+      continued[stat.pid] = Account { ..@processes[stat.pid], stat, traffic }
     }
   }
 
-  is_consistent = @pass_on_reaped(edit accounts)
+  is_consistent = @pass_on_reaped(edit continued)
 
-  var gain = Totals {}, cpu_ns: i128 = 0
+  var gain = replace(edit @unseen_orphans, Gain {}), accounts = Map<Int, Account>()
   for reading in readings {
-    edit account = accounts[reading.stat.pid]
-    own_gain = account.counted.catch_up(reading)
-    gain.add(own_gain)
-    running_ns = reading.threads.sum(thread => @since_last(thread).running_ns)
-    cpu_ns += account.unround(own_gain.cpu_ms, running_ns)
+    pid = reading.stat.pid
+    accounts[pid] = if @knows(reading.stat) { continued[pid] } else { Account(reading) }
+    gained = reading.threads.map(thread => within(@since_last(thread), elapsed_ms * ns_per_ms))
+    gain.collect(edit accounts[pid], reading, gained)
   }
 
   memory_bytes = readings.sum(reading => reading.memory_bytes)
   threads = readings.flat_map(reading => reading.threads)
-  queued_ns = threads.sum(thread => queued_within(@since_last(thread), elapsed_ms * ns_per_ms))
   @processes = accounts
   @threads = Map.of(threads, thread => (thread.id, thread))
 
   if not is_consistent { fail ImpossibleCounters {} }
   Usage {
-    cpu_ms: Millis.of((cpu_ns + ns_per_ms / 2) / ns_per_ms) else fail ImpossibleCounters {},
-    queued_ms: Millis.of(queued_ns / ns_per_ms) else fail ImpossibleCounters {},
+    cpu_ms: Millis.of((gain.cpu_ns + ns_per_ms / 2) / ns_per_ms) else fail ImpossibleCounters {},
+    queued_ms: Millis.of(gain.queued_ns / ns_per_ms) else fail ImpossibleCounters {},
     read_bytes: Size.of(gain.read) else fail ImpossibleCounters {},
     written_bytes: Size.of(gain.written) else fail ImpossibleCounters {},
     memory_bytes: Size.of(memory_bytes) else fail ImpossibleCounters {},
@@ -129,7 +155,6 @@ pub fn Meter.advance(edit self, readings: [Reading], elapsed_ms: Int) -> Usage {
 fn Meter.pass_on_reaped(self, edit accounts: Map<Int, Account>) -> Bool {
   var newly_reaped = Map<Int, Effort>()
   for pid, account in accounts {
-    if not @knows(account.stat) { continue }
     newly_reaped[pid] = account.stat.reaped.without(@processes[pid].stat.reaped) else return false
   }
 
@@ -175,9 +200,7 @@ fn explain(edit unexplained: Map<Int, Effort>, reapers: [Int], effort: Effort) -
 
 // A process only passes to another ancestor once its parent has ended. The nearest comes first.
 fn Meter.possible_reapers(self, stat: Stat, accounts: Map<Int, Account>) -> List<Int> {
-  if accounts.get(stat.parent)?.stat is some(now) and @knows(now) and now.state != :has_ended {
-    return [now.pid]
-  }
+  if accounts.get(stat.parent)?.stat is some(now) and now.state != :has_ended { return [now.pid] }
 
   var ancestors = List<Int>(), parent = stat.parent
   while @processes.get(parent) is some(account) and not ancestors.has(parent) {
@@ -199,6 +222,6 @@ fn Meter.since_last(self, thread: Thread) -> Thread {
 }
 
 // Linux adds a wait all at once, when it ends. One thread must still never count as more than one.
-fn queued_within(gain: Thread, elapsed_ns: Int) -> Int {
-  min(gain.queued_ns, max(elapsed_ns - gain.running_ns, 0))
+fn within(gain: Thread, elapsed_ns: Int) -> Thread {
+  Thread { ..gain, queued_ns: min(gain.queued_ns, max(elapsed_ns - gain.running_ns, 0)) }
 }

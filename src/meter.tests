@@ -346,3 +346,47 @@ test "workers that vanish from a running pool change nothing, whatever the other
   for who in ends { kernel.end(Int(who) % (kernel.processes.size - 1), true) }
   kernel.expect_sample(edit meter)
 }
+
+// As `end`, but the tool, which is process 1, adopts the orphans and reaps each as it ends.
+fn Kernel.end_below_tool(edit self, edit meter: Meter, at: Int) {
+  if at == 0 { return }
+  var last = Reading { ..@processes[at], memory_bytes: 0 }
+  for edit process in @processes {
+    if process.stat.parent == last.stat.pid { process.stat.parent = 1 }
+  }
+
+  @end(at, true)
+  last.stat.state = :has_ended
+  if last.stat.parent == 1 { meter.add_orphan(last) }
+}
+
+type Step = work(u8) | fork(u8) | end(u8) | sample
+
+test "each sample has exactly the work since the last, though the tool reaps orphans in between" (
+  steps: [Step; 60],
+) {
+  var kernel = Kernel(), meter = Meter()
+  for parent in [0, 1, 2, 3, 2, 1] { kernel.fork(parent) }
+  for step in steps {
+    count = kernel.processes.size
+    match step {
+      :work(who) => {
+        charge(edit kernel.processes[Int(who) % count], 10)
+        kernel.work += 10
+      }
+      :fork(who) => kernel.fork(Int(who) % count)
+      :end(who) => kernel.end_below_tool(edit meter, Int(who) % count)
+      :sample => kernel.expect_sample(edit meter)
+    }
+  }
+
+  kernel.expect_sample(edit meter)
+}
+
+test "an orphan that no sample saw still has its fractions of a tick, and its wait for a core" {
+  var meter = Meter()
+  for _ in 0..100 { meter.add_orphan(with_thread(3, 4)[0]) }
+  used = meter.advance([], 1000)
+  expect (used.cpu_ms, used.queued_ms) == (300, 400)
+  expect meter.advance([], 1000) == usage.idle
+}

@@ -26,9 +26,16 @@ fn Subject.includes(self, stat: Stat, strangers: Strangers?) -> Bool {
   stat.pid == @pid or (stat.parent == @adopter and strangers is some(known) and not known.has(stat))
 }
 
-// Any that are missed stay zombies, and are listed the next time.
-fn Subject.ended_orphans(self) -> List<Int> {
-  if @adopter is not none and Exec.unreaped() is :ok(pids) { pids } else { [] }
+// Reaps the adopted orphans that have ended, each after a last look at its pid. Any that are missed
+// stay zombies, and are listed the next time.
+fn Subject.reap_orphans(self, look_at: fn(Int)) {
+  if @adopter is none { return }
+  :ok(pids) = Exec.unreaped() else return
+  for pid in pids {
+    :ok(orphan) = Exec.take_adopted(pid) else continue
+    look_at(pid)
+    _ = exec.wait_for_end(orphan)
+  }
 }
 
 // Unlike the monotonic clock, this counts the time that the machine is suspended, which is a gap.
@@ -64,7 +71,8 @@ pub fn Recorder.count_from_start(edit self) {
   @strangers = Strangers.below(Process.pid(), stats)
 }
 
-// Samples until `wait_for_end` returns true or a signal comes, and returns that signal.
+// Samples until `wait_for_end` returns true or a signal comes, and returns that signal. A :chld
+// only has orphans reaped, since the program may be waiting for one to go.
 pub fn Recorder.follow(
   edit self,
   subject: Subject,
@@ -72,26 +80,38 @@ pub fn Recorder.follow(
   wait_for_end: concurrent fn() -> Bool,
 ) -> SignalKind? {
   interval = Duration.from_ms(@recording.header.interval_ms)
+  var due = Clock.monotonic() + interval
   loop {
-    (has_ended, signal) = tasks.race(() => wait_for_end(), () => signals.next(wait: interval))
+    (has_ended, signal) =
+      tasks.race(() => wait_for_end(), () => signals.next(wait: due - Clock.monotonic()))
+    subject.reap_orphans(pid => @count_orphan(subject, pid))
 
-    // An adopted orphan is only reaped once a sample has had its final counters.
-    ended_orphans = subject.ended_orphans()
-    @sample(subject)
-    for pid in ended_orphans {
-      if Exec.take_adopted(pid) is :ok(orphan) { _ = exec.wait_for_end(orphan) }
+    is_stopped = signal is not none and signal != :chld
+    if has_ended or is_stopped or Clock.monotonic() >= due {
+      @sample(subject)
+      due = Clock.monotonic() + interval
     }
 
     if has_ended { return none }
-    if signal is not none { return signal }
+    if is_stopped { return signal }
   }
+}
+
+fn Recorder.count_orphan(edit self, subject: Subject, pid: Int) {
+  reading = procfs.reading_of(pid) catch e { return @leave_gap(e) }
+  if reading is some(last) and @is_member(subject, last.stat) { @meter.add_orphan(last) }
+}
+
+fn Recorder.leave_gap(edit self, failure: io.Error) {
+  if not @has_failed_to_read { Log.line("chapters: there will be a gap: {failure}") }
+  @has_failed_to_read = true
+  @baseline_ms = none
 }
 
 pub fn Recorder.sample(edit self, subject: Subject) {
   began_ms = since_boot_ms() - subject.started_ms
   readings = @read_family(subject) catch e {
-    if not @has_failed_to_read { Log.line("chapters: there will be a gap: {e}") }
-    @has_failed_to_read = true
+    @leave_gap(e)
     []
   }
 
@@ -121,7 +141,11 @@ pub fn Recorder.sample(edit self, subject: Subject) {
 fn Recorder.read_family(edit self, subject: Subject) -> List<Reading> {
   stats = procfs.every_stat()
   @strangers = @strangers.map(known => known.among(stats))
-  family.read(stats, stat => subject.includes(stat, @strangers) or @meter.knows(stat))
+  family.read(stats, stat => @is_member(subject, stat))
+}
+
+fn Recorder.is_member(self, subject: Subject, stat: Stat) -> Bool {
+  subject.includes(stat, @strangers) or @meter.knows(stat)
 }
 
 // Only the end is synced, so that the recording doesn't disturb the disk that it's measuring.
