@@ -1,7 +1,7 @@
 # Notes
 
 ## Open questions
-- When `--from` falls partway through a flush, or another wait that follows reading or writing, should the part forget what came before it? The ticket makes the part "a run of its own", but rule 9 says that every sample of a flush is writing. So for now only the phases are found afresh, and each sample keeps the activity that it has in the full report. Otherwise the rest of a long fsync would turn into unexplained waiting, and lose its credit for a faster disk.
+- Is the tool "its terminal's own command" when that's a shell or a script that started it, as in `tmux new -d "chapters run …; echo done"`? For now it is under `run`, since such a shell usually ends as soon as the tool does, which would kill the solver. Some shells stay in between even for a lone command. The cost is that a script on a terminal of its own can't stop the tool and go on before the solver ends.
 
 ## Rules that must always hold
 1. Phases and sampling gaps cover the whole run, and never overlap.
@@ -9,7 +9,7 @@
 3. Extra cores are never credited with a single-threaded or waiting sample, or with a gap. This goes by each sample's own activity, and not by its phase's label.
 4. Time that wasn't sampled is never labeled, and no hardware is credited with it.
 5. Work is counted once, however the solver's processes come and go.
-6. Watching never costs me the run: the solver goes on whatever happens to this tool, and never waits for the next sample.
+6. Watching never costs me the run: the solver goes on whatever happens to this tool, and never waits for the next sample. The one exception is SIGKILL or a crash where the tool is its terminal's own command.
 7. An earlier recording is never overwritten, and one that was cut short can still be read.
 8. With no limit on cores, the bound is exactly the time of the parallel samples in phases. So the minimum phase length never changes it, while no time is too brief to label.
 9. Every sample of a flush is writing, and counts toward the bound for a faster disk when it's in a phase.
@@ -41,6 +41,8 @@
 - Only the named process and its descendants count, and not a job that the tool inherits from its shell. But under `run`, a process that such a job starts and orphans within one interval is taken for the program's.
 - Under `run`, the tool adopts the program's orphans, and reaps each as soon as it ends. Its work goes into the next sample, which comes no sooner for that.
 - Under `run`, Ctrl-C is left to the program. SIGTERM or SIGHUP to the tool stops the watching, prints the report and leaves the program running. Under `attach`, Ctrl-C does that too.
+- The tool then stays until the program ends, if it has a terminal and is in the process group of that terminal's own command. Under `attach`, it only stays if it's that command itself, and the program is on its terminal. Its exit code is the same as if it had left at once.
+- Where it would stay, any other signal that would end it stops the watching instead, if it can be caught. Closing the terminal stops the watching too, and if the tool itself is the terminal's command, the program runs on.
 - If the recording can't be written partway through, sampling goes on and the report is complete. The exit code is then 1, unless the program's own isn't 0.
 - A recording holds the program's command line. The program gets every environment variable except those that begin with STET_. It starts with the default for SIGPIPE, SIGCHLD and SIGXFSZ, even if the tool's caller ignored them. A script needs a `#!` line.
 - Linux keeps no trace of what a process did after its last sample if nobody in the run reaps it, and only shows root the traffic of one that has exited. Up to an interval of either can be missed. If such a process goes in the same interval as its parent ends or reaps another, it can be mistaken for one that was reaped, and that sample's totals are then off by the difference.
@@ -71,3 +73,5 @@
 - A change of level that's gradual, or has a dip near it, begins no phase. The bounds are the same either way.
 - Only root sees the last sample's traffic.
 - An orphan that ends while the tool is stopped, or is reading or saving a sample, isn't reaped until that's over. Reading takes about 20 ms for each thousand threads, and longer if the tool has to wait for a core.
+- The tool can't catch SIGKILL or the signals of a crash, such as SIGABRT. Nor does it stay for a container or a service that ends every process when its main one goes, or for a launcher that gives it a process group of its own and ends with it.
+- After the tool is stopped at an interactive shell, the shell takes the terminal back. The program runs on, without typed input or Ctrl-C.

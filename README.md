@@ -23,6 +23,20 @@ Build it with `stet release -o out/chapters`, and put out/ on your PATH.
 
 `run` reports on standard error, and exits with the program's code, or with 126 or 127 if it can't be started. Otherwise 1 is a failure of the tool's own, and 2 is a wrong command line.
 
+### Stopping the tool
+SIGTERM or SIGHUP to the tool finishes the recording, prints the report and leaves the program running.
+
+When a terminal's own command ends, as in `tmux new -d "chapters run …"`, Linux hangs up on whatever is still running there. So if the tool is that command, or a part of it, it stays after its report until the program has ended. The program keeps its terminal, typed input and Ctrl-C.
+
+**Nothing can survive SIGKILL to a terminal's own command,** nor a crash of it. To be safe from those too, have something else hold the terminal open, or start the solver by itself and attach from elsewhere:
+
+    tmux new -d "chapters run -o cone.jsonl ./solver cone.mesh; sleep infinity"
+
+    tmux new -d "./solver cone.mesh"
+    chapters attach "$(pgrep -n solver)" -o cone.jsonl
+
+With the first, close the session yourself once the solver is done.
+
 ## Reading the report
 ```
 sh solver
@@ -168,7 +182,7 @@ The proofs take a recording as given. They hold for any samples, but don't show 
 - That work is counted once, and in the right sample, which is compared with a model of Linux's accounts.
 - That an orphan is reaped when it ends, and not at the next sample.
 - That a recording reads back, even if it was cut short by a kill, a disk fault or a power cut.
-- That the program keeps its streams and its exit code, and outlives the tool's being killed or its disk filling.
+- That the program keeps its streams and its exit code, and outlives the tool's being killed or its disk filling. On a terminal, that's tested under tmux.
 - Where the boundaries fall, that a steady activity of the minimum length always gets a phase, and that a brief change of level within one activity never does.
 - Reading the options, including `--from` and `--to`, the `cores` and `threads` columns, the remarks, the chart, the headings with their line on a part, the formatting of numbers and tables, and that the report is printed.
 - Reading a machine, the cells of an estimate's table, the machine and the saving that each verdict names, the lines for machines that are passed over, and that the run with the same threads is within 10 ms.

@@ -2,6 +2,7 @@
 import sockets
 import tasks
 import unix
+import ./hangup
 import ./procfs
 import ./recorder { Recorder, Subject }
 import ./recording { Header, IntervalMillis }
@@ -13,8 +14,9 @@ pub table Refusal | message: Str {
   not_allowed     | "Linux won't show its storage traffic to this user"
 }
 
-// The run is counted from the process's own start, so the time before now is a gap.
-pub fn record(pid: Pid, out: Path, interval_ms: IntervalMillis) -> Recorder {
+// The run is counted from the process's own start, so the time before now is a gap. `report` is
+// called as soon as the recording is finished, and gives the exit code.
+pub fn record(pid: Pid, out: Path, interval_ms: IntervalMillis, report: fn(Recorder) -> u8) -> u8 {
   // A thread's id has a folder in /proc too, but isn't listed there, so it would never be sampled.
   if not procfs.every_stat().any(stat => stat.pid == pid) { fail Refusal.not_running }
 
@@ -31,12 +33,18 @@ pub fn record(pid: Pid, out: Path, interval_ms: IntervalMillis) -> Recorder {
     cores: Process.cpu_count(),
   }
 
-  sockets.receive_signals([:int, :term, :hup], signals => {
+  has_to_stay = hangup.threatens(pid)
+  sockets.receive_signals(hangup.stop_signals(has_to_stay), signals => {
     var watcher = Recorder.create(out, header)
     watcher.sample(subject)
     signal = watcher.follow(subject, signals, () => wait_for_exit(pid, start_time))
     watcher.finish(if signal is none { :ended } else { :left_running })
-    watcher
+    exit_code = report(watcher)
+    if has_to_stay {
+      subject.outlast(signals, () => wait_for_exit(pid, start_time))
+    }
+
+    exit_code
   })
 }
 

@@ -4,15 +4,23 @@ import io
 import sockets
 import system
 import unix { SignalKind }
+import ./hangup
 import ./recorder { Recorder, Subject }
-import ./recording { Ending, Header, IntervalMillis }
+import ./recording { Ending, Header, IntervalMillis, Recording }
 
 pub type StartFailure = not_runnable | failed(system.FsError)
 
 // `signal` is the one that stopped the watching, if the program was left running.
 pub data Outcome { watcher: Recorder, signal: SignalKind? }
 
-pub fn record(program: Str, arguments: [Text], out: Path, interval_ms: IntervalMillis) -> Outcome {
+// `report` is called as soon as the recording is finished, which may be long before this returns.
+pub fn record(
+  program: Str,
+  arguments: [Text],
+  out: Path,
+  interval_ms: IntervalMillis,
+  report: fn(Recording),
+) -> Outcome {
   var words: List<Text> = [program]
   words.extend(arguments)
   header = Header {
@@ -22,11 +30,12 @@ pub fn record(program: Str, arguments: [Text], out: Path, interval_ms: IntervalM
     cores: Process.cpu_count(),
   }
 
-  caught: List<SignalKind> = [:term, :hup, :chld]
-
   // The terminal sends Ctrl-C to the program too, and it's for the program to decide whether to
   // end.
-  sockets.ignore_signals([:int, :quit], () => sockets.receive_signals(caught, signals => {
+  ignored: List<SignalKind> = [:int, :quit]
+  has_to_stay = hangup.threatens_children()
+  caught = hangup.stop_signals(has_to_stay).filter(kind => not ignored.has(kind)) + [:chld]
+  sockets.ignore_signals(ignored, () => sockets.receive_signals(caught, signals => {
     var watcher = Recorder.create(out, header)
 
     // Adopting orphans keeps a worker in sight after the launcher that started it has gone.
@@ -40,9 +49,10 @@ pub fn record(program: Str, arguments: [Text], out: Path, interval_ms: IntervalM
 
     subject = Subject { pid: Exec.pid(child), started_ms, adopter }
 
-    // The child stays a zombie until after the last sample, which so has its final counters.
-    signal = watcher.follow(subject, signals, () => Exec.wait_without_reaping(child) is :exited)
+    signal = watcher.follow(subject, signals, () => wait_for_end(child))
     watcher.finish(if signal is none { reap(child) } else { :left_running })
+    report(watcher.recording)
+    if has_to_stay and signal is not none { subject.outlast(signals, () => wait_for_end(child)) }
     Outcome { watcher, signal }
   }))
 }
@@ -63,6 +73,9 @@ fn start(program: Str, arguments: [Text]) -> exec.ChildId {
     :failed(reason) => fail StartFailure.failed(reason)
   }
 }
+
+// The child stays a zombie until after the last sample, which so has its final counters.
+fn wait_for_end(child: exec.ChildId) -> Bool { Exec.wait_without_reaping(child) is :exited }
 
 fn reap(child: exec.ChildId) -> Ending {
   match exec.wait_for_end(child) {

@@ -49,7 +49,7 @@ fn record_solver(length: Duration, helpers: [Helper], interval_ms: IntervalMilli
   }
 
   tasks.all(
-    () => record("solver", [], "out", interval_ms),
+    () => record("solver", [], "out", interval_ms, _ => {}),
     () => {
       _ = tasks.sleep(5ms)
       put(Fake {
@@ -81,4 +81,25 @@ test "an orphan that can't be read still goes at once, and leaves a gap" {
   outcome = record_solver(2500ms, [Helper { pause: 11, life: 1, ticks: 9, pid: 7000 }], 1000)
   expect outcome.watcher.recording.run.slices.map(slice => slice.is_sampled())
     == [true, false, true]
+}
+
+test "the tool reports when it's stopped, and only stays if it's a terminal's own command" {
+  sim.set_max_delay(0ms)
+  pid = Process.pid()  // The fake leads its own process group.
+  (session, terminal, stays) = each((pid, 34816, true), (pid, 0, false), (77, 34816, false))
+  Fs.files["/proc/{pid}/stat"] =
+    Fake { pid }.stat().replace(" 0 0 0 -1", " {pid} {session} {terminal} -1").bytes
+  Exec.register("solver", Script { steps: [:sleep(1h)] })
+  Signals.after(1s, each(:int, :quit))  // These are left to the program.
+  Signals.after(2s, :term)
+  Signals.after(1m, :hup)
+
+  began = Clock.monotonic()
+  var reports = List<(Duration, Ending?)>()
+  outcome = record("solver", [], "out", 1000, saved => {
+    reports.push((Clock.monotonic() - began, saved.ending))
+  })
+
+  expect reports == [(2s, :left_running)] and outcome.signal == :term
+  expect Clock.monotonic() - began == if stays { 1h } else { 2s }
 }

@@ -150,22 +150,23 @@ fn Chapters.estimate_file(self, file: cli.File, names: [Text]) -> u8 {
 }
 
 fn Chapters.attach_to(self, pid: attach.Pid, sampling: Sampling) -> u8 {
-  watcher = attach.record(
-    pid,
-    sampling.out.path(),
-    sampling.interval.ms(),
-  ) catch attach.Refusal(e) {
-    return complain(1, "process {pid}: {e.message}")
-  }
+  attach.record(pid, sampling.out.path(), sampling.interval.ms(), watcher => {
+    io.with_stdout(add => add(@report_on(watcher.recording))) catch e {
+      return complain(1, e.unquoted())
+    }
 
-  io.with_stdout(add => add(@report_on(watcher.recording)))
-  if watcher.has_failed_to_save { 1 } else { 0 }
+    if watcher.has_failed_to_save { 1 } else { 0 }
+  }) catch attach.Refusal(e) {
+    complain(1, "process {pid}: {e.message}")
+  }
 }
 
 // This reports on standard error, since standard output is the program's.
 fn Chapters.run_program(self, program: Str, arguments: [Text], sampling: Sampling) -> u8 {
   interval_ms = sampling.interval.ms()
-  outcome = launch.record(program, arguments, sampling.out.path(), interval_ms) catch e {
+  outcome = launch.record(program, arguments, sampling.out.path(), interval_ms, saved => {
+    io.print_error("\n" + @report_on(saved).trim_end())
+  }) catch e {
     return match e {
       launch.StartFailure(:not_runnable) => complain(126, "{program}: it can't be run")
       launch.StartFailure(:failed(reason)) =>
@@ -174,7 +175,6 @@ fn Chapters.run_program(self, program: Str, arguments: [Text], sampling: Samplin
     }
   }
 
-  io.print_error("\n" + @report_on(outcome.watcher.recording).trim_end())
   if outcome.signal is some(signal) { return signal.exit_code() }
   match outcome.watcher.recording.ending {
     some(:exited(0)) => if outcome.watcher.has_failed_to_save { 1 } else { 0 }

@@ -53,6 +53,12 @@ pub fn every_stat() -> List<Stat> { numbers_in("/proc").filter_map(pid => stat_o
 // None if there's no such process, or this user can't see it.
 pub fn stat_of(pid: Int) -> Stat? { read_with("/proc/{pid}/stat", parse_stat) }
 
+// The process that leads this one's session, if that has a terminal.
+pub fn terminal_leader_of(pid: Int) -> Int? {
+  (session, terminal) = try read_with("/proc/{pid}/stat", parse_session)
+  if terminal == 0 { none } else { session }
+}
+
 pub fn reading_of(pid: Int) -> Reading? {
   stat = try stat_of(pid)
   ids = numbers_in("/proc/{pid}/task")
@@ -105,9 +111,7 @@ fn is_out_of_sight(path: Path, failure: io.Error) -> Bool {
 }
 
 fn parse_stat(line: [u8]) -> Stat? {
-  // The second field is a name in parentheses, which may hold any bytes.
-  (_, after_name) = line.cut_last(')')
-  fields = (try after_name).words().list()
+  fields = try fields_after_name(line)
   own = try effort(fields, faults: 10, user: 14, system: 15)
   reaped = try effort(fields, faults: 11, user: 16, system: 17)
 
@@ -119,6 +123,17 @@ fn parse_stat(line: [u8]) -> Stat? {
     total: own.plus(reaped),
     reaped,
   }
+}
+
+fn parse_session(line: [u8]) -> (Int, Int)? {
+  [_, _, _, session, terminal, ..] = try fields_after_name(line) else return none
+  (try session.to_int(), try terminal.to_int())
+}
+
+// The second field is a name in parentheses, which may hold any bytes.
+fn fields_after_name(line: [u8]) -> List<[u8]>? {
+  (_, after_name) = line.cut_last(')')
+  (try after_name).words().list()
 }
 
 fn effort(fields: [[u8]], faults: Int, user: Int, system: Int) -> Effort? {

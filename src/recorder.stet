@@ -38,6 +38,14 @@ fn Subject.reap_orphans(self, look_at: fn(Int)) {
   }
 }
 
+// Waits until `wait_for_end` returns true, whatever signals come. The orphans are still this tool's
+// to reap.
+pub fn Subject.outlast(self, signals: SignalQueue, wait_for_end: concurrent fn() -> Bool) {
+  while not tasks.race(() => wait_for_end(), () => signals.next()).0 {
+    @reap_orphans(_ => {})
+  }
+}
+
 // Unlike the monotonic clock, this counts the time that the machine is suspended, which is a gap.
 pub fn since_boot_ms() -> Int { Process.read_clock(:since_boot) / 1_000_000 }
 
