@@ -30,7 +30,7 @@ pub fn record(pid: Pid, out: Path, interval_ms: IntervalMillis, report: fn(Recor
     command: "{process.name} (process {pid})",
     started: Clock.now() - Duration.from_ms(recorder.since_boot_ms() - subject.started_ms),
     interval_ms,
-    cores: Process.cpu_count(),
+    tool_cores: Process.cpu_count(),
   }
 
   has_to_stay = hangup.threatens(pid)

@@ -29,7 +29,7 @@ pub fn write(saved: Recording, min_phase: MinPhase, candidates: [Candidate]) -> 
   eligible = candidates.filter(each => each.machine.has_room_for(peak))
   conclusions = Threads.all.map(threads => verdict(chapters, length, eligible, threads))
     + passed_over(candidates, peak)
-    + advice.caveats(saved.run.slices, chapters, saved.header.cores)
+    + advice.caveats(saved.run.slices, chapters, saved.cores())
 
   opening = "{report.heading(saved, min_phase)}\n{time_table(chapters, length, candidates)}\n"
   opening + conclusions.join("\n") + "\n"

@@ -7,17 +7,22 @@ pub data Fake {
   started_ticks: Int = 0,
   cpu_ticks: Int = 0,
   read_bytes: Int = 0,
+  allowed_cores: Text = "0-3",
 }
 
 pub fn Fake.stat(self) -> Text {
   "{@pid} (solver) {@state} {@parent} 0 0 0 -1 0 90 0 0 0 {@cpu_ticks} 0 0 0 20 0 {@thread_count} 0 {@started_ticks} 0 0\n"
 }
 
+pub fn Fake.status(self) -> Text {
+  "Name:\tsolver\nVmRSS:\t    2000 kB\nCpus_allowed_list:\t{@allowed_cores}\n"
+}
+
 pub fn Fake.files(self) -> List<(Text, Text)> {
   stat = @stat()
   [
     ("/proc/{@pid}/io", "rchar: 7\nread_bytes: {@read_bytes}\nwrite_bytes: 0\n"),
-    ("/proc/{@pid}/status", "Name:\tsolver\nVmRSS:\t    2000 kB\n"),
+    ("/proc/{@pid}/status", @status()),
     ("/proc/{@pid}/task/{@pid}/stat", stat),
     ("/proc/{@pid}/task/{@pid}/schedstat", "{@cpu_ticks * 10_000_000} 500 1\n"),
     ("/proc/{@pid}/stat", stat),

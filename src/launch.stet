@@ -27,7 +27,7 @@ pub fn record(
     command: words.join(" "),
     started: Clock.now(),
     interval_ms,
-    cores: Process.cpu_count(),
+    tool_cores: Process.cpu_count(),
   }
 
   // The terminal sends Ctrl-C to the program too, and it's for the program to decide whether to

@@ -126,7 +126,7 @@ fn Chapters.estimate_file(self, file: cli.File, names: [Text]) -> u8 {
     is_minimum_due(minimum, @min_phase, recorded)
       and given.size == names.size
       and every each in given {
-        speedup.is_speedup_of(each.speedup, each.machine, recorded.header.cores)
+        speedup.is_speedup_of(each.speedup, each.machine, recorded.cores())
       }
   }
 
@@ -139,9 +139,10 @@ fn Chapters.estimate_file(self, file: cli.File, names: [Text]) -> u8 {
     return refuse_recording(file, e)
   }
 
+  cores = saved.cores()
   var candidates = List<Candidate>()
   for machine in offered {
-    faster = Speedup(machine, saved.header.cores) catch e { return refuse_machine(machine.name, e) }
+    faster = Speedup(machine, cores) catch e { return refuse_machine(machine.name, e) }
     candidates.push(Candidate { machine, speedup: faster })
   }
 

@@ -58,7 +58,7 @@ test "--factor chooses the upgrades to bound" with scenarios {
 // The report from its bounds to its end, for a run that was recorded on two cores.
 fn advice_on(whole: Run, min_phase: Duration = 10s) -> Text {
   var saved = recording_of(whole)
-  saved.header.cores = 2
+  saved.header.tool_cores = 2
   write_file("sweep", file_of(saved))
 
   printed = run_command("report sweep --min-phase {min_phase}")

@@ -11,10 +11,21 @@ with Fs, Disk, FileInfo, FileControl = FakeDisk.new(),
   Signals = sockets.FakeSignals.new(),
   Exec, Scripts = FakeExec.new()
 
-const header = Header { command: "solver", started: Moment.epoch(), interval_ms: 1000, cores: 4 }
+const header = Header {
+  command: "solver",
+  started: Moment.epoch(),
+  interval_ms: 1000,
+  tool_cores: 4,
+}
 
 fn put(process: Fake) {
   for (path, text) in process.files() { Fs.files[path] = text.bytes }
+}
+
+// A thread that isn't its process's first.
+fn put_thread(thread: Fake, pid: Int) {
+  Fs.files["/proc/{pid}/task/{thread.pid}/stat"] = thread.stat().bytes
+  Fs.files["/proc/{thread.pid}/status"] = thread.status().bytes
 }
 
 // A solver that keeps one core busy.
@@ -340,4 +351,61 @@ test "how long a process has worked already makes no difference to its samples" 
   // The first reading has a whole life's work, and if no sample could hold that, it's no baseline.
   cpu_ms = if is_the_solvers { 1040 } else { 1000 }
   expect samples_in(scene.watcher.recording)[2..] == [(3000, cpu_ms), (4000, cpu_ms)]
+}
+
+// What one thread does in a sample. Each bit of `mask` allows it a core.
+data Shift { is_working: Bool, mask: Mask }
+type Mask = Int where 1 <= it <= 255
+data Round { shifts: [Shift; 4], is_long: Bool, is_stalled: Bool }
+
+fn cores_in(mask: Int) -> List<Int> {
+  List.filled_by(8, core => core).filter(core => ((mask >> core) & 1) == 1)
+}
+
+// Two processes have two threads each. Linux has room for eight cores, of which seven are online.
+test "a recording's cores are those that its working threads had for most of its parallel time" (
+  rounds: List<Round>,
+) {
+  var scene = Scene(), running_ms = [0, 0, 0, 0], times = [0; 8]
+  scene.watcher.count_from_start()
+  Fs.files["/proc/stat"] =
+    ("cpu  9 9\n" + cores_in(127).map(core => "cpu{core} 1 1\n").join("") + "intr 7\n").bytes
+
+  for round in rounds {
+    is_gap = round.is_long and round.is_stalled
+    ms = if is_gap { 4000 } else if round.is_long { 2000 } else { 1000 }
+    _ = tasks.sleep(Duration.from_ms(ms))
+
+    var allowed = 0
+    for at, shift in round.shifts {
+      if shift.is_working {
+        running_ms[at] += ms
+        allowed = allowed | (shift.mask & 127)
+      }
+    }
+
+    for at, shift in round.shifts {
+      (id, first) = (50 + at, at - at % 2)
+      thread = Fake {
+        pid: id,
+        parent: if first == 0 { 1 } else { 50 },
+        cpu_ticks: (running_ms[first] + running_ms[first + 1]) / 10,
+        allowed_cores: cores_in(shift.mask).map(core => "{core}").join(","),
+      }
+
+      if at == first { put(thread) } else { put_thread(thread, 50 + first) }
+      Fs.files["/proc/{50 + first}/task/{id}/schedstat"] =
+        "{running_ms[at] * 1_000_000} 0 1\n".bytes
+    }
+
+    scene.watcher.sample(scene.subject)
+    is_parallel = not is_gap and round.shifts.count(shift => shift.is_working) >= 2
+    if is_parallel { times[cores_in(allowed).size] += ms }
+  }
+
+  times[0] = 0
+  longest = times.max() else 0
+  due = if longest == 0 { some(4) } else { times.find_last_where(time => time == longest) }
+  expect scene.watcher.recording.cores() == due
+  expect recording.parse(io.read("out")).cores() == due
 }

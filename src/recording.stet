@@ -3,7 +3,10 @@ import json { Json }
 import ./run { Run }
 import ./usage { Millis, Usage }
 
-pub data Header { command: Text, started: Moment, interval_ms: IntervalMillis, cores: Cores }
+// `tool_cores` are those that this tool could use. The program's are `Recording.cores`.
+pub data Header { command: Text, started: Moment, interval_ms: IntervalMillis, tool_cores: Cores }
+
+pub Header is Json { tool_cores as "cores" }
 
 // Linux counts processor time in ticks of 10 ms, which would swamp a shorter interval.
 pub type IntervalMillis = Int where 50 <= it <= 86_400_000
@@ -26,6 +29,8 @@ pub fn Line.encode(self) -> Text { json.encode(self) + "\n" }
 
 // `ending` is none if the recording is still being made, or was cut short.
 pub data Recording { header: Header, run: Run, ending: Ending? = none }
+
+pub fn Recording.cores(self) -> Cores { @header.tool_cores }
 
 pub data Damaged { line_number: Int, problem: Text }
 

@@ -45,7 +45,7 @@ pub fn write(saved: Recording, window: Window, min_phase: MinPhase, factors: [Fa
   var opening = heading(saved, min_phase)
   if window.has_limit() { opening += extent(slices) }
   opening += "\n{chart.draw(slices, chapters, chart_width)}\n"
-  caveats = advice.caveats(slices, chapters, saved.header.cores).map(caveat => "\n{caveat}")
+  caveats = advice.caveats(slices, chapters, saved.cores()).map(caveat => "\n{caveat}")
   opening + findings.join("\n") + caveats.join("") + "\n"
 }
 

@@ -53,7 +53,7 @@ pub fn recording_of(take whole: Run) -> Recording {
     command: "solver cone.mesh",
     started: Moment.epoch(),
     interval_ms: 1000,
-    cores: 4,
+    tool_cores: 4,
   }
 
   Recording { header, run: whole, ending: :exited(0) }
