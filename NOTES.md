@@ -46,9 +46,13 @@
 - If the recording can't be written partway through, sampling goes on and the report is complete. The exit code is then 1, unless the program's own isn't 0.
 - A recording holds the program's command line. The program gets every environment variable except those that begin with STET_. It starts with the default for SIGPIPE, SIGCHLD and SIGXFSZ, even if the tool's caller ignored them. A script needs a `#!` line.
 - Linux keeps no trace of what a process did after its last sample if nobody in the run reaps it, and only shows root the traffic of one that has exited. Up to an interval of either can be missed. If such a process goes in the same interval as its parent ends or reaps another, it can be mistaken for one that was reaped, and that sample's totals are then off by the difference.
-- The report only remarks on what affects 1% of the run or more. The cores that it says weren't filled are those that the tool itself could use.
+- The report only remarks on what affects 1% of the run or more. The cores that it says weren't filled are the recording's, as README.md defines them.
 - For that remark, each phase of parallel work is judged by its parallel samples alone. If their active threads, averaged over their time, are under three quarters of the cores, it counts those samples' time. It counts nothing else.
 - A remark gives the time of the parallel samples, in phases of any label, that had fewer than 1.5 busy cores. It comes after the one on bursts, and before the one on time that wasn't sampled.
+
+### A recording's cores
+- A thread worked in a sample if it had any processor time there, however little. Its cores are those that it's allowed at the sample's end, less any that are offline.
+- Every parallel sample with a count has a say, even in time that's too brief to label. So the minimum phase length doesn't change the number, but a recording that's still being made can.
 
 ### Parts of a run
 - The part is the samples, and the gaps in sampling, that lie wholly between `--from` and `--to`. Its phases, chart, bounds, shares, verdict and remarks go by the part alone, but each sample keeps the activity that it has in the whole run.
@@ -75,3 +79,4 @@
 - An orphan that ends while the tool is stopped, or is reading or saving a sample, isn't reaped until that's over. Reading takes about 20 ms for each thousand threads, and longer if the tool has to wait for a core.
 - The tool can't catch SIGKILL or the signals of a crash, such as SIGABRT. Nor does it stay for a container or a service that ends every process when its main one goes, or for a launcher that gives it a process group of its own and ends with it.
 - After the tool is stopped at an interactive shell, the shell takes the terminal back. The program runs on, without typed input or Ctrl-C.
+- Processor quotas aren't seen. Nor are the cores of a thread that ends between samples, unless it was an orphan's main thread or the sample before had read them. A kernel that keeps no times for each thread gives no counts at all.

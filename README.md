@@ -105,6 +105,8 @@ The report's two bounds can't be added, so `estimate` works out whole machines. 
 | `disk=2.5` | the disk factor, which is how many times as fast it is, from 1 to 1000000 with up to two decimal places | the same disk |
 | `memory=32GB` | whole gigabytes of 10^9 bytes, from 1GB to 1000000GB | enough |
 
+**The recording's cores** are the program's. Each parallel sample counts the cores that were allowed to the threads that worked in it, taken together, as by `taskset` or a cpuset. The count that held for the most time is used, and the larger on a tie. With no such count, or in a recording from an older version, it's how many the tool itself could use. Estimates, refused machines and the remark on cores that weren't filled all go by this number, and a part uses the whole recording's. Processor quotas, such as `docker --cpus` or systemd's `CPUQuota`, aren't seen.
+
 This is for four threads that were recorded on two cores.
 ```
 solver
@@ -136,7 +138,7 @@ For each run, the shortest wins, and of those that print alike, the first given.
 The run with more threads is exact to a millisecond. The other times may be off by 10 ms before they're rounded for printing.
 
 ## What's proved
-The proofs take a recording as given. They hold for any samples, but don't show that those are true to what the program did. They also trust the recording's number of cores, which is how many the tool could use, even if the program had fewer or more. And they don't rule out a crash.
+The proofs take a recording as given. They hold for any samples, but don't show that those are true to what the program did. And they don't rule out a crash.
 
 **Labels and phases**
 - Each sample gets its activity by the rules in NOTES.md.
@@ -165,6 +167,7 @@ The proofs take a recording as given. They hold for any samples, but don't show 
 - No bound is more than the time of the samples inside the part that its upgrade could help, nor more than the time from `--from` to `--to`.
 
 **Estimates.** The time that a machine saves is proved, but not the table that's made from it.
+- The recording's cores are chosen from its parallel samples' counts by the rule above, and each machine's core factor goes by them. Taking those counts, and that the remark goes by the same number, is only tested.
 - With more threads, the saving is exactly what dividing each credited sample by its factor gives, rounded up to a millisecond. That holds for the run, and for each activity.
 - No machine shortens a gap or unexplained waiting, and cores alone shorten only parallel work.
 - With more threads, one upgrade alone saves exactly the report's bound for its factor. Both together save at least as much as either alone, and at most the sum.

@@ -28,3 +28,8 @@ pub fn Fake.files(self) -> List<(Text, Text)> {
     ("/proc/{@pid}/stat", stat),
   ]
 }
+
+// /proc/stat, for a machine with this many cores online.
+pub fn machine_stat(count: Int) -> Text {
+  "cpu  9 9\n" + List.filled_by(count, core => "cpu{core} 1 1\n").join("") + "intr 7\n"
+}

@@ -103,3 +103,10 @@ test "the tool reports when it's stopped, and only stays if it's a terminal's ow
   expect reports == [(2s, :left_running)] and outcome.signal == :term
   expect Clock.monotonic() - began == if stays { 1h } else { 2s }
 }
+
+test "an orphan that no sample sees counts toward the cores of the sample that has its work" {
+  Fs.files["/proc/stat"] = fake_proc.machine_stat(16).bytes
+  outcome = record_solver(2500ms, [Helper { pause: 11, life: 1, ticks: 200, pid: 7000 }], 1000)
+  expect outcome.watcher.recording.run.slices.map(slice => slice.seen?.usage.allowed_cores)
+    == [none, 4, none]
+}

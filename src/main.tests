@@ -1305,3 +1305,28 @@ test "threads that average exactly three quarters of the cores fill them" with s
       == ["0:00:21.0 (27.3%) of parallel work didn't fill 4 cores. Try more threads first."]
   })
 }
+
+test "remarks, estimates and refusals go by the program's cores, and a part by the whole run's"
+    with scenarios {
+  with_tool(() => {
+    var saved = recording_of(Run())
+    saved.header.tool_cores = each(1, 64)
+    for (seconds, used) in [
+      (30, Usage { ..one_thread, allowed_cores: 16 }),
+      (20, Usage { ..two_cores, allowed_cores: 4 }),
+      (10, Usage { ..two_cores, allowed_cores: 2 }),
+    ] {
+      for _ in 0..seconds { saved.run.extend_to(saved.run.length() + 1000, used) }
+    }
+
+    file = file_of(saved)
+    remark = "of parallel work didn't fill 4 cores. Try more threads first.\n"
+    expect part_report(file, "--from 0s").ends_with("0:00:30.0 (50.0%) {remark}")
+    expect part_report(file, "--from 50s").ends_with("0:00:10.0 (100.0%) {remark}")
+
+    estimated = estimate_of(file, "--machine cores=4 --machine cores=8")
+    expect estimated.contains("parallel work              0:00:30.0  0:00:30.0  0:00:15.0\n")
+    expect estimated.ends_with(remark)
+    expect run_command("estimate cone --machine cores=3").exit_code == 2
+  })
+}

@@ -92,6 +92,9 @@ pub fn Meter.knows(self, stat: Stat) -> Bool {
   @processes.get(stat.pid) is some(account) and account.stat.is_same_process(stat)
 }
 
+// Whether the thread has been on a processor since the last reading.
+pub fn Meter.has_worked(self, thread: Thread) -> Bool { @since_last(thread).running_ns > 0 }
+
 // Totals that ran backward, or grew by more than any machine could use.
 pub data ImpossibleCounters {}
 

@@ -75,6 +75,11 @@ pub fn reading_of(pid: Int) -> Reading? {
   Reading { stat, traffic: traffic_of(pid), memory_bytes: 0, threads }
 }
 
+// The numbers of the cores that a thread may run on.
+pub fn cores_of(id: Int) -> List<Int>? { read_with("/proc/{id}/status", parse_allowed_cores) }
+
+pub fn online_cores() -> Set<Int>? { read_with("/proc/stat", parse_online_cores) }
+
 fn traffic_of(id: Int) -> Traffic? { read_with("/proc/{id}/io", parse_traffic) }
 
 fn thread_of(pid: Int, id: Int) -> Thread? {
@@ -166,6 +171,26 @@ fn parse_memory(status: [u8]) -> Int? {
   kibibytes = try number_after(status, "\nVmRSS:")
   Size.of(try kibibytes.checked_mul(1024))
 }
+
+// A list such as 0-3,8.
+fn parse_allowed_cores(status: [u8]) -> List<Int>? {
+  var cores = List<Int>()
+  (_, some(rest)) = status.cut_bytes("\nCpus_allowed_list:") else return cores
+  for range in rest.cut('\n').0.trim().split(',') {
+    (first, last) = range.cut('-')
+    for core in (try core_number(first))..=(try core_number(last else first)) { cores.push(core) }
+  }
+
+  cores
+}
+
+// Each has a line that begins with a word such as cpu3.
+fn parse_online_cores(stat: [u8]) -> Set<Int>? {
+  Set.of(stat.split('\n').filter_map(line => core_number(try line.cut(' ').0.strip_prefix("cpu"))))
+}
+
+// Linux has room for 8192 at most.
+fn core_number(digits: [u8]) -> Int? { Int(try u16.of(try digits.parse_digits(10))) }
 
 fn parse_schedstat(line: [u8]) -> (Int, Int)? {
   [running, queued, ..] = line.words().list() else return none

@@ -103,3 +103,11 @@ test "a process is read in full while any of its threads is left" {
   expect reading.traffic?.read
     == if is_root or (is_running and not is_hidden) { some(9000) } else { none }
 }
+
+test "a thread's cores are read from its list of ranges" {
+  expect parse_allowed_cores(
+    "Name:\tx\nCpus_allowed:\tf0d\nCpus_allowed_list:\t0,2-3,8-11\nMems_allowed:\t1\n"
+  ) == [0, 2, 3, 8, 9, 10, 11]
+  expect parse_allowed_cores("Name:\tx\n") == []
+  expect parse_allowed_cores("Name:\tx\nCpus_allowed_list:\t0-\n") is none
+}

@@ -4,11 +4,13 @@ import io
 import sockets { SignalQueue }
 import tasks
 import unix { SignalKind }
+import ./allowance { Allowance }
 import ./family { Strangers }
 import ./meter { Meter }
 import ./procfs { Reading, Stat }
 import ./recording { Ending, Header, Line, Recording, Sample }
 import ./run { Run }
+import ./usage { Usage }
 
 // Samples that are further apart than this many intervals have a gap between them.
 const gap_intervals = 3
@@ -52,6 +54,7 @@ pub fn since_boot_ms() -> Int { Process.read_clock(:since_boot) / 1_000_000 }
 pub type Recorder {
   file: io.File,
   meter: Meter,
+  allowance: Allowance,
   strangers: Strangers? = none,
   // When the last reading began, in the run's time. Without one there's nothing to compare with.
   baseline_ms: Int? = none,
@@ -64,7 +67,12 @@ pub type Recorder {
 pub fn Recorder.create(path: Path, header: Header) -> Recorder {
   io.save_new(path, Line.header(header).encode())
   file = io.open_to_write(path, create: false)
-  Recorder { file, meter: Meter(), recording: Recording { header, run: Run() } }
+  Recorder {
+    file,
+    meter: Meter(),
+    allowance: Allowance(),
+    recording: Recording { header, run: Run() },
+  }
 }
 
 // For a process that's about to be started. Its counters begin at zero, and nothing that's running
@@ -92,7 +100,7 @@ pub fn Recorder.follow(
   loop {
     (has_ended, signal) =
       tasks.race(() => wait_for_end(), () => signals.next(wait: due - Clock.monotonic()))
-    subject.reap_orphans(pid => @count_orphan(subject, pid))
+    subject.reap_orphans(pid => @count_orphan(subject, pid) catch e { @leave_gap(e) })
 
     is_stopped = signal is not none and signal != :chld
     if has_ended or is_stopped or Clock.monotonic() >= due {
@@ -106,8 +114,10 @@ pub fn Recorder.follow(
 }
 
 fn Recorder.count_orphan(edit self, subject: Subject, pid: Int) {
-  reading = procfs.reading_of(pid) catch e { return @leave_gap(e) }
-  if reading is some(last) and @is_member(subject, last.stat) { @meter.add_orphan(last) }
+  last = procfs.reading_of(pid) else return
+  if not @is_member(subject, last.stat) { return }
+  @allowance.add_orphan(last, @meter)
+  @meter.add_orphan(last)
 }
 
 fn Recorder.leave_gap(edit self, failure: io.Error) {
@@ -127,6 +137,12 @@ pub fn Recorder.sample(edit self, subject: Subject) {
   elapsed_ms = at_ms - @recording.run.length()
   if elapsed_ms <= 0 { return }
 
+  // This comes after the time is taken, which has to follow the counters closely.
+  allowed_cores = @allowance.advance(readings, @meter) catch e {
+    @leave_gap(e)
+    none
+  }
+
   var sample = Sample { at_ms, usage: none }
   baseline_ms = @baseline_ms.take()
   if readings.any(reading => reading.stat.pid == subject.pid) {
@@ -139,7 +155,8 @@ pub fn Recorder.sample(edit self, subject: Subject) {
     // This spans both readings, since a stall in either puts its counters at an unknown time.
     longest_ms = gap_intervals * @recording.header.interval_ms
     if baseline_ms is some(since) and at_ms - since <= longest_ms {
-      sample.usage = used.without_false_parallelism(elapsed_ms, at_ms - since + rounding_ms)
+      corrected = used.without_false_parallelism(elapsed_ms, at_ms - since + rounding_ms)
+      sample.usage = Usage { ..corrected, allowed_cores }
     }
   }
 

@@ -368,8 +368,7 @@ test "a recording's cores are those that its working threads had for most of its
 ) {
   var scene = Scene(), running_ms = [0, 0, 0, 0], times = [0; 8]
   scene.watcher.count_from_start()
-  Fs.files["/proc/stat"] =
-    ("cpu  9 9\n" + cores_in(127).map(core => "cpu{core} 1 1\n").join("") + "intr 7\n").bytes
+  Fs.files["/proc/stat"] = fake_proc.machine_stat(7).bytes
 
   for round in rounds {
     is_gap = round.is_long and round.is_stalled
@@ -408,4 +407,19 @@ test "a recording's cores are those that its working threads had for most of its
   due = if longest == 0 { some(4) } else { times.find_last_where(time => time == longest) }
   expect scene.watcher.recording.cores() == due
   expect recording.parse(io.read("out")).cores() == due
+}
+
+test "a thread that ends during a sample counts toward its cores, and not toward the next one's" {
+  var scene = Scene()
+  scene.watcher.count_from_start()
+  Fs.files["/proc/stat"] = fake_proc.machine_stat(16).bytes
+  put_thread(Fake { pid: 51, allowed_cores: "3-8" }, 50)
+  Fs.files["/proc/50/task/51/schedstat"] = "1000 0 1\n".bytes
+  for _ in 0..3 {
+    scene.sample_after(1s)
+    _ = Fs.files.swap_remove("/proc/50/task/51/stat")
+  }
+
+  expect scene.watcher.recording.run.slices.map(slice => slice.seen?.usage.allowed_cores)
+    == [9, 9, 4]
 }

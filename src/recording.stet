@@ -1,7 +1,8 @@
 // A run as it's saved: one line of JSON for its header, one for each sample, and one for its end.
 import json { Json }
-import ./run { Run }
-import ./usage { Millis, Usage }
+import ./run { Run, Slice }
+import ./savings
+import ./usage { Cores, Millis, Usage }
 
 // `tool_cores` are those that this tool could use. The program's are `Recording.cores`.
 pub data Header { command: Text, started: Moment, interval_ms: IntervalMillis, tool_cores: Cores }
@@ -10,7 +11,6 @@ pub Header is Json { tool_cores as "cores" }
 
 // Linux counts processor time in ticks of 10 ms, which would swamp a shorter interval.
 pub type IntervalMillis = Int where 50 <= it <= 86_400_000
-pub type Cores = Int where it >= 1
 
 // `usage` is since the sample before. It's none if that time wasn't sampled.
 pub data Sample { at_ms: Millis, usage: Usage? }
@@ -30,7 +30,44 @@ pub fn Line.encode(self) -> Text { json.encode(self) + "\n" }
 // `ending` is none if the recording is still being made, or was cut short.
 pub data Recording { header: Header, run: Run, ending: Ending? = none }
 
-pub fn Recording.cores(self) -> Cores { @header.tool_cores }
+// The count of allowed cores that held for the most parallel time, and the larger on a tie. If no
+// parallel sample has a count, the tool's own stands.
+pub fn Recording.cores(self) -> Cores {
+  claim if any slice in @run.slices { parallel_cores(slice) is not none } {
+    time_with(@run.slices, result) > 0 and every other: Cores {
+      lead = time_with(@run.slices, result) - time_with(@run.slices, other)
+      lead > 0 or (lead == 0 and result >= other)
+    }
+  } else {
+    result == @header.tool_cores
+  }
+
+  var times = Map<Cores, Int>()
+  for at, slice in @run.slices {
+    invariant every count: Cores {
+      (times.get(count) else 0) == time_with(@run.slices[..at], count)
+    }
+
+    invariant every _, time in times { time > 0 }
+    invariant times.is_empty() == every each in @run.slices[..at] { parallel_cores(each) is none }
+
+    cores = parallel_cores(slice) else continue
+    times.get_or_insert(cores, 0) += slice.length()
+  }
+
+  times.keys().max_by(cores => (times[cores], cores)) else @header.tool_cores
+}
+
+fn parallel_cores(slice: Slice) -> Cores? {
+  claim result
+    == if savings.could_help(:cores, slice) { slice.seen?.usage.allowed_cores } else { none }
+
+  if slice.shows(:parallel) { slice.seen?.usage.allowed_cores } else { none }
+}
+
+spec fn time_with(slices: [Slice], cores: Int) -> Int {
+  slices.sum(slice => if parallel_cores(slice) == cores { slice.end - slice.start } else { 0 })
+}
 
 pub data Damaged { line_number: Int, problem: Text }
 

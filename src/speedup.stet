@@ -2,11 +2,10 @@
 part speedup_rules
 
 import ./machines { Machine, Problem }
-import ./recording
 import ./run { Slice }
 import ./savings { Factor, Upgrade, could_help, full_credit, helped_time }
 import ./timeline { Chapter }
-import ./usage { Activity, Usage }
+import ./usage { Activity, Cores, Usage }
 
 pub table Threads | label: Str {
   more            | "more threads"
@@ -23,7 +22,7 @@ pub type Speedup { parts: i128, by_cores: i128, by_disk: i128 }
 const fineness = 10_000_000_000
 
 // Fails if the machine has fewer cores than the recording.
-pub fn Speedup.new(machine: Machine, recorded_cores: recording.Cores) -> Speedup {
+pub fn Speedup.new(machine: Machine, recorded_cores: Cores) -> Speedup {
   claim fails == (machine.cores is some(given) and given < recorded_cores)
   claim if succeeds { is_speedup_of(result, machine, recorded_cores) }
 

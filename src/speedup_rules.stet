@@ -4,7 +4,7 @@ part of speedup
 // No machine shortens a gap or unexplained waiting, and cores alone shorten only parallel work.
 pub proof fn shortens_only_what_it_helps(
   machine: Machine,
-  recorded_cores: recording.Cores,
+  recorded_cores: Cores,
   faster: Speedup,
   chapters: [Chapter],
   threads: Threads,
@@ -75,7 +75,7 @@ proof fn slices_stay_in_bounds(
 // With more threads, one upgrade alone saves exactly the report's bound for its factor.
 pub proof fn one_upgrade_saves_its_bound(
   machine: Machine,
-  recorded_cores: recording.Cores,
+  recorded_cores: Cores,
   faster: Speedup,
   chapters: [Chapter],
   upgrade: Upgrade,
@@ -123,7 +123,7 @@ proof fn slices_scale(faster: Speedup, slices: [Slice], upgrade: Upgrade) {
 // Both together save at least as much as either alone, and at most the sum.
 pub proof fn both_save_no_more_than_the_sum(
   machine: Machine,
-  recorded_cores: recording.Cores,
+  recorded_cores: Cores,
   both: Speedup,
   cores_alone: Speedup,
   disk_alone: Speedup,
@@ -195,7 +195,7 @@ proof fn rounding_keeps_order(a: Int, b: Int, both: Int, per_ms: Int) {
 // With more threads, the number of parts in a millisecond makes no difference.
 proof fn machine_decides_saving(
   machine: Machine,
-  recorded_cores: recording.Cores,
+  recorded_cores: Cores,
   a: Speedup,
   b: Speedup,
   chapters: [Chapter],

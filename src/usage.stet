@@ -4,6 +4,8 @@ import json { Json }
 // A time since the run began, or a length of time, in milliseconds. The limit is over 30 years.
 pub type Millis = Int where 0 <= it <= 1_000_000_000_000
 
+pub type Cores = Int where it >= 1
+
 // Each field adds up all of the program's processes and threads.
 pub data Usage {
   cpu_ms: Millis,     // time on a processor
@@ -13,6 +15,8 @@ pub data Usage {
   memory_bytes: Size,  // resident at the second sample
   blocked_threads: Size,  // in uninterruptible sleep at the second sample, as when a disk is busy
   has_hidden_traffic: Bool,  // Linux refused to show some process's storage traffic
+  // How many were allowed to the threads that worked, taken together. Older recordings have none.
+  allowed_cores: Cores? = none,
 }
 
 pub Usage is Json
