@@ -75,6 +75,14 @@
 - A sample is judged by its average. One that mixes parallel and single-threaded work is credited in full from 1.5 threads, and below that not at all.
 - There's no warning that short-lived workers may have been missed. Linux keeps no totals for them if their parent ignores SIGCHLD, or if under `attach` they're orphaned before a sample sees them. Threads that end between samples leave no record of their wait for a core.
 - A change of level that's gradual, or has a dip near it, begins no phase. The bounds are the same either way.
+- Nor does a step with exactly the minimum length on both sides, and no more.
+- Parallel threads that wait longer than an interval for a core can be called single-threaded, and lose their credit for more cores. Linux only adds a wait when it ends, and a sample counts no more of it than its own length.
+- A wait for an asynchronous read shows no thread in uninterruptible sleep, so under 20 MB/s it can get no credit for a faster disk.
+- With many hundreds of busy threads, the tool can wait so long for a core that much of the run, or all of it, is a gap. The report doesn't say why.
+- A machine's memory can be judged wrongly either way. A peak between two samples isn't seen, and memory that processes share is counted for each.
+- A zero byte hides the rest of a recording, even if whole lines follow it. The report only says that it breaks off there.
+- Lines that are deleted from a recording aren't noticed. The next sample is spread over their time, which can then look like unexplained waiting.
+- A recording that's emptied or added to while it's being made brings no warning until it's read.
 - Only root sees the last sample's traffic.
 - An orphan that ends while the tool is stopped, or is reading or saving a sample, isn't reaped until that's over. Reading takes about 20 ms for each thousand threads, and longer if the tool has to wait for a core.
 - The tool can't catch SIGKILL or the signals of a crash, such as SIGABRT. Nor does it stay for a container or a service that ends every process when its main one goes, or for a launcher that gives it a process group of its own and ends with it.

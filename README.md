@@ -79,6 +79,8 @@ Work that alternates within one sample is judged by that sample's average, which
 
 Record on a quiet machine if you can. When cores are scarce, threads that only take turns at a lock wait for one too, and can pass for parallel work. The counters can't tell them from a parallel solver on one core, so they're still credited. If parallel work on fewer than 1.5 busy cores makes up 1% of the run or more, the report gives its time, and says that it "may only be threads that take turns". Then record again with cores to spare, where only real parallel work keeps more of them busy.
 
+On a very busy machine the opposite can happen too: parallel threads that wait longer than an interval for a core can pass for single-threaded work. And a solver with many hundreds of busy threads can keep the tool itself waiting, which leaves gaps. A longer `--interval` helps with both.
+
 Short-lived workers can be missed, and the report gives no warning. Linux keeps no totals for those whose parent ignores SIGCHLD, or that are orphaned under `attach` before a sample sees them, so their work can look like unexplained waiting. Threads that end between samples leave no record of their wait for a core, so on too few cores they can look single-threaded.
 
 Only root sees the last sample's traffic. For anyone else, a result that's written in the run's last interval is missing from `written`.
@@ -92,7 +94,7 @@ The part is the samples, and the gaps in sampling, that lie wholly between the t
 
     Below, the run is only the part from 2:00:00.4 to 2:14:59.6.
 
-If the part is empty, that line is "No samples lie wholly in that part.", nothing follows, and the exit code is 0. A damaged recording is refused wherever the damage is.
+If the part is empty, that line is "No samples lie wholly in that part.", nothing follows, and the exit code is 0. A damaged line gets the recording refused even if it's outside the part. But a zero byte is taken for a power cut, so the recording breaks off there, and nothing after it is checked or reported.
 
 The part is reported as a run of its own. Its phases are found afresh, so what's left of one at either end can join its neighbor, or be too brief to label. The chart, the bounds, the shares, the verdict and the remarks go by the part alone, while the `from` column still counts from the real start. Each sample keeps the activity that it has in the whole run, so a flush is still writing if the part begins partway through it.
 
