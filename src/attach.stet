@@ -5,7 +5,7 @@ import unix
 import ./hangup
 import ./procfs
 import ./recorder { Recorder, Subject }
-import ./recording { Header, IntervalMillis }
+import ./recording { Header, IntervalMillis, Recording }
 
 pub type Pid = Int where it > 0
 
@@ -15,8 +15,8 @@ pub table Refusal | message: Str {
 }
 
 // The run is counted from the process's own start, so the time before now is a gap. `report` is
-// called as soon as the recording is finished, and gives the exit code.
-pub fn record(pid: Pid, out: Path, interval_ms: IntervalMillis, report: fn(Recorder) -> u8) -> u8 {
+// called as soon as the recording is finished, which may be long before this returns.
+pub fn record(pid: Pid, out: Path, interval_ms: IntervalMillis, report: fn(Recording)) -> Recorder {
   // A thread's id has a folder in /proc too, but isn't listed there, so it would never be sampled.
   if not procfs.every_stat().any(stat => stat.pid == pid) { fail Refusal.not_running }
 
@@ -34,18 +34,22 @@ pub fn record(pid: Pid, out: Path, interval_ms: IntervalMillis, report: fn(Recor
   }
 
   has_to_stay = hangup.threatens(pid)
-  sockets.receive_signals(hangup.stop_signals(has_to_stay), signals => {
+  finished = sockets.receive_signals(hangup.stop_signals(has_to_stay), signals => {
     var watcher = Recorder.create(out, header)
     watcher.sample(subject)
     signal = watcher.follow(subject, signals, () => wait_for_exit(pid, start_time))
     watcher.finish(if signal is none { :ended } else { :left_running })
-    exit_code = report(watcher)
     if has_to_stay {
+      report(watcher.recording)
       subject.outlast(signals, () => wait_for_exit(pid, start_time))
     }
 
-    exit_code
+    watcher
   })
+
+  // Here a signal can still end a report that nobody is reading.
+  if not has_to_stay { report(finished.recording) }
+  finished
 }
 
 fn wait_for_exit(pid: Pid, start_time: Int) -> Bool {

@@ -35,7 +35,7 @@ pub fn record(
   ignored: List<SignalKind> = [:int, :quit]
   has_to_stay = hangup.threatens_children()
   caught = hangup.stop_signals(has_to_stay).filter(kind => not ignored.has(kind)) + [:chld]
-  sockets.ignore_signals(ignored, () => sockets.receive_signals(caught, signals => {
+  outcome = sockets.ignore_signals(ignored, () => sockets.receive_signals(caught, signals => {
     var watcher = Recorder.create(out, header)
 
     // Adopting orphans keeps a worker in sight after the launcher that started it has gone.
@@ -51,10 +51,17 @@ pub fn record(
 
     signal = watcher.follow(subject, signals, () => wait_for_end(child))
     watcher.finish(if signal is none { reap(child) } else { :left_running })
-    report(watcher.recording)
-    if has_to_stay and signal is not none { subject.outlast(signals, () => wait_for_end(child)) }
+    if has_to_stay {
+      report(watcher.recording)
+      if signal is not none { subject.outlast(signals, () => wait_for_end(child)) }
+    }
+
     Outcome { watcher, signal }
   }))
+
+  // Here a signal can still end a report that nobody is reading.
+  if not has_to_stay { report(outcome.watcher.recording) }
+  outcome
 }
 
 // The child is detached, so that it runs on even if this tool crashes or is killed.

@@ -151,15 +151,14 @@ fn Chapters.estimate_file(self, file: cli.File, names: [Text]) -> u8 {
 }
 
 fn Chapters.attach_to(self, pid: attach.Pid, sampling: Sampling) -> u8 {
-  attach.record(pid, sampling.out.path(), sampling.interval.ms(), watcher => {
-    io.with_stdout(add => add(@report_on(watcher.recording))) catch e {
-      return complain(1, e.unquoted())
-    }
-
-    if watcher.has_failed_to_save { 1 } else { 0 }
+  var exit_code: u8 = 0
+  watcher = attach.record(pid, sampling.out.path(), sampling.interval.ms(), saved => {
+    io.with_stdout(add => add(@report_on(saved))) catch e { exit_code = complain(1, e.unquoted()) }
   }) catch attach.Refusal(e) {
-    complain(1, "process {pid}: {e.message}")
+    return complain(1, "process {pid}: {e.message}")
   }
+
+  if watcher.has_failed_to_save { 1 } else { exit_code }
 }
 
 // This reports on standard error, since standard output is the program's.

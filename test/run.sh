@@ -106,3 +106,8 @@ done
 # The helpers bring no samples of their own.
 [ "$(grep -c usage sweep1s)" -le 6 ] && has_samples sweep1s 4 || fail "not one sample a second"
 [ "$(grep -c usage sweep20s)" = 1 ] || fail "there were extra samples"
+
+# The program fills standard error, which nobody reads. A signal can still end the wait to report.
+mkfifo unread
+expect_exit 143 sh -c 'exec 3<> unread; exec timeout --preserve-status -k 5 2 "$PROGRAM" run -o stuck \
+  timeout 0.2 cat /dev/zero >&3 2>&3'
