@@ -30,7 +30,7 @@ When a terminal's own command ends, as in `tmux new -d "chapters run …"`, Linu
 
 **Nothing can survive SIGKILL to a terminal's own command,** nor a crash of it. To be safe from those too, have something else hold the terminal open, or start the solver by itself and attach from elsewhere:
 
-    tmux new -d "chapters run -o cone.jsonl ./solver cone.mesh; sleep infinity"
+    tmux new -d "trap : INT QUIT; chapters run -o cone.jsonl ./solver cone.mesh; while :; do sleep 1h; done"
 
     tmux new -d "./solver cone.mesh"
     chapters attach "$(pgrep -n solver)" -o cone.jsonl

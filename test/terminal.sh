@@ -21,13 +21,14 @@ for signal in TERM HUP; do
   wait_until test -e $signal.done
 done
 
-# This needs its terminal at each step. It reads a line, waits for a detached helper, and then for Ctrl-C.
+# This reads a line, waits for a detached helper to go if the tool has adopted it, and then waits
+# for Ctrl-C.
 cat > solver <<'END'
 trap 'touch $1.done; exit' INT
 echo $PPID > $1.pid
 read -r line < /dev/tty
 helper=$(sleep 0.1 > /dev/null & echo $!)
-while kill -0 $helper 2> /dev/null; do sleep 0.02; done
+while [ "$(cut -d " " -f 4 /proc/$helper/stat 2> /dev/null)" = $PPID ]; do sleep 0.02; done
 
 # A shell that started the tool may die of Ctrl-C, and hang up before the trap has run.
 trap '' HUP
@@ -85,9 +86,10 @@ expect_to_finish attached
 wait_until has_ended attached
 
 # The way that README.md gives to start a run that survives SIGKILL.
-start killed '$watch; sleep 60'
+start killed 'trap : INT QUIT; $watch; for _ in 1 2; do sleep 30; done'
 kill -KILL "$(cat killed.pid)"
 expect_to_finish killed
+tmux has-session -t =killed
 
 # At an interactive shell, or with no terminal, the tool has no need to stay.
 tmux new -d -s typed "exec sh -i"
