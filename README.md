@@ -192,6 +192,6 @@ The proofs take a recording as given. They hold for any samples, but don't show 
 - Reading the options, including `--from` and `--to`, the `cores` and `threads` columns, the remarks, the chart, the headings with their line on a part, the formatting of numbers and tables, and that the report is printed.
 - Reading a machine, the cells of an estimate's table, the machine and the saving that each verdict names, the lines for machines that are passed over, and that the run with the same threads is within 10 ms.
 
-Generated recordings go through the whole `report` command, in full and in parts, and through `estimate`, and their tables, verdicts and remarks are compared with a plain model's. The scripts in test/ run real workloads, reports on a week's worth of samples and on a part of it, and an estimate on a million.
+Generated recordings go through the whole `report` command, in full and in parts, and through `estimate`, and their tables, verdicts and remarks are compared with a plain model's. Generated charts are checked a millisecond at a time, and generated threads and orphans go through the recorder. The scripts in test/ run real workloads, reports on a week's worth of samples and on a part of it, and an estimate on a million.
 
 A recording's lines are checked as it's read, for their ranges and their order. Missing lines aren't noticed. A zero byte is taken for a power cut, so the recording breaks off there, and the rest is neither checked nor reported.
