@@ -1,8 +1,5 @@
 # Notes
 
-## Open questions
-- Is the tool "its terminal's own command" when that's a shell or a script that started it, as in `tmux new -d "chapters run …; echo done"`? For now it is under `run`, since such a shell usually ends as soon as the tool does, which would kill the solver. Some shells stay in between even for a lone command. The cost is that a script on a terminal of its own can't stop the tool and go on before the solver ends.
-
 ## Rules that must always hold
 1. Phases and sampling gaps cover the whole run, and never overlap.
 2. A change shorter than the minimum phase length never becomes its own phase.
@@ -41,7 +38,7 @@
 - Only the named process and its descendants count, and not a job that the tool inherits from its shell. But under `run`, a process that such a job starts and orphans within one interval is taken for the program's.
 - Under `run`, the tool adopts the program's orphans, and reaps each as soon as it ends. Its work goes into the next sample, which comes no sooner for that.
 - Under `run`, Ctrl-C is left to the program. SIGTERM or SIGHUP to the tool stops the watching, prints the report and leaves the program running. Under `attach`, Ctrl-C does that too.
-- The tool then stays until the program ends, if it has a terminal and is in the process group of that terminal's own command. Under `attach`, it only stays if it's that command itself, and the program is on its terminal. Its exit code is the same as if it had left at once.
+- The tool then stays until the program ends, if it has a terminal and is in the process group of that terminal's own command. So under `run`, a shell or a script around the tool counts as that command, and can't stop the tool and go on before the program ends. Under `attach`, it only stays if it's that command itself, and the program is on its terminal. Its exit code is the same as if it had left at once.
 - Where it would stay, any other signal that would end it stops the watching instead, if it can be caught. Closing the terminal stops the watching too, and if the tool itself is the terminal's command, the program runs on.
 - If the recording can't be written partway through, sampling goes on and the report is complete. The exit code is then 1, unless the program's own isn't 0.
 - A recording holds the program's command line. The program gets every environment variable except those that begin with STET_. It starts with the default for SIGPIPE, SIGCHLD and SIGXFSZ, even if the tool's caller ignored them. A script needs a `#!` line.
