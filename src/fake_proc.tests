@@ -1,4 +1,9 @@
-// A process's files in a simulated /proc.
+// A simulated /proc, for the tests of whatever reads it.
+import system { FakeDisk }
+
+with Fs, Disk, FileInfo, FileControl = FakeDisk.new()
+
+// A process, or one of its threads.
 pub data Fake {
   pid: Int,
   parent: Int = 1,
@@ -27,6 +32,17 @@ pub fn Fake.files(self) -> List<(Text, Text)> {
     ("/proc/{@pid}/task/{@pid}/schedstat", "{@cpu_ticks * 10_000_000} 500 1\n"),
     ("/proc/{@pid}/stat", stat),
   ]
+}
+
+// Writes the process's files, over any that it had.
+pub fn put(process: Fake) {
+  for (path, text) in process.files() { Fs.files[path] = text.bytes }
+}
+
+// A thread that isn't its process's first.
+pub fn put_thread(thread: Fake, pid: Int) {
+  Fs.files["/proc/{pid}/task/{thread.pid}/stat"] = thread.stat().bytes
+  Fs.files["/proc/{thread.pid}/status"] = thread.status().bytes
 }
 
 // /proc/stat, for a machine with this many cores online.

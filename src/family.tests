@@ -1,11 +1,7 @@
 import system { FakeDisk }
-import ./fake_proc { Fake }
+import ./fake_proc { Fake, put }
 
 with Fs, Disk, FileInfo, FileControl = FakeDisk.new()
-
-fn put(process: Fake) {
-  for (path, text) in process.files() { Fs.files[path] = text.bytes }
-}
 
 test "descendants are found in any order of pids, each once, and strangers aren't" {
   for (pid, parent) in [(1, 0), (50, 1), (30, 50), (20, 30), (60, 1), (70, 60)] {

@@ -3,17 +3,13 @@ import sim
 import system { FakeDisk, FakeLog }
 import tasks
 import unix { FakeProcess }
-import ./fake_proc { Fake }
+import ./fake_proc { Fake, put }
 
 with Fs, Disk, FileInfo, FileControl = FakeDisk.new(),
   Process = FakeProcess.new(),
   Log = FakeLog.new(),
   Signals = sockets.FakeSignals.new(),
   Exec, Scripts = FakeExec.new()
-
-fn put(process: Fake) {
-  for (path, text) in process.files() { Fs.files[path] = text.bytes }
-}
 
 // An orphan of the solver's. Its times are in tenths of a second, and few pids are in use.
 data Helper { pause: Tenths, life: Tenths, ticks: u8, pid: Pid }

@@ -1,5 +1,5 @@
 import system { FakeDisk }
-import ./fake_proc { Fake }
+import ./fake_proc { Fake, put }
 
 with Fs, Disk, FileInfo, FileControl = FakeDisk.new()
 
@@ -26,10 +26,7 @@ test "traffic is what reached storage" {
 }
 
 test "a process is read with its threads, even if its traffic is hidden" {
-  for (path, text) in Fake { pid: 7, state: "D", cpu_ticks: 2 }.files() {
-    Fs.files[path] = text.bytes
-  }
-
+  put(Fake { pid: 7, state: "D", cpu_ticks: 2 })
   Fs.denied = ["/proc/7/io"]
   reading = reading_of(7) else panic("it's there")
   expect reading.traffic is none and reading.memory_bytes == 2_048_000
@@ -45,7 +42,7 @@ test "a file that makes no sense isn't taken for a process that has gone" {
 }
 
 test "each thread has its own state and times, and counts even if the kernel keeps none" {
-  for (path, text) in Fake { pid: 7, cpu_ticks: 2 }.files() { Fs.files[path] = text.bytes }
+  put(Fake { pid: 7, cpu_ticks: 2 })
   for (id, state) in [(8, "D"), (9, "S")] {
     Fs.files["/proc/7/task/{id}/stat"] = Fake { pid: id, state }.stat().bytes
   }
@@ -65,11 +62,9 @@ test "a zombie is told from a process that's being reaped, and from one that's s
 
 // As Linux shows a solver whose main has called pthread_exit, to any user but root.
 test "a process whose main thread has ended still has its memory and its traffic" {
-  for (path, text) in Fake { pid: 8, read_bytes: 9000 }.files() { Fs.files[path] = text.bytes }
+  put(Fake { pid: 8, read_bytes: 9000 })
   Fs.files["/proc/7/task/8/stat"] = Fs.files["/proc/8/stat"]
-  for (path, text) in Fake { pid: 7, state: "Z", thread_count: 2 }.files() {
-    Fs.files[path] = text.bytes
-  }
+  put(Fake { pid: 7, state: "Z", thread_count: 2 })
 
   Fs.files["/proc/7/status"] = "Name:\tsolver\nThreads:\t2\n".bytes
   Fs.denied = ["/proc/7/io"]
@@ -91,7 +86,7 @@ test "a process is read in full while any of its threads is left" {
     Fs.files["/proc/7/task/{id}/stat"] = thread.stat().bytes
     if state == "gone" { continue }
 
-    for (path, text) in Fake { ..thread, read_bytes: 9000 }.files() { Fs.files[path] = text.bytes }
+    put(Fake { ..thread, read_bytes: 9000 })
     if state == "Z" { Fs.files["/proc/{id}/status"] = "Name:\tsolver\n".bytes }
     if is_hidden or (state == "Z" and not is_root) { Fs.denied.push("/proc/{id}/io") }
   }

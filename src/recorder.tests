@@ -2,7 +2,7 @@ import exec { FakeExec, Scripts }
 import sim
 import system { FakeDisk, FakeLog }
 import unix { FakeProcess }
-import ./fake_proc { Fake }
+import ./fake_proc { Fake, put, put_thread }
 import ./sketches { run_of }
 
 with Fs, Disk, FileInfo, FileControl = FakeDisk.new(),
@@ -16,16 +16,6 @@ const header = Header {
   started: Moment.epoch(),
   interval_ms: 1000,
   tool_cores: 4,
-}
-
-fn put(process: Fake) {
-  for (path, text) in process.files() { Fs.files[path] = text.bytes }
-}
-
-// A thread that isn't its process's first.
-fn put_thread(thread: Fake, pid: Int) {
-  Fs.files["/proc/{pid}/task/{thread.pid}/stat"] = thread.stat().bytes
-  Fs.files["/proc/{thread.pid}/status"] = thread.status().bytes
 }
 
 // A solver that keeps one core busy.
