@@ -1,7 +1,5 @@
-import ./sketches { run_of }
+import ./sketches { chapters_of, run_of }
 import ./usage { Usage, idle }
-
-fn chapters_of(sketch: Str) -> List<Chapter> { timeline.divide(run_of(sketch).slices, 3000) }
 
 test "the table has a bound for each upgrade and factor" {
   expect bounds_table(chapters_of("RRRSSSPPPPPP"), 12_000, [1.5, 10]) == """

@@ -1,4 +1,5 @@
-import ./sketches { Stretch, run_from, run_of }
+import ./generated { Streak, run_of_streaks }
+import ./sketches { run_of }
 
 // The sketch, with each second given the letter of its part.
 fn divided(sketch: Str, min_seconds: Int) -> Text {
@@ -73,14 +74,14 @@ fn is_steady(slices: [Slice], at: Int, min_phase: Int) -> Bool {
   slices[last].end - slices[first].start >= min_phase
 }
 
-type Stretches = List<Stretch> where 1 <= it.size <= 10
+type Streaks = List<Streak> where 1 <= it.size <= 10
 type SomeMinimum = Int where 1 <= it <= 8
 
 test "the division has the best score, and keeps every steady activity" (
-  stretches: Stretches,
+  streaks: Streaks,
   min_seconds: SomeMinimum,
 ) {
-  slices = run_from(stretches).slices
+  slices = run_of_streaks(streaks).slices
   min_phase = min_seconds * 1000
   parts = by_activity(slices, min_phase)
   best = slow_best_score(slices, min_phase)
@@ -100,11 +101,11 @@ test "the division has the best score, and keeps every steady activity" (
 type Scale = Int where 2 <= it <= 3600
 
 test "a longer interval, with a minimum to match, gives the same parts" (
-  stretches: Stretches,
+  streaks: Streaks,
   min_seconds: SomeMinimum,
   scale: Scale,
 ) {
-  whole = run_from(stretches)
+  whole = run_of_streaks(streaks)
   var stretched = run.Run()
   for slice in whole.slices {
     stretched.extend_to(slice.end * scale, (slice.seen?.usage).map(used => usage.Usage {

@@ -1,4 +1,5 @@
-import ./sketches { Stretch, run_from, run_of }
+import ./generated { Streak, run_of_streaks }
+import ./sketches { run_of }
 import ./usage
 
 test "the chart shows the phases above the measures, to scale" {
@@ -32,14 +33,14 @@ test "slices that begin partway through a run fill the chart" {
 type Width = Int where 1 <= it <= 7
 
 test "each column has the letter of most of its milliseconds, or the first of those that tie" (
-  stretches: [Stretch; 16],
+  streaks: [Streak; 16],
   width: Width,
   left_out: Size,
 ) {
   // Slices of exactly a second make ties common.
   is_even = each(false, true)
   whole =
-    run_from(stretches.map(each => if is_even { Stretch { ..each, slice_ms: 1000 } } else { each }))
+    run_of_streaks(streaks.map(each => if is_even { Streak { ..each, ms: 1000 } } else { each }))
   slices = whole.slices[left_out % whole.slices.size..]
   chapters = timeline.divide(slices, 2000)
   by_ms = chapters

@@ -1,9 +1,14 @@
 // These tests run the real main on a simulated machine.
 import server/scenarios { CommandResult, run_command, write_file }
+import ./generated { Choice, Count, Spells, intervals, uneven_samples }
 import ./plain_estimate { Offer, expect_estimate }
-import ./plain_report { Sample, expect_findings, judge }
+import ./plain_report { Judged, expect_findings, judge }
 import ./run { Run }
-import ./sketches { file_of, recording_of, run_of }
+import ./sketches {
+  PlainSample, asleep, blocked, file_of, four_cores, four_threads, four_writers, older_file_of,
+  one_thread, reader, recording_of, repeated, run_from, run_of, samples_of, taking_turns, torn_line,
+  two_cores, writer,
+}
 import ./usage { Usage, idle }
 
 fn with_tool(scene: fn()) { scenarios.run(main, autostart: false, scene) }
@@ -22,13 +27,8 @@ test "the default minimum follows the recording's interval" with scenarios {
   with_tool(() => {
     (ms, minimum) = each((50, "500ms"), (250, "2.5s"), (2000, "20s"), (60_000, "600s"))
     waits = each(9, 10)
-    var saved = recording_of(Run())
-    saved.header.interval_ms = ms
-    for at in 0..waits + 10 {
-      saved.run.extend_to((at + 1) * ms, Usage { ..idle, cpu_ms: if at < waits { 0 } else { ms } })
-    }
-
-    write_file("cone", file_of(saved))
+    samples = samples_of([(waits, idle), (10, Usage { ..idle, cpu_ms: ms })], ms)
+    write_file("cone", file_of(recording_of(run_from(samples), interval_ms: ms)))
     printed = run_command("report cone").stdout
     expect printed.contains("The minimum phase length is {minimum}.")
     expect printed.contains("  unexplained waiting  ") == (waits == 10)
@@ -57,10 +57,7 @@ test "--factor chooses the upgrades to bound" with scenarios {
 
 // The report from its bounds to its end, for a run that was recorded on two cores.
 fn advice_on(whole: Run, min_phase: Duration = 10s) -> Text {
-  var saved = recording_of(whole)
-  saved.header.tool_cores = 2
-  write_file("sweep", file_of(saved))
-
+  write_file("sweep", file_of(recording_of(whole, cores: 2)))
   printed = run_command("report sweep --min-phase {min_phase}")
   expect printed.exit_code == 0
   start = printed.stdout.find_bytes("Most that could be saved") else panic("there are no bounds")
@@ -131,13 +128,8 @@ test "parallel work that's too brief to label is neither credited nor a burst" w
 
 // Samples of single-threaded work, and then 200 ms on four threads.
 fn run_ending_in_burst(count: Int, slice_ms: Int) -> Run {
-  var whole = Run()
-  for _ in 0..count {
-    whole.extend_to(whole.length() + slice_ms, Usage { ..idle, cpu_ms: slice_ms })
-  }
-
-  whole.extend_to(whole.length() + 200, Usage { ..idle, cpu_ms: 400, queued_ms: 400 })
-  whole
+  serial = samples_of([(count, Usage { ..idle, cpu_ms: slice_ms })], slice_ms)
+  run_from(serial + samples_of([(1, Usage { ..idle, cpu_ms: 400, queued_ms: 400 })], 200))
 }
 
 test "bursts that are exactly 1% of the run get a remark" with scenarios {
@@ -167,82 +159,6 @@ test "bursts that are under 1% of the run are credited with no remark" with scen
   })
 }
 
-// Some samples in a row, near the thresholds in NOTES.md. Each varies a little from the last.
-data Spell {
-  count: Count,
-  is_sampled: Chance,
-  busy: Choice,
-  queued: Choice,
-  read: Rate,
-  written: Rate,
-  memory: Choice,
-  is_blocked: Bool,
-  is_hidden: Bool,
-}
-
-type Count = Int where 1 <= it <= 14
-type Chance = Int where 0 <= it < 6
-type Choice = Int where 0 <= it < 8
-type Rate = Int where 0 <= it < 10
-type Spells = List<Spell> where 1 <= it.size <= 8
-
-const busy_tenths = [0, 1, 4, 5, 9, 14, 15, 70]
-const queued_tenths = [0, 0, 0, 0, 0, 1, 5, 20]
-const kilobytes_per_second = [0, 0, 0, 1, 100, 999, 1000, 19_999, 20_000, 400_000]
-
-fn Spell.usage(self, ms: Int, at: Int) -> Usage? {
-  if @is_sampled == 5 { return none }
-  Usage {
-    cpu_ms: ms * busy_tenths[@busy] / 10,
-    queued_ms: ms * queued_tenths[@queued] / 10,
-    read_bytes: ms * kilobytes_per_second[@read],
-    written_bytes: ms * kilobytes_per_second[@written],
-    memory_bytes: (@memory * 300 + (at + 1) * 7 % 11) * 1_000_000,
-    blocked_threads: if @is_blocked { 1 } else { 0 },
-    has_hidden_traffic: @is_hidden,
-  }
-}
-
-// This writes the JSON by hand, as an earlier version of the tool left it.
-fn recording_text(samples: [Sample], interval_ms: Int, cores: Int) -> Text {
-  var text = `{"header":{"command":"solver","started":"2027-01-01T00:00:00Z",`
-  text += `"interval_ms":` + "{interval_ms}" + `,"cores":` + "{cores}}}\n"
-  for sample in samples {
-    text += `{"sample":{"at_ms":` + "{sample.end}"
-    if sample.used is some(used) {
-      fields: List<(Text, Text)> = [
-        ("cpu_ms", "{used.cpu_ms}"),
-        ("queued_ms", "{used.queued_ms}"),
-        ("read_bytes", "{used.read_bytes}"),
-        ("written_bytes", "{used.written_bytes}"),
-        ("memory_bytes", "{used.memory_bytes}"),
-        ("blocked_threads", "{used.blocked_threads}"),
-        ("has_hidden_traffic", "{used.has_hidden_traffic}"),
-      ]
-      text += `,"usage":{` + fields.map(((name, value)) => "\"{name}\":{value}").join(",") + "}"
-    }
-
-    text += "}}\n"
-  }
-
-  text
-}
-
-const intervals = [150, 250, 500, 1000, 2000, 7000, 60_000, 3_600_000]
-
-fn uneven_samples(spells: [Spell], interval_ms: Int) -> List<Sample> {
-  var samples = List<Sample>()
-  for spell in spells {
-    for _ in 0..spell.count {
-      start = samples.last()?.end else 0
-      ms = interval_ms + [0, 10, 0, -30, interval_ms][samples.size % 5]
-      samples.push(Sample { start, end: start + ms, used: spell.usage(ms, samples.size) })
-    }
-  }
-
-  samples
-}
-
 test "the printed findings are those of a plain model" (
   spells: Spells,
   interval: Choice,
@@ -258,41 +174,20 @@ test "the printed findings are those of a plain model" (
   if factors > 0 { command += " --factor 8 --factor {F64(percents[1]) / 100.0}" }
 
   with_tool(() => {
-    write_file("cone", recording_text(samples, interval_ms, 5))
+    write_file("cone", older_file_of(samples, 5, interval_ms, tail: ""))
     printed = run_command(command)
     expect printed.exit_code == 0 and printed.stderr == ""
     expect_findings(printed.stdout, judge(samples), min_phase, 5, percents)
   })
 }
 
-// Each spell is so many seconds of one usage, or of one gap.
-fn samples_of(spells: [(Int, Usage?)]) -> List<Sample> {
-  var samples = List<Sample>()
-  for (seconds, used) in spells {
-    (count, ms) = if used is none { (1, seconds * 1000) } else { (seconds, 1000) }
-    for _ in 0..count {
-      start = samples.last()?.end else 0
-      samples.push(Sample { start, end: start + ms, used })
-    }
-  }
-
-  samples
-}
-
-const clean_exit = "\{\"end\":\{\"exited\":0}}\n"
-
 // The report on a run on two cores.
 fn report_of(spells: [(Int, Usage?)]) -> Text {
-  write_file("cone", recording_text(samples_of(spells), 1000, 2) + clean_exit)
+  write_file("cone", older_file_of(samples_of(spells)))
   printed = run_command("report cone")
   expect printed.exit_code == 0 and printed.stderr == ""
   printed.stdout
 }
-
-const asleep = Usage { ..idle, memory_bytes: 500_000_000 }
-const blocked = Usage { ..asleep, blocked_threads: 1 }
-const four_threads = Usage { ..asleep, cpu_ms: 2000, queued_ms: 2000 }
-const four_writers = Usage { ..four_threads, written_bytes: 400_000_000 }
 
 test "a flush is writing, though the file system reads a little meanwhile" with scenarios {
   with_tool(() => {
@@ -479,9 +374,6 @@ test "a gap ends a flush, and so does a sample with no blocked thread" with scen
   })
 }
 
-const one_thread = Usage { ..asleep, cpu_ms: 1000 }
-const taking_turns = Usage { ..one_thread, queued_ms: 600 }
-
 test "parallel work on fewer than 1.5 cores is credited, with a remark" with scenarios {
   with_tool(() => {
     printed = report_of([
@@ -649,8 +541,6 @@ fn estimate_of(file: Str, options: Str) -> Text {
   printed.stdout
 }
 
-const reader = Usage { ..asleep, cpu_ms: 100, read_bytes: 50_000_000 }
-
 test "a machine with both upgrades can beat a larger one of either" with scenarios {
   with_tool(() => {
     samples = samples_of([
@@ -661,7 +551,7 @@ test "a machine with both upgrades can beat a larger one of either" with scenari
       (10, Usage { ..asleep, cpu_ms: 100, written_bytes: 30_000_000 }),
     ])
     printed = estimate_of(
-      recording_text(samples, 1000, 2) + clean_exit,
+      older_file_of(samples),
       "--machine cores=8 --machine disk=4 --machine cores=4,disk=2.5,memory=32GB",
     )
     expect printed == """
@@ -689,10 +579,7 @@ test "a machine with both upgrades can beat a larger one of either" with scenari
 test "two threads on two cores gain nothing from four" with scenarios {
   with_tool(() => {
     samples = samples_of([(12, reader), (48, Usage { ..asleep, cpu_ms: 2000 })])
-    printed = estimate_of(
-      recording_text(samples, 1000, 2) + clean_exit,
-      "--machine cores=4 --machine disk=3",
-    )
+    printed = estimate_of(older_file_of(samples), "--machine cores=4 --machine disk=3")
     expect printed == """
       solver
       Started 2027-01-01T00:00:00Z, and exited with code 0 after 0:01:00.0.
@@ -725,7 +612,7 @@ test "a sample that's credited to both upgrades is divided by the larger factor 
       (12, blocked),
     ])
     printed = estimate_of(
-      recording_text(samples, 1000, 2) + clean_exit,
+      older_file_of(samples),
       "--machine cores=8 --machine disk=2 --machine disk=2,cores=8 --machine cores=4,disk=6",
     )
     expect printed == """
@@ -763,7 +650,7 @@ test "time that's too brief to label keeps its length, but its memory counts" wi
       (12, one_thread),
     ])
     printed = estimate_of(
-      recording_text(samples, 1000, 2) + clean_exit,
+      older_file_of(samples),
       "--min-phase 5s --machine cores=8,disk=10 --machine cores=20,memory=2GB",
     )
     expect printed == """
@@ -801,7 +688,7 @@ test "the fastest machine can't win without enough memory, and a tie goes to the
       (40, Usage { ..idle, cpu_ms: 3000, queued_ms: 3000, memory_bytes: 12_000_000_000 }),
     ])
     printed = estimate_of(
-      recording_text(samples, 1000, 3) + clean_exit,
+      older_file_of(samples, cores: 3),
       "--machine cores=4 --machine cores=16,memory=8GB --machine memory=12GB,cores=8 --machine cores=10",
     )
     expect printed == """
@@ -831,7 +718,7 @@ test "a recording that's cut short gets an estimate, though no machine helps it"
   with_tool(() => {
     samples = samples_of([(20, one_thread), (10, asleep)])
     printed = estimate_of(
-      recording_text(samples, 1000, 4) + `{"sample":{"at_`,
+      older_file_of(samples, cores: 4, tail: torn_line),
       "--machine cores=64,disk=10 --machine memory=1GB",
     )
     expect printed == """
@@ -886,7 +773,7 @@ test "the printed estimate is that of a plain model" (
 
   with_tool(() => {
     printed = estimate_of(
-      recording_text(samples, interval_ms, 5),
+      older_file_of(samples, 5, interval_ms, tail: ""),
       offers.map(offer => "--machine {offer.name}").join(" ") + option,
     )
     reported = run_command("report cone{option}").stdout
@@ -968,17 +855,15 @@ fn part_report(file: Str, options: Str) -> Text {
   printed.stdout
 }
 
-const writer = Usage { ..asleep, cpu_ms: 100, written_bytes: 30_000_000 }
-
 fn file_with_five_phases() -> Text {
   samples =
     samples_of([(10, reader), (20, one_thread), (30, four_threads), (10, writer), (10, asleep)])
-  recording_text(samples, 1000, 2) + clean_exit
+  older_file_of(samples)
 }
 
 fn file_with_gap() -> Text {
   samples = samples_of([(15, one_thread), (15, four_threads), (6, none), (15, reader)])
-  recording_text(samples, 1000, 2) + clean_exit
+  older_file_of(samples)
 }
 
 test "a part is a run of its own, but its rows count from the real start" with scenarios {
@@ -1013,12 +898,9 @@ test "a part is a run of its own, but its rows count from the real start" with s
 
 test "a part can leave out the gap before a late attach" with scenarios {
   with_tool(() => {
-    var samples: List<Sample> = [Sample { start: 0, end: 7_200_400, used: none }]
-    for each in samples_of([(12, four_threads), (12, one_thread), (12, writer)]) {
-      samples.push(Sample { ..each, start: each.start + 7_200_400, end: each.end + 7_200_400 })
-    }
-
-    expect part_report(recording_text(samples, 1000, 2) + clean_exit, "--from 2h") == """
+    samples = samples_of([(1, none)], 7_200_400)
+      + samples_of([(12, four_threads), (12, one_thread), (12, writer)])
+    expect part_report(older_file_of(samples), "--from 2h") == """
       solver
       Started 2027-01-01T00:00:00Z, and exited with code 0 after 2:00:36.4.
       Sampled every 1s. The minimum phase length is 10s.
@@ -1114,7 +996,7 @@ test "a part's phases are found afresh, so what's left of one may be too brief" 
 test "a part may reach past the end of a recording that's cut short" with scenarios {
   with_tool(() => {
     samples = samples_of([(12, one_thread), (12, four_threads)])
-    file = recording_text(samples, 1000, 2) + `{"sample":{"at_`
+    file = older_file_of(samples, tail: torn_line)
     expect part_report(file, "--from 0s --to 1h") == """
       solver
       Started 2027-01-01T00:00:00Z, and the recording breaks off after 0:00:24.0.
@@ -1158,7 +1040,7 @@ test "a gap that begins before the part isn't split" with scenarios {
 test "a part that begins in a flush still has it as writing, and credits the disk" with scenarios {
   with_tool(() => {
     samples = samples_of([(20, four_writers), (40, Usage { ..blocked, read_bytes: each(0, 8192) })])
-    printed = part_report(recording_text(samples, 1000, 2), "--from 30s --to 50s")
+    printed = part_report(older_file_of(samples, tail: ""), "--from 30s --to 50s")
     expect printed.contains("0:00:30.0  0:00:20.0  writing  ")
     expect printed.contains(
       "by a faster disk          0:00:10.0 (50.0%)  0:00:15.0 (75.0%)  0:00:20.0 (100.0%)"
@@ -1169,7 +1051,7 @@ test "a part that begins in a flush still has it as writing, and credits the dis
 test "a part that holds only a gap gets a report, and credits nothing" with scenarios {
   with_tool(() => {
     printed = part_report(file_with_gap(), "--from 29.5s --to 36.5s")
-    kept = judge([Sample { start: 30_000, end: 36_000, used: none }])
+    kept = [Judged { start: 30_000, ms: 6000, label: none, used: none }]
     expect printed.lines()[3] == "Below, the run is only the part from 0:00:30.0 to 0:00:36.0."
     expect_findings(printed, kept, 10_000, 2, [200, 400])
   })
@@ -1179,7 +1061,9 @@ test "a part that holds only a gap gets a report, and credits nothing" with scen
 data Mark { sample: Size, nudge: Nudge }
 type Nudge = Int where -1 <= it <= 1
 
-fn Mark.ms(self, samples: [Sample]) -> Int { samples[@sample % samples.size].end + @nudge }
+fn Mark.ms(self, samples: [PlainSample]) -> Int {
+  samples[..@sample % samples.size + 1].sum(sample => sample.ms) + @nudge
+}
 
 test "the printed findings for a part are those of a plain model" (
   spells: Spells,
@@ -1199,7 +1083,7 @@ test "the printed findings for a part are those of a plain model" (
       var options = "--min-phase {min_phase}ms"
       if from is some(ms) { options += " --from {ms}ms" }
       if to is some(ms) { options += " --to {ms}ms" }
-      printed = part_report(recording_text(samples, interval_ms, 5), options)
+      printed = part_report(older_file_of(samples, 5, interval_ms, tail: ""), options)
 
       kept = plain_report.part_between(samples, from, to)
       expect printed.lines()[..3]
@@ -1224,19 +1108,13 @@ fn phase_row(whole: Run, options: Str) -> Text {
 
 test "a sweep that's mostly parallel is charted as parallel, though its phases are shorter"
     with scenarios {
-  var sweep = Run()
-  for _ in 0..166 {
-    for (seconds, cpu_ms, gigabytes) in [
-      (30, 4000, 1),
-      (30, 4000, 2),
-      (30, 4000, 4),
-      (40, 1000, 1),
-    ] {
-      used = Usage { ..idle, cpu_ms, memory_bytes: gigabytes * 1_000_000_000 }
-      for _ in 0..seconds { sweep.extend_to(sweep.length() + 1000, used) }
-    }
-  }
-
+  round = samples_of([
+    (30, Usage { ..four_cores, memory_bytes: 1_000_000_000 }),
+    (30, Usage { ..four_cores, memory_bytes: 2_000_000_000 }),
+    (30, Usage { ..four_cores, memory_bytes: 4_000_000_000 }),
+    (40, Usage { ..one_thread, memory_bytes: 1_000_000_000 }),
+  ])
+  sweep = run_from(repeated(166, round))
   with_tool(() => { expect phase_row(sweep, "--min-phase 10s") == "P".repeat(60) })
 }
 
@@ -1259,8 +1137,8 @@ test "a column adds up gaps of both kinds" with scenarios {
 
 // The lines that follow the verdict, for a run that was recorded on four cores. An estimate has to
 // end with the same.
-fn remarks_on(spells: [(Int, Usage?)]) -> List<Text> {
-  file = recording_text(samples_of(spells), 1000, 4) + clean_exit
+fn remarks_on(samples: [PlainSample]) -> List<Text> {
+  file = older_file_of(samples, cores: 4)
   conclusions = [part_report(file, "--min-phase 10s"), estimate_of(file, "--machine cores=8")].map(
     printed => copy (printed.split_text("\n\n").last() else panic("there's a verdict"))
   )
@@ -1268,28 +1146,23 @@ fn remarks_on(spells: [(Int, Usage?)]) -> List<Text> {
   conclusions[0].lines()[1..].map(line => "{line}")
 }
 
-fn rounds(count: Int, round: [(Int, Usage?)]) -> List<(Int, Usage?)> {
-  List.filled(count, copy round).flat_map(spells => spells)
-}
-
-const two_cores = Usage { ..asleep, cpu_ms: 2000 }
-const four_cores = Usage { ..asleep, cpu_ms: 4000 }
-
 test "parallel work that fills every core gets no remark, whatever comes between" with scenarios {
   with_tool(() => {
-    expect remarks_on(rounds(6, [(6, four_cores), (4, one_thread)])) == []
+    expect remarks_on(repeated(6, samples_of([(6, four_cores), (4, one_thread)]))) == []
 
     // A burst in another phase isn't judged at all.
-    opening: List<(Int, Usage?)> = [(12, one_thread), (3, two_cores), (12, one_thread)]
+    opening = samples_of([(12, one_thread), (3, two_cores), (12, one_thread)])
     expect remarks_on(
-      opening + rounds(3, [(7, four_cores), (3, writer)]) + rounds(1, [(7, four_cores)])
+      opening
+        + repeated(3, samples_of([(7, four_cores), (3, writer)]))
+        + samples_of([(7, four_cores)])
     ) == ["0:00:03.0 (4.7%) of parallel work came in bursts inside other phases, and is credited."]
   })
 }
 
 test "the remark on unfilled cores counts only a phase's parallel samples" with scenarios {
   with_tool(() => {
-    expect remarks_on(rounds(6, [(6, two_cores), (4, one_thread)]))
+    expect remarks_on(repeated(6, samples_of([(6, two_cores), (4, one_thread)])))
       == ["0:00:36.0 (60.0%) of parallel work didn't fill 4 cores. Try more threads first."]
   })
 }
@@ -1297,11 +1170,11 @@ test "the remark on unfilled cores counts only a phase's parallel samples" with 
 test "threads that average exactly three quarters of the cores fill them" with scenarios {
   with_tool(() => {
     just_under = Usage { ..asleep, cpu_ms: 2999 }
-    spells = rounds(3, [(3, two_cores), (3, four_threads), (2, one_thread)])
-      + rounds(1, [(3, two_cores), (3, four_cores), (10, asleep)])
-      + rounds(2, [(7, just_under), (3, writer)])
-      + rounds(1, [(7, just_under), (10, asleep)])
-    expect remarks_on(spells)
+    samples = repeated(3, samples_of([(3, two_cores), (3, four_threads), (2, one_thread)]))
+      + samples_of([(3, two_cores), (3, four_cores), (10, asleep)])
+      + repeated(2, samples_of([(7, just_under), (3, writer)]))
+      + samples_of([(7, just_under), (10, asleep)])
+    expect remarks_on(samples)
       == ["0:00:21.0 (27.3%) of parallel work didn't fill 4 cores. Try more threads first."]
   })
 }
@@ -1309,17 +1182,12 @@ test "threads that average exactly three quarters of the cores fill them" with s
 test "remarks, estimates and refusals go by the program's cores, and a part by the whole run's"
     with scenarios {
   with_tool(() => {
-    var saved = recording_of(Run())
-    saved.header.tool_cores = each(1, 64)
-    for (seconds, used) in [
+    samples = samples_of([
       (30, Usage { ..one_thread, allowed_cores: 16 }),
       (20, Usage { ..two_cores, allowed_cores: 4 }),
       (10, Usage { ..two_cores, allowed_cores: 2 }),
-    ] {
-      for _ in 0..seconds { saved.run.extend_to(saved.run.length() + 1000, used) }
-    }
-
-    file = file_of(saved)
+    ])
+    file = file_of(recording_of(run_from(samples), cores: each(1, 64)))
     remark = "of parallel work didn't fill 4 cores. Try more threads first.\n"
     expect part_report(file, "--from 0s").ends_with("0:00:30.0 (50.0%) {remark}")
     expect part_report(file, "--from 50s").ends_with("0:00:10.0 (100.0%) {remark}")

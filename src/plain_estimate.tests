@@ -1,6 +1,7 @@
 // A slow, plain model of an estimate, written from NOTES.md. It divides each sample by its factor,
 // where the program adds up savings, and it finds the gaps for itself.
-import ./plain_report { Judged, Sample, cells, clock, labels, share, time_where }
+import ./plain_report { Judged, cells, clock, labels, share, time_where }
+import ./sketches { PlainSample }
 import ./units
 
 // `disk` is in hundredths, and `memory` in gigabytes.
@@ -9,7 +10,7 @@ pub data Offer { name: Text, cores: Int, disk: Int, memory: Int? }
 const tolerance_ms = 10
 
 // Every sample is in a phase, unless no activity adds up to the minimum between its two gaps.
-fn samples_in_phases(samples: [Sample], min_phase: Int) -> List<Judged> {
+fn samples_in_phases(samples: [PlainSample], min_phase: Int) -> List<Judged> {
   judged = plain_report.judge(samples)
   var found = List<Judged>()
   for stretch in judged.split_where(sample => sample.used is none) {
@@ -69,7 +70,7 @@ fn is_near(ms: Int, is_printed: fn(Int) -> Bool) -> Bool {
 pub fn expect_estimate(
   estimate: Str,
   report: Str,
-  samples: [Sample],
+  samples: [PlainSample],
   min_phase: Int,
   cores: Int,
   offers: [Offer],
@@ -80,7 +81,7 @@ pub fn expect_estimate(
   expect heading == reported[0]
 
   in_phases = samples_in_phases(samples, min_phase)
-  length = samples[samples.size - 1].end
+  length = samples.sum(sample => sample.ms)
   gaps = length - in_phases.sum(sample => sample.ms)
   rows = times.lines().map(line => cells(line))
   expect rows.size == 9 and rows.all(row => row.size == offers.size + 2)

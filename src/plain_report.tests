@@ -1,10 +1,9 @@
 // A slow, plain model of the report's findings, written from README.md and NOTES.md. It shares no
 // rule with the program. It's told only where the rows begin and what they're called, and checks
 // those against the spec.
+import ./sketches { PlainSample }
 import ./units
 import ./usage { Usage }
-
-pub data Sample { start: Int, end: Int, used: Usage? }
 
 // `label` is none if the sample has no usage.
 pub data Judged { start: Int, ms: Int, label: Text?, used: Usage? }
@@ -50,16 +49,16 @@ pub fn waits_for_storage(sample: Judged) -> Bool {
 fn megabytes_per_second(bytes: Int, ms: Int) -> F64 { F64(bytes) / F64(1000 * ms) }
 
 // The positions of the samples in flushes, found by walking on from each heavy write.
-fn flushes(samples: [Sample]) -> Set<Int> {
+fn flushes(samples: [PlainSample]) -> Set<Int> {
   var found = Set<Int>()
   for from, writer in samples {
     wrote = writer.used else continue
-    rate = megabytes_per_second(wrote.written_bytes, writer.end - writer.start)
+    rate = megabytes_per_second(wrote.written_bytes, writer.ms)
     if rate < 20.0 or wrote.written_bytes <= wrote.read_bytes { continue }
 
     for at in from + 1..samples.size {
       used = samples[at].used else break
-      ms = samples[at].end - samples[at].start
+      ms = samples[at].ms
       if used.blocked_threads == 0 or threads(used, ms) >= 0.5 { break }
       if megabytes_per_second(used.read_bytes, ms) >= 1.0 { break }
       found.add(at)
@@ -69,13 +68,14 @@ fn flushes(samples: [Sample]) -> Set<Int> {
   found
 }
 
-pub fn judge(samples: [Sample]) -> List<Judged> {
+pub fn judge(samples: [PlainSample]) -> List<Judged> {
   in_flushes = flushes(samples)
-  var judged = List<Judged>()
-  for at, Sample { start, end, used } in samples {
-    var label = used.map(each => label_of(each, end - start, judged.last()?.label))
+  var judged = List<Judged>(), start = 0
+  for at, PlainSample { ms, used } in samples {
+    var label = used.map(each => label_of(each, ms, judged.last()?.label))
     if in_flushes.has(at) { label = "writing" }
-    judged.push(Judged { start, ms: end - start, label, used })
+    judged.push(Judged { start, ms, label, used })
+    start += ms
   }
 
   judged
@@ -105,7 +105,7 @@ pub fn cells(line: Str) -> List<Text> {
 }
 
 // The samples and gaps that lie wholly between two times. They're judged before any are left out.
-pub fn part_between(samples: [Sample], from: Int?, to: Int?) -> List<Judged> {
+pub fn part_between(samples: [PlainSample], from: Int?, to: Int?) -> List<Judged> {
   var kept = judge(samples)
   if from is some(earliest) { kept.retain(sample => sample.start >= earliest) }
   if to is some(latest) { kept.retain(sample => sample.start + sample.ms <= latest) }

@@ -1,7 +1,8 @@
-import ./sketches { Stretch, file_of, recording_of, run_from, run_of }
+import ./generated { Streak, run_of_streaks }
+import ./sketches { file_of, recording_of, run_of }
 
-test "a recording reads back" (header: Header, stretches: List<Stretch>, ending: Ending?) {
-  saved = Recording { header, run: run_from(stretches), ending }
+test "a recording reads back" (header: Header, streaks: List<Streak>, ending: Ending?) {
+  saved = Recording { header, run: run_of_streaks(streaks), ending }
   expect parse(file_of(saved)) == saved
 }
 

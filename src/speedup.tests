@@ -1,8 +1,6 @@
 import ./run { Run }
-import ./sketches { run_of }
+import ./sketches { chapters_of, run_of }
 import ./usage { idle }
-
-fn chapters_of(sketch: Str) -> List<Chapter> { timeline.divide(run_of(sketch).slices, 3000) }
 
 // What a machine saves with more threads, and with the same.
 fn saved(chapters: [Chapter], name: Str, recorded_cores: Int = 2) -> List<Int> {

@@ -1,4 +1,5 @@
-import ./sketches { Stretch, run_from, run_of }
+import ./generated { Streak, run_of_streaks }
+import ./sketches { run_of }
 
 // Each chapter's start and end in seconds, and its kind.
 fn outline(sketch: Str, min_seconds: Int) -> List<(Int, Int, Kind)> {
@@ -40,10 +41,10 @@ test "every activity is a phase from exactly the minimum length, and too brief b
 type SomeMinimum = Int where 1 <= it <= 8
 
 test "sampled time is only left unlabeled if it has no phase to join, and can't make one" (
-  stretches: List<Stretch>,
+  streaks: List<Streak>,
   min_seconds: SomeMinimum,
 ) {
-  chapters = divide(run_from(stretches).slices, min_seconds * 1000)
+  chapters = divide(run_of_streaks(streaks).slices, min_seconds * 1000)
   for at, chapter in chapters {
     if chapter.kind is not :too_brief { continue }
     expect Activity.all.all(activity => run.time_on(chapter.slices, activity) < min_seconds * 1000)
