@@ -1,4 +1,4 @@
-import ./sketches { chapters_of, run_of }
+import ./sketches { chapters_of, run_from, run_of, samples_of, sketch }
 import ./usage { Usage, idle }
 
 test "the table has a bound for each upgrade and factor" {
@@ -11,17 +11,19 @@ test "the table has a bound for each upgrade and factor" {
 }
 
 test "the verdict names the upgrade with the larger bound" {
-  (sketch, opening) = each(
+  (letters, opening) = each(
     ("RRRPPPP", "More cores could"),
     ("RRRPPPPWWW", "A faster disk could"),
     ("RRRPPP", "More cores and a faster disk"),
     ("SSS...", "In these phases, neither"),
     ("PP?", "There are no phases"),
   )
-  expect verdict(chapters_of(sketch), sketch.size * 1000).starts_with(opening)
+  expect verdict(chapters_of(letters), letters.size * 1000).starts_with(opening)
 }
 
-fn caveats_on(sketch: Str) -> List<Text> { caveats(run_of(sketch).slices, chapters_of(sketch), 4) }
+fn caveats_on(letters: Str) -> List<Text> {
+  caveats(run_of(letters).slices, chapters_of(letters), 4)
+}
 
 test "the caveats say what the bounds count and leave out" {
   expect caveats_on("RRRQQQ") == []
@@ -35,8 +37,7 @@ test "the caveats say what the bounds count and leave out" {
 }
 
 test "hidden traffic is pointed out" {
-  var whole = run_of("...")
-  whole.extend_to(4000, Usage { ..idle, has_hidden_traffic: true })
+  whole = run_from(sketch("...") + samples_of([(1, Usage { ..idle, has_hidden_traffic: true })]))
   expect caveats(whole.slices, timeline.divide(whole.slices, 3000), 4) == [
     "0:00:01.0 (25.0%) had storage traffic that Linux wouldn't show, so the disk may matter more.",
   ]

@@ -1,5 +1,5 @@
 import ./generated { Streak, run_of_streaks }
-import ./sketches { run_of }
+import ./sketches { PlainSample, run_from, run_of }
 
 // The sketch, with each second given the letter of its part.
 fn divided(sketch: Str, min_seconds: Int) -> Text {
@@ -106,15 +106,15 @@ test "a longer interval, with a minimum to match, gives the same parts" (
   scale: Scale,
 ) {
   whole = run_of_streaks(streaks)
-  var stretched = run.Run()
-  for slice in whole.slices {
-    stretched.extend_to(slice.end * scale, (slice.seen?.usage).map(used => usage.Usage {
+  stretched = run_from(whole.slices.map(slice => PlainSample {
+    ms: slice.length() * scale,
+    used: (slice.seen?.usage).map(used => usage.Usage {
       ..used,
       cpu_ms: used.cpu_ms * scale,
       read_bytes: used.read_bytes * scale,
       written_bytes: used.written_bytes * scale,
-    }))
-  }
+    }),
+  }))
 
   expect by_activity(stretched.slices, min_seconds * 1000 * scale)
     == by_activity(whole.slices, min_seconds * 1000)

@@ -1,6 +1,6 @@
 import ./generated { Streak, run_of_streaks }
-import ./sketches { run_of }
-import ./usage
+import ./sketches { run_from, run_of, samples_of }
+import ./usage { Usage, idle }
 
 test "the chart shows the phases above the measures, to scale" {
   whole = run_of("RRRRMMMMPPPP??QQQQWWWW")
@@ -17,8 +17,7 @@ test "the chart shows the phases above the measures, to scale" {
 }
 
 test "a run of a few milliseconds has a column for each" {
-  var whole = run.Run()
-  whole.extend_to(3, usage.Usage { ..usage.idle, cpu_ms: 3 })
+  whole = run_from(samples_of([(1, Usage { ..idle, cpu_ms: 3 })], ms: 3))
   expect draw(whole.slices, timeline.divide(whole.slices, 1), 60).lines()[..2]
     == ["phase   |SSS| 0:00:00.0", "cores   |███| 1.0"]
 }

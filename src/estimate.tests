@@ -1,5 +1,5 @@
-import ./sketches { recording_of, run_of }
-import ./usage { Usage, idle }
+import ./sketches { chapters_of, four_cores, recording_of, run_from, run_of, samples_of, sketch }
+import ./usage { Usage }
 
 // On a recording of four cores.
 fn candidates_of(names: [Str]) -> List<Candidate> {
@@ -10,7 +10,7 @@ fn candidates_of(names: [Str]) -> List<Candidate> {
 }
 
 test "the table has a column for each machine, and counts both kinds of gap" {
-  chapters = timeline.divide(run_of("RRRSSSQSSS?QQ?QQQ...").slices, 3000)
+  chapters = chapters_of("RRRSSSQSSS?QQ?QQQ...")
   expect time_table(chapters, 20_000, candidates_of(["disk=3,cores=8", "disk=2"])) == """
     Time spent                  recorded  disk=3,cores=8     disk=2
     reading                    0:00:03.0       0:00:01.0  0:00:01.5
@@ -54,12 +54,11 @@ test "the winner is named if its own saving is 1% of the run" {
 }
 
 test "a machine that's a byte short is passed over, even if that leaves none" {
-  var whole = run_of("QQQ")
-  whole.extend_to(4000, Usage { ..idle, cpu_ms: 4000, memory_bytes: 2_000_000_000 })
-  expect conclusions_on(whole, ["cores=8,memory=2GB"]).size == 2
+  fitting = sketch("QQQ") + samples_of([(1, Usage { ..four_cores, memory_bytes: 2_000_000_000 })])
+  expect conclusions_on(run_from(fitting), ["cores=8,memory=2GB"]).size == 2
 
-  whole.extend_to(5000, Usage { ..idle, cpu_ms: 4000, memory_bytes: 2_000_000_001 })
-  expect conclusions_on(whole, ["cores=8,memory=2GB", "memory=1GB"]) == [
+  larger = fitting + samples_of([(1, Usage { ..four_cores, memory_bytes: 2_000_000_001 })])
+  expect conclusions_on(run_from(larger), ["cores=8,memory=2GB", "memory=1GB"]) == [
     "With more threads, none of these could save 1% of the run.",
     "With the same threads, none of these could save 1% of the run.",
     "cores=8,memory=2GB is passed over: the run used 2.0 GB of memory.",

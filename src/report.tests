@@ -1,8 +1,8 @@
-import ./sketches { recording_of, run_of }
-import ./usage
+import ./sketches { PlainSample, chapters_of, recording_of, run_from, run_of }
+import ./usage { Usage, idle }
 
 test "the table has a row for each phase and gap" {
-  expect chapter_table(timeline.divide(run_of("RRRMMMM??W?QQQ").slices, 3000)) == """
+  expect chapter_table(chapters_of("RRRMMMM??W?QQQ")) == """
          from     length  phase                    cores  threads  memory      read  written
     0:00:00.0  0:00:03.0  reading                    0.1      0.1     0 B  150.0 MB      0 B
     0:00:03.0  0:00:04.0  single-threaded work       1.0      1.0  2.0 GB       0 B      0 B
@@ -64,18 +64,12 @@ test "the heading says how the run was sampled, and how it ended" {
 }
 
 test "a row has the peak of memory, the total traffic, and averages by time" {
-  var sampled = run.Run()
-  for (end, cpu_ms, megabytes) in [(1000, 2000, 30), (4000, 12_000, 70), (5000, 2000, 10)] {
-    sampled.extend_to(end, usage.Usage {
-      ..usage.idle,
-      cpu_ms,
-      queued_ms: 1000,
-      read_bytes: 1000,
-      written_bytes: 2000,
-      memory_bytes: megabytes * 1_000_000,
-    })
-  }
-
+  busy = Usage { ..idle, queued_ms: 1000, read_bytes: 1000, written_bytes: 2000 }
+  sampled = run_from([
+    PlainSample { ms: 1000, used: Usage { ..busy, cpu_ms: 2000, memory_bytes: 30_000_000 } },
+    PlainSample { ms: 3000, used: Usage { ..busy, cpu_ms: 12_000, memory_bytes: 70_000_000 } },
+    PlainSample { ms: 1000, used: Usage { ..busy, cpu_ms: 2000, memory_bytes: 10_000_000 } },
+  ])
   expect timeline.divide(sampled.slices, 5000).map(chapter => row_of(chapter))
     == [["0:00:00.0", "0:00:05.0", "parallel work", "3.2", "3.8", "70.0 MB", "3.0 kB", "6.0 kB"]]
 }
@@ -84,12 +78,11 @@ type Length = Int where 1 <= it <= 1_000_000_000
 
 test "any recording has a report" (
   header: recording.Header,
-  samples: List<(Length, usage.Usage?)>,
+  samples: List<(Length, Usage?)>,
   min_phase: MinPhase,
   factors: List<Factor>,
 ) {
-  var saved = Recording { header, run: run.Run() }
-  for (length, used) in samples { saved.run.extend_to(saved.run.length() + length, used) }
+  saved = Recording { header, run: run_from(samples.map(((ms, used)) => PlainSample { ms, used })) }
   text = write(saved, Window {}, min_phase, factors)
   expect text.contains("the recording breaks off after {clock(saved.run.length())}")
   expect not text.lines()[1..].any(line => line.contains("NaN"))

@@ -1,4 +1,4 @@
-import ./sketches { run_of }
+import ./sketches { run_from, run_of, samples_of, sketch }
 
 test "each sample adds a slice, from the sample before it" {
   expect Run().length() == 0
@@ -8,19 +8,14 @@ test "each sample adds a slice, from the sample before it" {
 
 test "a long flush is still writing, but that isn't assumed across a gap" {
   flushing = Usage { ..usage.idle, blocked_threads: 1 }
-  var flushed = run_of("W")
-  flushed.extend_to(2000, flushing)
-  flushed.extend_to(3000, flushing)
-  flushed.extend_to(9000, none)
-  flushed.extend_to(10_000, flushing)
+  flushed = run_from(sketch("W") + samples_of([(2, flushing), (6, none), (1, flushing)]))
   expect time_on(flushed.slices, :writing) == 3000
   expect time_on(flushed.slices, :waiting) == 1000
 }
 
 // The letters of the activities of some samples in a row, each of which is `ms` long.
 fn letters_of(samples: [Usage], ms: Int) -> Text {
-  var sampled = Run()
-  for used in samples { sampled.extend_to(sampled.length() + ms, used) }
+  sampled = run_from(samples.flat_map(used => samples_of([(1, used)], ms)))
   sampled.slices.filter_map(slice => slice.seen?.activity.letter).join("")
 }
 
@@ -43,8 +38,7 @@ test "a flush is judged by each sample's own length, and leaves work as it is" {
 
 test "a sample is judged by its own length, whatever the interval" {
   ms = each(50, 250, 2000, 86_400_000)
-  var sampled = Run()
-  for used in [
+  samples = [
     Usage { ..usage.idle, cpu_ms: ms },
     Usage { ..usage.idle, cpu_ms: 2 * ms },
     Usage { ..usage.idle, cpu_ms: ms / 4 },
@@ -52,9 +46,6 @@ test "a sample is judged by its own length, whatever the interval" {
     Usage { ..usage.idle, cpu_ms: ms, read_bytes: 20_000 * ms - 1 },
     Usage { ..usage.idle, written_bytes: 100 * ms },
     Usage { ..usage.idle, written_bytes: 100 * ms - 1 },
-  ] {
-    sampled.extend_to(sampled.length() + ms, used)
-  }
-
-  expect sampled.slices.filter_map(slice => slice.seen?.activity.letter).join("") == "SP.RSW."
+  ]
+  expect letters_of(samples, ms) == "SP.RSW."
 }

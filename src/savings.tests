@@ -1,7 +1,8 @@
-import ./sketches { run_of }
+import ./sketches { chapters_of, run_from, samples_of }
+import ./usage { Usage, idle }
 
 fn saved(sketch: Str, upgrade: Upgrade, factor: Factor? = none) -> Int {
-  bound(timeline.divide(run_of(sketch).slices, 3000), upgrade, factor)
+  bound(chapters_of(sketch), upgrade, factor)
 }
 
 test "each upgrade scales its own share of the run" {
@@ -29,11 +30,9 @@ test "nothing gets credit for a gap or for unexplained waiting" {
 
 test "a wait for storage is judged by the sample's own length, whatever the interval" {
   ms = each(50, 250, 2000, 60_000)
-  var sampled = Run()
-  for cpu_ms in [ms * 9 / 10, ms * 9 / 10 - 1, ms] {
-    used = usage.Usage { ..usage.idle, cpu_ms, read_bytes: 50_000 * ms }
-    sampled.extend_to(sampled.length() + ms, used)
-  }
+  sampled = run_from([ms * 9 / 10, ms * 9 / 10 - 1, ms].flat_map(cpu_ms => {
+    samples_of([(1, Usage { ..idle, cpu_ms, read_bytes: 50_000 * ms })], ms)
+  }))
 
   chapters = timeline.divide(sampled.slices, ms)
   expect bound(chapters, :disk, none) == ms

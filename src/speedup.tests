@@ -1,5 +1,4 @@
-import ./run { Run }
-import ./sketches { chapters_of, run_of }
+import ./sketches { chapters_of, run_from, samples_of }
 import ./usage { idle }
 
 // What a machine saves with more threads, and with the same.
@@ -9,9 +8,7 @@ fn saved(chapters: [Chapter], name: Str, recorded_cores: Int = 2) -> List<Int> {
 }
 
 fn steady(count: Int, ms: Int, used: Usage) -> List<Chapter> {
-  var whole = Run()
-  for _ in 0..count { whole.extend_to(whole.length() + ms, used) }
-  timeline.divide(whole.slices, ms)
+  timeline.divide(run_from(samples_of([(count, used)], ms)).slices, ms)
 }
 
 test "each upgrade shortens its own samples, and memory shortens none" {

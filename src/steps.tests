@@ -1,13 +1,11 @@
-import ./sketches { run_of }
+import ./sketches { one_thread, run_from, run_of, samples_of }
 
 fn memory_steps(megabytes: [Int]) -> List<Size> {
-  var sampled = run.Run()
-  for size in megabytes {
-    used = usage.Usage { ..usage.idle, cpu_ms: 1000, memory_bytes: size * 1_000_000 }
-    sampled.extend_to(sampled.length() + 1000, used)
-  }
+  samples = megabytes.flat_map(size => {
+    samples_of([(1, usage.Usage { ..one_thread, memory_bytes: size * 1_000_000 })])
+  })
 
-  find(sampled.slices, :single_threaded, 3000)
+  find(run_from(samples).slices, :single_threaded, 3000)
 }
 
 test "a lasting change in threads or memory is a step, up or down" {
@@ -50,14 +48,9 @@ fn at_level(measure: Measure, level: Int, ms: Int) -> usage.Usage {
 
 // The steps in parallel work that has each level for its count of samples.
 fn steps_in(measure: Measure, levels: [(Int, Int)], ms: Int, min_samples: Int) -> List<Size> {
-  var sampled = run.Run()
-  for (level, count) in levels {
-    for _ in 0..count {
-      sampled.extend_to(sampled.length() + ms, at_level(measure, level, ms))
-    }
-  }
-
-  find(sampled.slices, :parallel, min_samples * ms)
+  samples =
+    levels.flat_map(((level, count)) => samples_of([(count, at_level(measure, level, ms))], ms))
+  find(run_from(samples).slices, :parallel, min_samples * ms)
 }
 
 test "each measure steps from exactly its ratio and its smallest difference, at any interval" {

@@ -1,5 +1,5 @@
-import ./sketches { run_of }
-import ./usage { Usage, idle }
+import ./sketches { blocked, run_from, run_of, samples_of, sketch }
+import ./usage
 
 fn starts_in(window: Window, whole: Run) -> List<Int> {
   window.part_of(whole).map(slice => slice.start)
@@ -26,8 +26,7 @@ test "nothing is split, even if both limits fall in one slice" {
 
 test "a limit that's left out is no limit, even in a run of over a year" {
   year = 8760h.ms()
-  var whole = run_of("S")
-  for end in [year, 2 * year] { whole.extend_to(end, none) }
+  whole = run_from(sketch("S") + samples_of([(year / 1000 - 1, none), (year / 1000, none)]))
   expect starts_in(Window {}, whole) == [0, 1000, year]
   expect starts_in(Window { from: 8760h }, whole) == [year]
   expect starts_in(Window { to: 8760h }, whole) == [0, 1000]
@@ -35,7 +34,6 @@ test "a limit that's left out is no limit, even in a run of over a year" {
 
 test "a wait keeps its activity when the transfer that led to it is left out" {
   (transfer, activity) = each(("W", usage.Activity.writing), ("R", usage.Activity.reading))
-  var whole = run_of(transfer)
-  for end in [2000, 3000, 4000] { whole.extend_to(end, Usage { ..idle, blocked_threads: 1 }) }
+  whole = run_from(sketch(transfer) + samples_of([(3, blocked)]))
   expect run.time_on(Window { from: 2s }.part_of(whole), activity) == 2000
 }
