@@ -11,15 +11,23 @@ import ./sketches {
 }
 import ./usage { Usage, idle }
 
-fn with_tool(scene: fn()) { scenarios.run(main, autostart: false, scene) }
+pub fn with_tool(scene: fn()) { scenarios.run(main, autostart: false, scene) }
+
+// Saves a recording's text as `cone`, and returns what the command prints. It has to succeed. For a
+// command that shouldn't, use `write_file` and `run_command`.
+pub fn output_of(command: Str, file: Str) -> Text {
+  write_file("cone", file)
+  printed = run_command(command)
+  expect printed.exit_code == 0 and printed.stderr == ""
+  printed.stdout
+}
 
 test "the minimum phase length is ten samples unless it's given" with scenarios {
   with_tool(() => {
-    write_file("cone", file_of(recording_of(run_of("R".repeat(9) + "S".repeat(10)))))
-    by_default = run_command("report cone")
-    expect by_default.exit_code == 0 and not by_default.stdout.contains("  reading  ")
-    expect run_command("report cone --min-phase 9s").stdout.contains("0:00:09.0  reading  ")
-    expect not run_command("report cone --min-phase 9.0001s").stdout.contains("  reading  ")
+    file = file_of(recording_of(run_of("R".repeat(9) + "S".repeat(10))))
+    expect not output_of("report cone", file).contains("  reading  ")
+    expect output_of("report cone --min-phase 9s", file).contains("0:00:09.0  reading  ")
+    expect not output_of("report cone --min-phase 9.0001s", file).contains("  reading  ")
   })
 }
 
@@ -28,8 +36,7 @@ test "the default minimum follows the recording's interval" with scenarios {
     (ms, minimum) = each((50, "500ms"), (250, "2.5s"), (2000, "20s"), (60_000, "600s"))
     waits = each(9, 10)
     samples = samples_of([(waits, idle), (10, Usage { ..idle, cpu_ms: ms })], ms)
-    write_file("cone", file_of(recording_of(run_from(samples), interval_ms: ms)))
-    printed = run_command("report cone").stdout
+    printed = output_of("report cone", file_of(recording_of(run_from(samples), interval_ms: ms)))
     expect printed.contains("The minimum phase length is {minimum}.")
     expect printed.contains("  unexplained waiting  ") == (waits == 10)
   })
@@ -48,20 +55,18 @@ test "report explains what it can't read" with scenarios {
 
 test "--factor chooses the upgrades to bound" with scenarios {
   with_tool(() => {
-    write_file("cone", file_of(recording_of(run_of("Q".repeat(12)))))
-    expect run_command("report cone").stdout.contains("0:00:06.0 (50.0%)  0:00:09.0 (75.0%)")
-    expect run_command("report cone --factor 1.5").stdout.contains("0:00:04.0 (33.3%)  0:00:12.0")
+    file = file_of(recording_of(run_of("Q".repeat(12))))
+    expect output_of("report cone", file).contains("0:00:06.0 (50.0%)  0:00:09.0 (75.0%)")
+    expect output_of("report cone --factor 1.5", file).contains("0:00:04.0 (33.3%)  0:00:12.0")
     expect run_command("report cone --factor 0.5").exit_code == 2
   })
 }
 
 // The report from its bounds to its end, for a run that was recorded on two cores.
-fn advice_on(whole: Run, min_phase: Duration = 10s) -> Text {
-  write_file("sweep", file_of(recording_of(whole, cores: 2)))
-  printed = run_command("report sweep --min-phase {min_phase}")
-  expect printed.exit_code == 0
-  start = printed.stdout.find_bytes("Most that could be saved") else panic("there are no bounds")
-  printed.stdout[start..]
+fn end_of_report(whole: Run, min_phase: Duration = 10s) -> Text {
+  printed = output_of("report cone --min-phase {min_phase}", file_of(recording_of(whole, cores: 2)))
+  start = printed.find_bytes("Most that could be saved") else panic("there are no bounds")
+  printed[start..]
 }
 
 test "a sweep has the same bounds whether or not its bursts are phases" with scenarios {
@@ -75,8 +80,8 @@ test "a sweep has the same bounds whether or not its bursts are phases" with sce
       More cores could save the most, if the parallel work scales perfectly.
 
       """
-    expect advice_on(sweep, 3s) == bounds_and_verdict
-    expect advice_on(sweep)
+    expect end_of_report(sweep, 3s) == bounds_and_verdict
+    expect end_of_report(sweep)
       == bounds_and_verdict
         + "0:00:18.0 (36.0%) of parallel work came in bursts inside other phases, and is credited.\n"
   })
@@ -84,7 +89,7 @@ test "a sweep has the same bounds whether or not its bursts are phases" with sce
 
 test "bursts of parallel work can outweigh the disk in the verdict" with scenarios {
   with_tool(() => {
-    expect advice_on(run_of("RRRRSSSSQQSSSSQQSSSSQQSSS"), 3s) == """
+    expect end_of_report(run_of("RRRRSSSSQQSSSSQQSSSSQQSSS"), 3s) == """
       Most that could be saved  2x                 4x                 no limit
       by more cores             0:00:03.0 (12.0%)  0:00:04.5 (18.0%)  0:00:06.0 (24.0%)
       by a faster disk          0:00:02.0 (8.0%)   0:00:03.0 (12.0%)  0:00:04.0 (16.0%)
@@ -98,7 +103,7 @@ test "bursts of parallel work can outweigh the disk in the verdict" with scenari
 
 test "bursts while waiting or writing are credited, and pauses aren't" with scenarios {
   with_tool(() => {
-    expect advice_on(run_of("...QQ...QQQSSQQQ..QQQWWWWQWWWW"), 3s) == """
+    expect end_of_report(run_of("...QQ...QQQSSQQQ..QQQWWWWQWWWW"), 3s) == """
       Most that could be saved  2x                 4x                 no limit
       by more cores             0:00:06.0 (20.0%)  0:00:09.0 (30.0%)  0:00:12.0 (40.0%)
       by a faster disk          0:00:04.0 (13.3%)  0:00:06.0 (20.0%)  0:00:08.0 (26.7%)
@@ -112,7 +117,7 @@ test "bursts while waiting or writing are credited, and pauses aren't" with scen
 
 test "parallel work that's too brief to label is neither credited nor a burst" with scenarios {
   with_tool(() => {
-    expect advice_on(run_of("SSSQSSS??QQ??SSSSSSS"), 3s) == """
+    expect end_of_report(run_of("SSSQSSS??QQ??SSSSSSS"), 3s) == """
       Most that could be saved  2x                4x                no limit
       by more cores             0:00:00.5 (2.5%)  0:00:00.8 (3.8%)  0:00:01.0 (5.0%)
       by a faster disk          0:00:00.0 (0.0%)  0:00:00.0 (0.0%)  0:00:00.0 (0.0%)
@@ -134,7 +139,7 @@ fn run_ending_in_burst(count: Int, slice_ms: Int) -> Run {
 
 test "bursts that are exactly 1% of the run get a remark" with scenarios {
   with_tool(() => {
-    expect advice_on(run_ending_in_burst(18, 1100)) == """
+    expect end_of_report(run_ending_in_burst(18, 1100)) == """
       Most that could be saved  2x                4x                no limit
       by more cores             0:00:00.1 (0.5%)  0:00:00.2 (0.8%)  0:00:00.2 (1.0%)
       by a faster disk          0:00:00.0 (0.0%)  0:00:00.0 (0.0%)  0:00:00.0 (0.0%)
@@ -148,7 +153,7 @@ test "bursts that are exactly 1% of the run get a remark" with scenarios {
 
 test "bursts that are under 1% of the run are credited with no remark" with scenarios {
   with_tool(() => {
-    expect advice_on(run_ending_in_burst(25, 1000)) == """
+    expect end_of_report(run_ending_in_burst(25, 1000)) == """
       Most that could be saved  2x                4x                no limit
       by more cores             0:00:00.1 (0.4%)  0:00:00.2 (0.6%)  0:00:00.2 (0.8%)
       by a faster disk          0:00:00.0 (0.0%)  0:00:00.0 (0.0%)  0:00:00.0 (0.0%)
@@ -174,28 +179,18 @@ test "the printed findings are those of a plain model" (
   if factors > 0 { command += " --factor 8 --factor {F64(percents[1]) / 100.0}" }
 
   with_tool(() => {
-    write_file("cone", older_file_of(samples, 5, interval_ms, tail: ""))
-    printed = run_command(command)
-    expect printed.exit_code == 0 and printed.stderr == ""
-    expect_findings(printed.stdout, judge(samples), min_phase, 5, percents)
+    printed = output_of(command, older_file_of(samples, 5, interval_ms, tail: ""))
+    expect_findings(printed, judge(samples), min_phase, 5, percents)
   })
-}
-
-// The report on a run on two cores.
-fn report_of(spells: [(Int, Usage?)]) -> Text {
-  write_file("cone", older_file_of(samples_of(spells)))
-  printed = run_command("report cone")
-  expect printed.exit_code == 0 and printed.stderr == ""
-  printed.stdout
 }
 
 test "a flush is writing, though the file system reads a little meanwhile" with scenarios {
   with_tool(() => {
-    printed = report_of([
+    samples = samples_of([
       (20, four_writers),
       (40, Usage { ..blocked, read_bytes: 8192, written_bytes: 8192 }),
     ])
-    expect printed == """
+    expect output_of("report cone", older_file_of(samples)) == """
       solver
       Started 2027-01-01T00:00:00Z, and exited with code 0 after 0:01:00.0.
       Sampled every 1s. The minimum phase length is 10s.
@@ -224,12 +219,12 @@ test "a flush is writing, though the file system reads a little meanwhile" with 
 
 test "a flush with no traffic is writing, even after parallel work" with scenarios {
   with_tool(() => {
-    printed = report_of([
+    samples = samples_of([
       (19, four_threads),
       (1, Usage { ..four_threads, written_bytes: 1_500_000_000 }),
       (40, blocked),
     ])
-    expect printed == """
+    expect output_of("report cone", older_file_of(samples)) == """
       solver
       Started 2027-01-01T00:00:00Z, and exited with code 0 after 0:01:00.0.
       Sampled every 1s. The minimum phase length is 10s.
@@ -258,7 +253,7 @@ test "a flush with no traffic is writing, even after parallel work" with scenari
 
 test "a flush only follows writes of 20 MB/s that outweigh the reads" with scenarios {
   with_tool(() => {
-    printed = report_of([
+    samples = samples_of([
       (10, Usage { ..four_threads, written_bytes: 20_000_000 }),
       (10, blocked),
       (10, Usage { ..four_threads, written_bytes: 19_999_999 }),
@@ -266,7 +261,7 @@ test "a flush only follows writes of 20 MB/s that outweigh the reads" with scena
       (10, Usage { ..four_writers, read_bytes: 400_000_000 }),
       (10, blocked),
     ])
-    expect printed == """
+    expect output_of("report cone", older_file_of(samples)) == """
       solver
       Started 2027-01-01T00:00:00Z, and exited with code 0 after 0:01:00.0.
       Sampled every 1s. The minimum phase length is 10s.
@@ -299,13 +294,13 @@ test "a flush only follows writes of 20 MB/s that outweigh the reads" with scena
 
 test "reads of 1 MB/s end a flush for good" with scenarios {
   with_tool(() => {
-    printed = report_of([
+    samples = samples_of([
       (10, four_writers),
       (20, Usage { ..blocked, read_bytes: 999_999 }),
       (10, Usage { ..blocked, read_bytes: 1_000_000 }),
       (20, Usage { ..blocked, read_bytes: 8192 }),
     ])
-    expect printed == """
+    expect output_of("report cone", older_file_of(samples)) == """
       solver
       Started 2027-01-01T00:00:00Z, and exited with code 0 after 0:01:00.0.
       Sampled every 1s. The minimum phase length is 10s.
@@ -335,7 +330,7 @@ test "reads of 1 MB/s end a flush for good" with scenarios {
 
 test "a gap ends a flush, and so does a sample with no blocked thread" with scenarios {
   with_tool(() => {
-    printed = report_of([
+    samples = samples_of([
       (10, four_writers),
       (5, none),
       (10, blocked),
@@ -343,7 +338,7 @@ test "a gap ends a flush, and so does a sample with no blocked thread" with scen
       (1, asleep),
       (24, blocked),
     ])
-    expect printed == """
+    expect output_of("report cone", older_file_of(samples)) == """
       solver
       Started 2027-01-01T00:00:00Z, and exited with code 0 after 0:01:00.0.
       Sampled every 1s. The minimum phase length is 10s.
@@ -376,14 +371,14 @@ test "a gap ends a flush, and so does a sample with no blocked thread" with scen
 
 test "parallel work on fewer than 1.5 cores is credited, with a remark" with scenarios {
   with_tool(() => {
-    printed = report_of([
+    samples = samples_of([
       (20, taking_turns),
       (10, one_thread),
       (10, Usage { ..asleep, cpu_ms: 1500 }),
       (10, one_thread),
       (10, Usage { ..asleep, cpu_ms: 1499, queued_ms: 1 }),
     ])
-    expect printed == """
+    expect output_of("report cone", older_file_of(samples)) == """
       solver
       Started 2027-01-01T00:00:00Z, and exited with code 0 after 0:01:00.0.
       Sampled every 1s. The minimum phase length is 10s.
@@ -416,7 +411,7 @@ test "parallel work on fewer than 1.5 cores is credited, with a remark" with sce
 
 test "the remark on taking turns counts bursts, but not gaps" with scenarios {
   with_tool(() => {
-    printed = report_of([
+    samples = samples_of([
       (15, one_thread),
       (3, taking_turns),
       (15, one_thread),
@@ -425,7 +420,7 @@ test "the remark on taking turns counts bursts, but not gaps" with scenarios {
       (10, none),
       (5, taking_turns),
     ])
-    expect printed == """
+    expect output_of("report cone", older_file_of(samples)) == """
       solver
       Started 2027-01-01T00:00:00Z, and exited with code 0 after 0:01:00.0.
       Sampled every 1s. The minimum phase length is 10s.
@@ -459,8 +454,8 @@ test "the remark on taking turns counts bursts, but not gaps" with scenarios {
 
 test "taking turns for under 1% of the run gets no remark" with scenarios {
   with_tool(() => {
-    printed = report_of([(60, one_thread), (1, taking_turns), (59, one_thread)])
-    expect printed == """
+    samples = samples_of([(60, one_thread), (1, taking_turns), (59, one_thread)])
+    expect output_of("report cone", older_file_of(samples)) == """
       solver
       Started 2027-01-01T00:00:00Z, and exited with code 0 after 0:02:00.0.
       Sampled every 1s. The minimum phase length is 10s.
@@ -488,7 +483,8 @@ test "taking turns for under 1% of the run gets no remark" with scenarios {
 
 test "taking turns for exactly 1% of the run gets a remark" with scenarios {
   with_tool(() => {
-    expect report_of([(99, one_thread), (1, taking_turns)])
+    samples = samples_of([(99, one_thread), (1, taking_turns)])
+    expect output_of("report cone", older_file_of(samples))
       .contains("0:00:01.0 (1.0%) of parallel work ran on fewer than 1.5 cores")
   })
 }
@@ -534,13 +530,6 @@ test "estimate treats a missing, empty or damaged recording as report does" with
   })
 }
 
-fn estimate_of(file: Str, options: Str) -> Text {
-  write_file("cone", file)
-  printed = run_command("estimate cone {options}")
-  expect printed.exit_code == 0 and printed.stderr == ""
-  printed.stdout
-}
-
 test "a machine with both upgrades can beat a larger one of either" with scenarios {
   with_tool(() => {
     samples = samples_of([
@@ -550,9 +539,9 @@ test "a machine with both upgrades can beat a larger one of either" with scenari
       (10, asleep),
       (10, Usage { ..asleep, cpu_ms: 100, written_bytes: 30_000_000 }),
     ])
-    printed = estimate_of(
+    printed = output_of(
+      "estimate cone --machine cores=8 --machine disk=4 --machine cores=4,disk=2.5,memory=32GB",
       older_file_of(samples),
-      "--machine cores=8 --machine disk=4 --machine cores=4,disk=2.5,memory=32GB",
     )
     expect printed == """
       solver
@@ -579,7 +568,7 @@ test "a machine with both upgrades can beat a larger one of either" with scenari
 test "two threads on two cores gain nothing from four" with scenarios {
   with_tool(() => {
     samples = samples_of([(12, reader), (48, Usage { ..asleep, cpu_ms: 2000 })])
-    printed = estimate_of(older_file_of(samples), "--machine cores=4 --machine disk=3")
+    printed = output_of("estimate cone --machine cores=4 --machine disk=3", older_file_of(samples))
     expect printed == """
       solver
       Started 2027-01-01T00:00:00Z, and exited with code 0 after 0:01:00.0.
@@ -611,9 +600,9 @@ test "a sample that's credited to both upgrades is divided by the larger factor 
       (24, Usage { ..four_writers, queued_ms: 1000, blocked_threads: 1 }),
       (12, blocked),
     ])
-    printed = estimate_of(
+    printed = output_of(
+      "estimate cone --machine cores=8 --machine disk=2 --machine disk=2,cores=8 --machine cores=4,disk=6",
       older_file_of(samples),
-      "--machine cores=8 --machine disk=2 --machine disk=2,cores=8 --machine cores=4,disk=6",
     )
     expect printed == """
       solver
@@ -649,9 +638,9 @@ test "time that's too brief to label keeps its length, but its memory counts" wi
       (2, Usage { ..asleep, queued_ms: 2000 }),
       (12, one_thread),
     ])
-    printed = estimate_of(
+    printed = output_of(
+      "estimate cone --min-phase 5s --machine cores=8,disk=10 --machine cores=20,memory=2GB",
       older_file_of(samples),
-      "--min-phase 5s --machine cores=8,disk=10 --machine cores=20,memory=2GB",
     )
     expect printed == """
       solver
@@ -687,9 +676,9 @@ test "the fastest machine can't win without enough memory, and a tie goes to the
       (10, Usage { ..one_thread, memory_bytes: 2_000_000_000 }),
       (40, Usage { ..idle, cpu_ms: 3000, queued_ms: 3000, memory_bytes: 12_000_000_000 }),
     ])
-    printed = estimate_of(
+    printed = output_of(
+      "estimate cone --machine cores=4 --machine cores=16,memory=8GB --machine memory=12GB,cores=8 --machine cores=10",
       older_file_of(samples, cores: 3),
-      "--machine cores=4 --machine cores=16,memory=8GB --machine memory=12GB,cores=8 --machine cores=10",
     )
     expect printed == """
       solver
@@ -717,9 +706,9 @@ test "the fastest machine can't win without enough memory, and a tie goes to the
 test "a recording that's cut short gets an estimate, though no machine helps it" with scenarios {
   with_tool(() => {
     samples = samples_of([(20, one_thread), (10, asleep)])
-    printed = estimate_of(
+    printed = output_of(
+      "estimate cone --machine cores=64,disk=10 --machine memory=1GB",
       older_file_of(samples, cores: 4, tail: torn_line),
-      "--machine cores=64,disk=10 --machine memory=1GB",
     )
     expect printed == """
       solver
@@ -770,13 +759,12 @@ test "the printed estimate is that of a plain model" (
   min_phase = interval_ms * if minimum == 0 { 10 } else { minimum * 2 - 1 }
   option = if minimum == 0 { "" } else { " --min-phase {min_phase}ms" }
   offers = wishes.map(wish => wish.offer())
+  file = older_file_of(samples, 5, interval_ms, tail: "")
 
   with_tool(() => {
-    printed = estimate_of(
-      older_file_of(samples, 5, interval_ms, tail: ""),
-      offers.map(offer => "--machine {offer.name}").join(" ") + option,
-    )
-    reported = run_command("report cone{option}").stdout
+    machines = offers.map(offer => "--machine {offer.name}").join(" ")
+    printed = output_of("estimate cone {machines}{option}", file)
+    reported = output_of("report cone{option}", file)
     expect_estimate(printed, reported, samples, min_phase, 5, offers)
   })
 }
@@ -840,19 +828,12 @@ test "a damaged recording is refused, though the damage is outside the part" wit
 
 test "a part that holds the whole run only adds a line to the report" with scenarios {
   with_tool(() => {
-    write_file("cone", file_of(recording_of(run_of("??RRRSSSQSSS?W"))))
-    printed = run_command("report cone --min-phase 3s {each("--from 0s", "--to 8760h")}").stdout
+    file = file_of(recording_of(run_of("??RRRSSSQSSS?W")))
+    printed = output_of("report cone --min-phase 3s {each("--from 0s", "--to 8760h")}", file)
     var lines = printed.lines()
     expect lines.remove(3) == "Below, the run is only the part from 0:00:00.0 to 0:00:14.0."
-    expect lines == run_command("report cone --min-phase 3s").stdout.lines()
+    expect lines == output_of("report cone --min-phase 3s", file).lines()
   })
-}
-
-fn part_report(file: Str, options: Str) -> Text {
-  write_file("cone", file)
-  printed = run_command("report cone {options}")
-  expect printed.exit_code == 0 and printed.stderr == ""
-  printed.stdout
 }
 
 fn file_with_five_phases() -> Text {
@@ -868,7 +849,7 @@ fn file_with_gap() -> Text {
 
 test "a part is a run of its own, but its rows count from the real start" with scenarios {
   with_tool(() => {
-    expect part_report(file_with_five_phases(), "--from 15s --to 1m") == """
+    expect output_of("report cone --from 15s --to 1m", file_with_five_phases()) == """
       solver
       Started 2027-01-01T00:00:00Z, and exited with code 0 after 0:01:20.0.
       Sampled every 1s. The minimum phase length is 10s.
@@ -900,7 +881,7 @@ test "a part can leave out the gap before a late attach" with scenarios {
   with_tool(() => {
     samples = samples_of([(1, none)], 7_200_400)
       + samples_of([(12, four_threads), (12, one_thread), (12, writer)])
-    expect part_report(older_file_of(samples), "--from 2h") == """
+    expect output_of("report cone --from 2h", older_file_of(samples)) == """
       solver
       Started 2027-01-01T00:00:00Z, and exited with code 0 after 2:00:36.4.
       Sampled every 1s. The minimum phase length is 10s.
@@ -931,7 +912,8 @@ test "a part can leave out the gap before a late attach" with scenarios {
 
 test "a part goes by the minimum phase length and the factors that are given" with scenarios {
   with_tool(() => {
-    expect part_report(file_with_five_phases(), "--to 35.5s --min-phase 5s --factor 8") == """
+    command = "report cone --to 35.5s --min-phase 5s --factor 8"
+    expect output_of(command, file_with_five_phases()) == """
       solver
       Started 2027-01-01T00:00:00Z, and exited with code 0 after 0:01:20.0.
       Sampled every 1s. The minimum phase length is 5s.
@@ -962,7 +944,7 @@ test "a part goes by the minimum phase length and the factors that are given" wi
 
 test "a part's phases are found afresh, so what's left of one may be too brief" with scenarios {
   with_tool(() => {
-    expect part_report(file_with_gap(), "--from 10500ms --to 41s") == """
+    expect output_of("report cone --from 10500ms --to 41s", file_with_gap()) == """
       solver
       Started 2027-01-01T00:00:00Z, and exited with code 0 after 0:00:51.0.
       Sampled every 1s. The minimum phase length is 10s.
@@ -997,7 +979,7 @@ test "a part may reach past the end of a recording that's cut short" with scenar
   with_tool(() => {
     samples = samples_of([(12, one_thread), (12, four_threads)])
     file = older_file_of(samples, tail: torn_line)
-    expect part_report(file, "--from 0s --to 1h") == """
+    expect output_of("report cone --from 0s --to 1h", file) == """
       solver
       Started 2027-01-01T00:00:00Z, and the recording breaks off after 0:00:24.0.
       Sampled every 1s. The minimum phase length is 10s.
@@ -1027,7 +1009,7 @@ test "a part may reach past the end of a recording that's cut short" with scenar
 
 test "a gap that begins before the part isn't split" with scenarios {
   with_tool(() => {
-    expect part_report(file_with_gap(), "--from 31s --to 36.5s") == """
+    expect output_of("report cone --from 31s --to 36.5s", file_with_gap()) == """
       solver
       Started 2027-01-01T00:00:00Z, and exited with code 0 after 0:00:51.0.
       Sampled every 1s. The minimum phase length is 10s.
@@ -1040,7 +1022,7 @@ test "a gap that begins before the part isn't split" with scenarios {
 test "a part that begins in a flush still has it as writing, and credits the disk" with scenarios {
   with_tool(() => {
     samples = samples_of([(20, four_writers), (40, Usage { ..blocked, read_bytes: each(0, 8192) })])
-    printed = part_report(older_file_of(samples, tail: ""), "--from 30s --to 50s")
+    printed = output_of("report cone --from 30s --to 50s", older_file_of(samples, tail: ""))
     expect printed.contains("0:00:30.0  0:00:20.0  writing  ")
     expect printed.contains(
       "by a faster disk          0:00:10.0 (50.0%)  0:00:15.0 (75.0%)  0:00:20.0 (100.0%)"
@@ -1050,7 +1032,7 @@ test "a part that begins in a flush still has it as writing, and credits the dis
 
 test "a part that holds only a gap gets a report, and credits nothing" with scenarios {
   with_tool(() => {
-    printed = part_report(file_with_gap(), "--from 29.5s --to 36.5s")
+    printed = output_of("report cone --from 29.5s --to 36.5s", file_with_gap())
     kept = [Judged { start: 30_000, ms: 6000, label: none, used: none }]
     expect printed.lines()[3] == "Below, the run is only the part from 0:00:30.0 to 0:00:36.0."
     expect_findings(printed, kept, 10_000, 2, [200, 400])
@@ -1075,6 +1057,7 @@ test "the printed findings for a part are those of a plain model" (
   samples = uneven_samples(spells, interval_ms)
   (one, other) = (marks.0.ms(samples), marks.1.ms(samples))
   min_phase = interval_ms * minimum
+  file = older_file_of(samples, 5, interval_ms, tail: "")
 
   with_tool(() => {
     var limits: List<(Int?, Int?)> = [(one, none), (none, other)]
@@ -1083,11 +1066,11 @@ test "the printed findings for a part are those of a plain model" (
       var options = "--min-phase {min_phase}ms"
       if from is some(ms) { options += " --from {ms}ms" }
       if to is some(ms) { options += " --to {ms}ms" }
-      printed = part_report(older_file_of(samples, 5, interval_ms, tail: ""), options)
+      printed = output_of("report cone {options}", file)
 
       kept = plain_report.part_between(samples, from, to)
       expect printed.lines()[..3]
-        == run_command("report cone --min-phase {min_phase}ms").stdout.lines()[..3]
+        == output_of("report cone --min-phase {min_phase}ms", file).lines()[..3]
       expect printed.lines()[3] == plain_report.line_on(kept)
       if kept.is_empty() {
         expect printed.lines().size == 4
@@ -1100,7 +1083,7 @@ test "the printed findings for a part are those of a plain model" (
 
 // The letters of the chart's first row.
 fn phase_row(whole: Run, options: Str) -> Text {
-  line = part_report(file_of(recording_of(whole)), options)
+  line = output_of("report cone {options}", file_of(recording_of(whole)))
     .lines()
     .first_where(each => each.starts_with("phase   |"))
   line?.split('|').get(1) else panic("there's no chart")
@@ -1139,9 +1122,10 @@ test "a column adds up gaps of both kinds" with scenarios {
 // end with the same.
 fn remarks_on(samples: [PlainSample]) -> List<Text> {
   file = older_file_of(samples, cores: 4)
-  conclusions = [part_report(file, "--min-phase 10s"), estimate_of(file, "--machine cores=8")].map(
-    printed => copy (printed.split_text("\n\n").last() else panic("there's a verdict"))
-  )
+  conclusions = ["report cone --min-phase 10s", "estimate cone --machine cores=8"].map(command => {
+    copy (output_of(command, file).split_text("\n\n").last() else panic("there's a verdict"))
+  })
+
   expect conclusions[0].lines()[1..] == conclusions[1].lines()[2..]
   conclusions[0].lines()[1..].map(line => "{line}")
 }
@@ -1189,10 +1173,10 @@ test "remarks, estimates and refusals go by the program's cores, and a part by t
     ])
     file = file_of(recording_of(run_from(samples), cores: each(1, 64)))
     remark = "of parallel work didn't fill 4 cores. Try more threads first.\n"
-    expect part_report(file, "--from 0s").ends_with("0:00:30.0 (50.0%) {remark}")
-    expect part_report(file, "--from 50s").ends_with("0:00:10.0 (100.0%) {remark}")
+    expect output_of("report cone --from 0s", file).ends_with("0:00:30.0 (50.0%) {remark}")
+    expect output_of("report cone --from 50s", file).ends_with("0:00:10.0 (100.0%) {remark}")
 
-    estimated = estimate_of(file, "--machine cores=4 --machine cores=8")
+    estimated = output_of("estimate cone --machine cores=4 --machine cores=8", file)
     expect estimated.contains("parallel work              0:00:30.0  0:00:30.0  0:00:15.0\n")
     expect estimated.ends_with(remark)
     expect run_command("estimate cone --machine cores=3").exit_code == 2
