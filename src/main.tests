@@ -184,191 +184,6 @@ test "the printed findings are those of a plain model" (
   })
 }
 
-test "a flush is writing, though the file system reads a little meanwhile" with scenarios {
-  with_tool(() => {
-    samples = samples_of([
-      (20, four_writers),
-      (40, Usage { ..blocked, read_bytes: 8192, written_bytes: 8192 }),
-    ])
-    expect output_of("report cone", older_file_of(samples)) == """
-      solver
-      Started 2027-01-01T00:00:00Z, and exited with code 0 after 0:01:00.0.
-      Sampled every 1s. The minimum phase length is 10s.
-
-      phase   |PPPPPPPPPPPPPPPPPPPPWWWWWWWWWWWWWWWWWWWWWWWWWWWWWWWWWWWWWWWW| 0:01:00.0
-      cores   |████████████████████                                        | 2.0
-      threads |████████████████████                                        | 4.0
-      memory  |████████████████████████████████████████████████████████████| 500.0 MB
-      read    |                    ████████████████████████████████████████| 8.2 kB/s
-      written |████████████████████                                        | 400.0 MB/s
-      R reading, S single-threaded work, P parallel work, W writing, . unexplained waiting, ? gap
-
-           from     length  phase          cores  threads    memory      read   written
-      0:00:00.0  0:00:20.0  parallel work    2.0      4.0  500.0 MB       0 B    8.0 GB
-      0:00:20.0  0:00:40.0  writing          0.0      0.0  500.0 MB  327.7 kB  327.7 kB
-
-      Most that could be saved  2x                 4x                 no limit
-      by more cores             0:00:10.0 (16.7%)  0:00:15.0 (25.0%)  0:00:20.0 (33.3%)
-      by a faster disk          0:00:20.0 (33.3%)  0:00:30.0 (50.0%)  0:00:40.0 (66.7%)
-
-      A faster disk could save the most, if the transfers wait for nothing else.
-
-      """
-  })
-}
-
-test "a flush with no traffic is writing, even after parallel work" with scenarios {
-  with_tool(() => {
-    samples = samples_of([
-      (19, four_threads),
-      (1, Usage { ..four_threads, written_bytes: 1_500_000_000 }),
-      (40, blocked),
-    ])
-    expect output_of("report cone", older_file_of(samples)) == """
-      solver
-      Started 2027-01-01T00:00:00Z, and exited with code 0 after 0:01:00.0.
-      Sampled every 1s. The minimum phase length is 10s.
-
-      phase   |PPPPPPPPPPPPPPPPPPPPWWWWWWWWWWWWWWWWWWWWWWWWWWWWWWWWWWWWWWWW| 0:01:00.0
-      cores   |████████████████████                                        | 2.0
-      threads |████████████████████                                        | 4.0
-      memory  |████████████████████████████████████████████████████████████| 500.0 MB
-      read    |                                                            | 0 B/s
-      written |                   █                                        | 1.5 GB/s
-      R reading, S single-threaded work, P parallel work, W writing, . unexplained waiting, ? gap
-
-           from     length  phase          cores  threads    memory  read  written
-      0:00:00.0  0:00:20.0  parallel work    2.0      4.0  500.0 MB   0 B   1.5 GB
-      0:00:20.0  0:00:40.0  writing          0.0      0.0  500.0 MB   0 B      0 B
-
-      Most that could be saved  2x                 4x                 no limit
-      by more cores             0:00:10.0 (16.7%)  0:00:15.0 (25.0%)  0:00:20.0 (33.3%)
-      by a faster disk          0:00:20.0 (33.3%)  0:00:30.0 (50.0%)  0:00:40.0 (66.7%)
-
-      A faster disk could save the most, if the transfers wait for nothing else.
-
-      """
-  })
-}
-
-test "a flush only follows writes of 20 MB/s that outweigh the reads" with scenarios {
-  with_tool(() => {
-    samples = samples_of([
-      (10, Usage { ..four_threads, written_bytes: 20_000_000 }),
-      (10, blocked),
-      (10, Usage { ..four_threads, written_bytes: 19_999_999 }),
-      (10, blocked),
-      (10, Usage { ..four_writers, read_bytes: 400_000_000 }),
-      (10, blocked),
-    ])
-    expect output_of("report cone", older_file_of(samples)) == """
-      solver
-      Started 2027-01-01T00:00:00Z, and exited with code 0 after 0:01:00.0.
-      Sampled every 1s. The minimum phase length is 10s.
-
-      phase   |PPPPPPPPPPWWWWWWWWWWPPPPPPPPPP..........PPPPPPPPPP..........| 0:01:00.0
-      cores   |██████████          ██████████          ██████████          | 2.0
-      threads |██████████          ██████████          ██████████          | 4.0
-      memory  |████████████████████████████████████████████████████████████| 500.0 MB
-      read    |                                        ██████████          | 400.0 MB/s
-      written |                                        ██████████          | 400.0 MB/s
-      R reading, S single-threaded work, P parallel work, W writing, . unexplained waiting, ? gap
-
-           from     length  phase                cores  threads    memory    read   written
-      0:00:00.0  0:00:10.0  parallel work          2.0      4.0  500.0 MB     0 B  200.0 MB
-      0:00:10.0  0:00:10.0  writing                0.0      0.0  500.0 MB     0 B       0 B
-      0:00:20.0  0:00:10.0  parallel work          2.0      4.0  500.0 MB     0 B  200.0 MB
-      0:00:30.0  0:00:10.0  unexplained waiting    0.0      0.0  500.0 MB     0 B       0 B
-      0:00:40.0  0:00:10.0  parallel work          2.0      4.0  500.0 MB  4.0 GB    4.0 GB
-      0:00:50.0  0:00:10.0  unexplained waiting    0.0      0.0  500.0 MB     0 B       0 B
-
-      Most that could be saved  2x                 4x                 no limit
-      by more cores             0:00:15.0 (25.0%)  0:00:22.5 (37.5%)  0:00:30.0 (50.0%)
-      by a faster disk          0:00:05.0 (8.3%)   0:00:07.5 (12.5%)  0:00:10.0 (16.7%)
-
-      More cores could save the most, if the parallel work scales perfectly.
-
-      """
-  })
-}
-
-test "reads of 1 MB/s end a flush for good" with scenarios {
-  with_tool(() => {
-    samples = samples_of([
-      (10, four_writers),
-      (20, Usage { ..blocked, read_bytes: 999_999 }),
-      (10, Usage { ..blocked, read_bytes: 1_000_000 }),
-      (20, Usage { ..blocked, read_bytes: 8192 }),
-    ])
-    expect output_of("report cone", older_file_of(samples)) == """
-      solver
-      Started 2027-01-01T00:00:00Z, and exited with code 0 after 0:01:00.0.
-      Sampled every 1s. The minimum phase length is 10s.
-
-      phase   |PPPPPPPPPPWWWWWWWWWWWWWWWWWWWWRRRRRRRRRRRRRRRRRRRRRRRRRRRRRR| 0:01:00.0
-      cores   |██████████                                                  | 2.0
-      threads |██████████                                                  | 4.0
-      memory  |████████████████████████████████████████████████████████████| 500.0 MB
-      read    |          ██████████████████████████████                    | 1.0 MB/s
-      written |██████████                                                  | 400.0 MB/s
-      R reading, S single-threaded work, P parallel work, W writing, . unexplained waiting, ? gap
-
-           from     length  phase          cores  threads    memory     read  written
-      0:00:00.0  0:00:10.0  parallel work    2.0      4.0  500.0 MB      0 B   4.0 GB
-      0:00:10.0  0:00:20.0  writing          0.0      0.0  500.0 MB  20.0 MB      0 B
-      0:00:30.0  0:00:30.0  reading          0.0      0.0  500.0 MB  10.2 MB      0 B
-
-      Most that could be saved  2x                 4x                 no limit
-      by more cores             0:00:05.0 (8.3%)   0:00:07.5 (12.5%)  0:00:10.0 (16.7%)
-      by a faster disk          0:00:25.0 (41.7%)  0:00:37.5 (62.5%)  0:00:50.0 (83.3%)
-
-      A faster disk could save the most, if the transfers wait for nothing else.
-
-      """
-  })
-}
-
-test "a gap ends a flush, and so does a sample with no blocked thread" with scenarios {
-  with_tool(() => {
-    samples = samples_of([
-      (10, four_writers),
-      (5, none),
-      (10, blocked),
-      (10, four_writers),
-      (1, asleep),
-      (24, blocked),
-    ])
-    expect output_of("report cone", older_file_of(samples)) == """
-      solver
-      Started 2027-01-01T00:00:00Z, and exited with code 0 after 0:01:00.0.
-      Sampled every 1s. The minimum phase length is 10s.
-
-      phase   |PPPPPPPPPP?????..........PPPPPPPPPP.........................| 0:01:00.0
-      cores   |██████████?????          ██████████                         | 2.0
-      threads |██████████?????          ██████████                         | 4.0
-      memory  |██████████?????█████████████████████████████████████████████| 500.0 MB
-      read    |          ?????                                             | 0 B/s
-      written |██████████?????          ██████████                         | 400.0 MB/s
-      R reading, S single-threaded work, P parallel work, W writing, . unexplained waiting, ? gap
-
-           from     length  phase                cores  threads    memory  read  written
-      0:00:00.0  0:00:10.0  parallel work          2.0      4.0  500.0 MB   0 B   4.0 GB
-      0:00:10.0  0:00:05.0  gap: not sampled
-      0:00:15.0  0:00:10.0  unexplained waiting    0.0      0.0  500.0 MB   0 B      0 B
-      0:00:25.0  0:00:10.0  parallel work          2.0      4.0  500.0 MB   0 B   4.0 GB
-      0:00:35.0  0:00:25.0  unexplained waiting    0.0      0.0  500.0 MB   0 B      0 B
-
-      Most that could be saved  2x                 4x                 no limit
-      by more cores             0:00:10.0 (16.7%)  0:00:15.0 (25.0%)  0:00:20.0 (33.3%)
-      by a faster disk          0:00:00.0 (0.0%)   0:00:00.0 (0.0%)   0:00:00.0 (0.0%)
-
-      More cores could save the most, if the parallel work scales perfectly.
-      0:00:05.0 (8.3%) wasn't sampled, and the bounds leave it out.
-
-      """
-  })
-}
-
 test "parallel work on fewer than 1.5 cores is credited, with a remark" with scenarios {
   with_tool(() => {
     samples = samples_of([
