@@ -1,5 +1,10 @@
+import server/scenarios
 import ./generated { Streak, run_of_streaks }
-import ./sketches { run_from, run_of, samples_of }
+import ./main { output_of, with_tool }
+import ./run { Run }
+import ./sketches {
+  file_of, four_cores, one_thread, recording_of, repeated, run_from, run_of, samples_of,
+}
 import ./usage { Usage, idle }
 
 test "the chart shows the phases above the measures, to scale" {
@@ -56,4 +61,41 @@ test "each column has the letter of most of its milliseconds, or the first of th
     times = Map.of("RSPW.?".bytes, other => (other, column.count(each => each == other)))
     expect column.first_where(each => times[each] == times.values().max()) == letter
   }
+}
+
+// The letters of the chart's first row.
+fn phase_row(whole: Run, options: Str) -> Text {
+  line = output_of("report cone {options}", file_of(recording_of(whole)))
+    .lines()
+    .first_where(each => each.starts_with("phase   |"))
+  line?.split('|').get(1) else panic("there's no chart")
+}
+
+test "a sweep that's mostly parallel is charted as parallel, though its phases are shorter"
+    with scenarios {
+  round = samples_of([
+    (30, Usage { ..four_cores, memory_bytes: 1_000_000_000 }),
+    (30, Usage { ..four_cores, memory_bytes: 2_000_000_000 }),
+    (30, Usage { ..four_cores, memory_bytes: 4_000_000_000 }),
+    (40, Usage { ..one_thread, memory_bytes: 1_000_000_000 }),
+  ])
+  sweep = run_from(repeated(166, round))
+  with_tool(() => { expect phase_row(sweep, "--min-phase 10s") == "P".repeat(60) })
+}
+
+test "a column adds up the phases of each letter, and a tie goes to the first" with scenarios {
+  with_tool(() => {
+    sweep = "QSSQQ".repeat(6) + "S".repeat(135) + "SWWSS".repeat(3) + "W".repeat(120)
+    expect phase_row(run_of(sweep), "--min-phase 1s")
+      == "P".repeat(6) + "S".repeat(30) + "W".repeat(24)
+    expect phase_row(run_of("QSSQ.SQQS.RWQQWR.WSQ" + "S".repeat(280)), "--min-phase 1s")
+      == "PSWR" + "S".repeat(56)
+  })
+}
+
+test "a column adds up gaps of both kinds" with scenarios {
+  with_tool(() => {
+    gaps = run_of("R".repeat(10) + "?S?QQQQ?S???" + "Q".repeat(288))
+    expect phase_row(gaps, "--min-phase 2s --from 10s") == "??" + "P".repeat(58)
+  })
 }

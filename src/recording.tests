@@ -1,5 +1,7 @@
+import server/scenarios { run_command }
 import ./generated { Streak, run_of_streaks }
-import ./sketches { file_of, recording_of, run_of }
+import ./main { output_of, with_tool }
+import ./sketches { file_of, one_thread, recording_of, run_from, run_of, samples_of, two_cores }
 
 test "a recording reads back" (header: Header, streaks: List<Streak>, ending: Ending?) {
   saved = Recording { header, run: run_of_streaks(streaks), ending }
@@ -26,4 +28,24 @@ test "damage is reported with its line" {
   expect parse(lines[0] + lines[1] + lines[1]) fails Damaged { line_number: 3, .. }
   expect parse(lines[0] + lines[3] + lines[1]) fails Damaged { line_number: 3, .. }
   expect parse(lines[0] + lines[1].replace(":0", ":-1")) fails Damaged { line_number: 2, .. }
+}
+
+test "remarks, estimates and refusals go by the program's cores, and a part by the whole run's"
+    with scenarios {
+  with_tool(() => {
+    samples = samples_of([
+      (30, Usage { ..one_thread, allowed_cores: 16 }),
+      (20, Usage { ..two_cores, allowed_cores: 4 }),
+      (10, Usage { ..two_cores, allowed_cores: 2 }),
+    ])
+    file = file_of(recording_of(run_from(samples), cores: each(1, 64)))
+    remark = "of parallel work didn't fill 4 cores. Try more threads first.\n"
+    expect output_of("report cone --from 0s", file).ends_with("0:00:30.0 (50.0%) {remark}")
+    expect output_of("report cone --from 50s", file).ends_with("0:00:10.0 (100.0%) {remark}")
+
+    estimated = output_of("estimate cone --machine cores=4 --machine cores=8", file)
+    expect estimated.contains("parallel work              0:00:30.0  0:00:30.0  0:00:15.0\n")
+    expect estimated.ends_with(remark)
+    expect run_command("estimate cone --machine cores=3").exit_code == 2
+  })
 }

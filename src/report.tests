@@ -1,4 +1,8 @@
-import ./sketches { PlainSample, chapters_of, recording_of, run_from, run_of }
+import server/scenarios
+import ./generated { Choice, Spells, intervals, uneven_samples }
+import ./main { output_of, with_tool }
+import ./plain_report { expect_findings, judge }
+import ./sketches { PlainSample, chapters_of, older_file_of, recording_of, run_from, run_of }
 import ./usage { Usage, idle }
 
 test "the table has a row for each phase and gap" {
@@ -86,4 +90,24 @@ test "any recording has a report" (
   text = write(saved, Window {}, min_phase, factors)
   expect text.contains("the recording breaks off after {clock(saved.run.length())}")
   expect not text.lines()[1..].any(line => line.contains("NaN"))
+}
+
+test "the printed findings are those of a plain model" (
+  spells: Spells,
+  interval: Choice,
+  minimum: Choice,
+  factors: Choice,
+) with scenarios {
+  interval_ms = intervals[interval]
+  samples = uneven_samples(spells, interval_ms)
+  min_phase = interval_ms * if minimum == 0 { 10 } else { minimum * 2 - 1 }
+  percents: List<Int> = if factors == 0 { [200, 400] } else { [800, 75 + factors * 25] }
+  var command = "report cone"
+  if minimum > 0 { command += " --min-phase {min_phase}ms" }
+  if factors > 0 { command += " --factor 8 --factor {F64(percents[1]) / 100.0}" }
+
+  with_tool(() => {
+    printed = output_of(command, older_file_of(samples, 5, interval_ms, tail: ""))
+    expect_findings(printed, judge(samples), min_phase, 5, percents)
+  })
 }
