@@ -3,8 +3,6 @@ import ./procfs { Traffic }
 // A model of Linux's accounts. The first process is the root, and stays.
 data Kernel { processes: List<Reading>, forks: Int = 0, work: Int = 0, fetched: Int = 0 }
 
-type Event = work(u8) | fetch(u8) | fork(u8) | reap(u8) | vanish(u8) | sample
-
 fn newborn(pid: Int, parent: Int, started_ms: Int = 0) -> Reading {
   total = Effort { cpu_ms: 0, page_faults: 5 }
   reaped = Effort { cpu_ms: 0, page_faults: 0 }
@@ -62,32 +60,66 @@ fn Kernel.expect_sample(edit self, edit meter: Meter) {
   @fetched = 0
 }
 
-test "each sample has exactly the work since the last, however processes come and go" (
-  events: List<Event>,
-) {
-  var kernel = Kernel(), meter = Meter()
+// As `end`, but the tool, which is process 1, adopts the orphans and reaps each as it ends.
+fn Kernel.end_below_tool(edit self, edit meter: Meter, at: Int) {
+  if at == 0 { return }
+  var last = Reading { ..@processes[at], memory_bytes: 0 }
+  for edit process in @processes {
+    if process.stat.parent == last.stat.pid { process.stat.parent = 1 }
+  }
+
+  @end(at, true)
+  last.stat.state = :has_ended
+  if last.stat.parent == 1 { meter.add_orphan(last) }
+}
+
+type Event = work(u8) | fetch(u8) | fork(u8) | reap(u8) | vanish(u8) | sample
+type Adopter = root | tool
+
+// Expects each sample among the events to be exact, and one more after them.
+fn Kernel.play(edit self, events: [Event], adopter: Adopter) {
+  var meter = Meter()
   for event in events {
-    count = kernel.processes.size
+    count = @processes.size
     match event {
       :work(who) => {
-        charge(edit kernel.processes[Int(who) % count], 10)
-        kernel.work += 10
+        charge(edit @processes[Int(who) % count], 10)
+        @work += 10
       }
-      :fetch(who) => kernel.fetch(Int(who) % count, 7)
-      :fork(who) => kernel.fork(Int(who) % count)
-      :reap(who) => kernel.end(Int(who) % count, true)
+      :fetch(who) => @fetch(Int(who) % count, 7)
+      :fork(who) => @fork(Int(who) % count)
+      :reap(who) if adopter == :tool => @end_below_tool(edit meter, Int(who) % count)
+      :reap(who) => @end(Int(who) % count, true)
       // This gets an interval to itself. Linux keeps no trace of what such a process did after its
       // last sample, and if a lookalike is reaped meanwhile, no counter shows which of them it was.
       :vanish(who) => {
-        kernel.expect_sample(edit meter)
-        kernel.end(Int(who) % count, false)
-        kernel.expect_sample(edit meter)
+        @expect_sample(edit meter)
+        @end(Int(who) % count, false)
+        @expect_sample(edit meter)
       }
-      :sample => kernel.expect_sample(edit meter)
+      :sample => @expect_sample(edit meter)
     }
   }
 
-  kernel.expect_sample(edit meter)
+  @expect_sample(edit meter)
+}
+
+test "each sample has exactly the work since the last, however processes come and go" (
+  events: List<Event>,
+) {
+  var kernel = Kernel()
+  kernel.play(events, :root)
+}
+
+// The samples around a :vanish would leave few intervals in which several orphans end.
+type EventBelowTool = Event where it is not :vanish(_)
+
+test "each sample has exactly the work since the last, though the tool reaps orphans in between" (
+  events: [EventBelowTool; 75],
+) {
+  var kernel = Kernel()
+  for parent in [0, 1, 2, 3, 2, 1] { kernel.fork(parent) }
+  kernel.play(events.map(event => event), :tool)
 }
 
 test "an orphan isn't taken for the children that its grandparent reaped" {
@@ -344,42 +376,6 @@ test "workers that vanish from a running pool change nothing, whatever the other
 
   // The pool is the last process, and stays.
   for who in ends { kernel.end(Int(who) % (kernel.processes.size - 1), true) }
-  kernel.expect_sample(edit meter)
-}
-
-// As `end`, but the tool, which is process 1, adopts the orphans and reaps each as it ends.
-fn Kernel.end_below_tool(edit self, edit meter: Meter, at: Int) {
-  if at == 0 { return }
-  var last = Reading { ..@processes[at], memory_bytes: 0 }
-  for edit process in @processes {
-    if process.stat.parent == last.stat.pid { process.stat.parent = 1 }
-  }
-
-  @end(at, true)
-  last.stat.state = :has_ended
-  if last.stat.parent == 1 { meter.add_orphan(last) }
-}
-
-type Step = work(u8) | fork(u8) | end(u8) | sample
-
-test "each sample has exactly the work since the last, though the tool reaps orphans in between" (
-  steps: [Step; 60],
-) {
-  var kernel = Kernel(), meter = Meter()
-  for parent in [0, 1, 2, 3, 2, 1] { kernel.fork(parent) }
-  for step in steps {
-    count = kernel.processes.size
-    match step {
-      :work(who) => {
-        charge(edit kernel.processes[Int(who) % count], 10)
-        kernel.work += 10
-      }
-      :fork(who) => kernel.fork(Int(who) % count)
-      :end(who) => kernel.end_below_tool(edit meter, Int(who) % count)
-      :sample => kernel.expect_sample(edit meter)
-    }
-  }
-
   kernel.expect_sample(edit meter)
 }
 
