@@ -1,7 +1,10 @@
 import server/scenarios { run_command }
 import ./generated { Streak, run_of_streaks }
 import ./main { output_of, with_tool }
-import ./sketches { file_of, one_thread, recording_of, run_from, run_of, samples_of, two_cores }
+import ./sketches {
+  file_of, four_cores, older_file_of, one_thread, recording_of, run_from, run_of, samples_of,
+  torn_line, two_cores,
+}
 
 test "a recording reads back" (header: Header, streaks: List<Streak>, ending: Ending?) {
   saved = Recording { header, run: run_of_streaks(streaks), ending }
@@ -18,6 +21,20 @@ test "one that's cut anywhere after its header keeps each complete sample" {
       expect cut.ending is none
     }
   }
+}
+
+test "a zero byte in the first sample leaves none, though whole lines follow" with scenarios {
+  with_tool(() => {
+    file = older_file_of(samples_of([(3, one_thread)]))
+    cut = file.replace(file.lines()[1] + "\n", torn_line + "\u{0}".repeat(4))
+    expect output_of("report cone", cut) == """
+      solver
+      Started 2027-01-01T00:00:00Z, and the recording breaks off after 0:00:00.0.
+      Sampled every 1s. The minimum phase length is 10s.
+      No samples were taken.
+
+      """
+  })
 }
 
 test "damage is reported with its line" {
@@ -47,5 +64,35 @@ test "remarks, estimates and refusals go by the program's cores, and a part by t
     expect estimated.contains("parallel work              0:00:30.0  0:00:30.0  0:00:15.0\n")
     expect estimated.ends_with(remark)
     expect run_command("estimate cone --machine cores=3").exit_code == 2
+  })
+}
+
+test "an estimate goes by the larger of two counts of cores that held for as long" with scenarios {
+  with_tool(() => {
+    samples = samples_of([
+      (30, Usage { ..one_thread, allowed_cores: 16 }),
+      (20, Usage { ..two_cores, queued_ms: 6000, allowed_cores: 2 }),
+      (20, Usage { ..four_cores, queued_ms: 4000, allowed_cores: 4 }),
+    ])
+    file = file_of(Recording { ..recording_of(run_from(samples), cores: 32), ending: :ended })
+    expect output_of("estimate cone --machine cores=4 --machine cores=16", file) == """
+      solver cone.mesh
+      Started 1970-01-01T00:00:00Z, and ended after 0:01:10.0.
+      Sampled every 1s. The minimum phase length is 10s.
+
+      Time spent                  recorded    cores=4   cores=16
+      reading                    0:00:00.0  0:00:00.0  0:00:00.0
+      single-threaded work       0:00:30.0  0:00:30.0  0:00:30.0
+      parallel work              0:00:40.0  0:00:40.0  0:00:10.0
+      writing                    0:00:00.0  0:00:00.0  0:00:00.0
+      unexplained waiting        0:00:00.0  0:00:00.0  0:00:00.0
+      gaps                       0:00:00.0  0:00:00.0  0:00:00.0
+      run with more threads      0:01:10.0  0:01:10.0  0:00:40.0
+      run with the same threads  0:01:10.0  0:01:10.0  0:00:45.0
+
+      With more threads, cores=16 could save the most: 0:00:30.0 (42.9%).
+      With the same threads, cores=16 could save the most: 0:00:25.0 (35.7%).
+
+      """
   })
 }

@@ -280,3 +280,37 @@ test "taking turns for exactly 1% of the run gets a remark" with scenarios {
       .contains("0:00:01.0 (1.0%) of parallel work ran on fewer than 1.5 cores")
   })
 }
+
+// What the samples don't show
+
+test "hidden traffic gets a remark, though it looks like waiting" with scenarios {
+  with_tool(() => {
+    samples = samples_of([(45, one_thread), (15, Usage { ..asleep, has_hidden_traffic: true })])
+    file = older_file_of(samples, tail: `{"end":"left_running"}` + "\n")
+    expect output_of("report cone", file) == """
+      solver
+      Started 2027-01-01T00:00:00Z, and was left running after 0:01:00.0.
+      Sampled every 1s. The minimum phase length is 10s.
+
+      phase   |SSSSSSSSSSSSSSSSSSSSSSSSSSSSSSSSSSSSSSSSSSSSS...............| 0:01:00.0
+      cores   |█████████████████████████████████████████████               | 1.0
+      threads |█████████████████████████████████████████████               | 1.0
+      memory  |████████████████████████████████████████████████████████████| 500.0 MB
+      read    |                                                            | 0 B/s
+      written |                                                            | 0 B/s
+      R reading, S single-threaded work, P parallel work, W writing, . unexplained waiting, ? gap
+
+           from     length  phase                 cores  threads    memory  read  written
+      0:00:00.0  0:00:45.0  single-threaded work    1.0      1.0  500.0 MB   0 B      0 B
+      0:00:45.0  0:00:15.0  unexplained waiting     0.0      0.0  500.0 MB   0 B      0 B
+
+      Most that could be saved  2x                4x                no limit
+      by more cores             0:00:00.0 (0.0%)  0:00:00.0 (0.0%)  0:00:00.0 (0.0%)
+      by a faster disk          0:00:00.0 (0.0%)  0:00:00.0 (0.0%)  0:00:00.0 (0.0%)
+
+      In these phases, neither more cores nor a faster disk could save 1% of the run.
+      0:00:15.0 (25.0%) had storage traffic that Linux wouldn't show, so the disk may matter more.
+
+      """
+  })
+}

@@ -1,8 +1,11 @@
-import ./sketches { one_thread, run_from, run_of, samples_of }
+import server/scenarios
+import ./main { output_of, with_tool }
+import ./sketches { older_file_of, one_thread, run_from, run_of, samples_of }
+import ./usage { Usage, idle }
 
 fn memory_steps(megabytes: [Int]) -> List<Size> {
   samples = megabytes.flat_map(size => {
-    samples_of([(1, usage.Usage { ..one_thread, memory_bytes: size * 1_000_000 })])
+    samples_of([(1, Usage { ..one_thread, memory_bytes: size * 1_000_000 })])
   })
 
   find(run_from(samples).slices, :single_threaded, 3000)
@@ -31,18 +34,14 @@ test "a spike, a slow climb and a small difference aren't steps" {
 }
 
 // A sample of `ms` with this level, in hundredths of a core, in MB or in MB/s.
-fn at_level(measure: Measure, level: Int, ms: Int) -> usage.Usage {
-  busy = usage.Usage { ..usage.idle, cpu_ms: 20 * ms }
+fn at_level(measure: Measure, level: Int, ms: Int) -> Usage {
+  busy = Usage { ..idle, cpu_ms: 20 * ms }
   match measure {
-    :busy_cores => usage.Usage {
-      ..busy,
-      cpu_ms: level * ms / 100,
-      queued_ms: (2000 - level) * ms / 100,
-    }
-    :active_threads => usage.Usage { ..busy, cpu_ms: 0, queued_ms: level * ms / 100 }
-    :memory => usage.Usage { ..busy, memory_bytes: level * 1_000_000 }
-    :read_rate => usage.Usage { ..busy, read_bytes: level * 1000 * ms }
-    :write_rate => usage.Usage { ..busy, written_bytes: level * 1000 * ms }
+    :busy_cores => Usage { ..busy, cpu_ms: level * ms / 100, queued_ms: (2000 - level) * ms / 100 }
+    :active_threads => Usage { ..busy, cpu_ms: 0, queued_ms: level * ms / 100 }
+    :memory => Usage { ..busy, memory_bytes: level * 1_000_000 }
+    :read_rate => Usage { ..busy, read_bytes: level * 1000 * ms }
+    :write_rate => Usage { ..busy, written_bytes: level * 1000 * ms }
   }
 }
 
@@ -77,4 +76,40 @@ test "a change of level that's shorter than the minimum is never a step, whereve
   before = each(0, 1, minimum, 3 * minimum)
   levels = [(usual, before), (changed, minimum - 1), (usual, 3 * minimum - before)]
   expect steps_in(measure, levels, 1000, minimum) == []
+}
+
+test "a report begins a phase at a step in memory, and not at a spike" with scenarios {
+  with_tool(() => {
+    samples = samples_of([
+      (14, Usage { ..one_thread, memory_bytes: 1_000_000_000 }),
+      (3, Usage { ..one_thread, memory_bytes: 8_000_000_000 }),
+      (13, Usage { ..one_thread, memory_bytes: 1_000_000_000 }),
+      (30, Usage { ..one_thread, memory_bytes: 4_000_000_000 }),
+    ])
+    file = older_file_of(samples, tail: `{"end":{"killed":9}}` + "\n")
+    expect output_of("report cone", file) == """
+      solver
+      Started 2027-01-01T00:00:00Z, and was killed by signal 9 after 0:01:00.0.
+      Sampled every 1s. The minimum phase length is 10s.
+
+      phase   |SSSSSSSSSSSSSSSSSSSSSSSSSSSSSSSSSSSSSSSSSSSSSSSSSSSSSSSSSSSS| 0:01:00.0
+      cores   |████████████████████████████████████████████████████████████| 1.0
+      threads |████████████████████████████████████████████████████████████| 1.0
+      memory  |▁▁▁▁▁▁▁▁▁▁▁▁▁▁███▁▁▁▁▁▁▁▁▁▁▁▁▁▄▄▄▄▄▄▄▄▄▄▄▄▄▄▄▄▄▄▄▄▄▄▄▄▄▄▄▄▄▄| 8.0 GB
+      read    |                                                            | 0 B/s
+      written |                                                            | 0 B/s
+      R reading, S single-threaded work, P parallel work, W writing, . unexplained waiting, ? gap
+
+           from     length  phase                 cores  threads  memory  read  written
+      0:00:00.0  0:00:30.0  single-threaded work    1.0      1.0  8.0 GB   0 B      0 B
+      0:00:30.0  0:00:30.0  single-threaded work    1.0      1.0  4.0 GB   0 B      0 B
+
+      Most that could be saved  2x                4x                no limit
+      by more cores             0:00:00.0 (0.0%)  0:00:00.0 (0.0%)  0:00:00.0 (0.0%)
+      by a faster disk          0:00:00.0 (0.0%)  0:00:00.0 (0.0%)  0:00:00.0 (0.0%)
+
+      In these phases, neither more cores nor a faster disk could save 1% of the run.
+
+      """
+  })
 }
