@@ -27,3 +27,20 @@ wait_until() {
 }
 
 has_samples() { [ -e "$1" ] && [ "$(grep -c usage "$1")" -ge "$2" ]; }
+
+# write_recording CORES STATEMENTS: prints a recording in the older format, without the program's
+# own encoder. The statements are awk's, and call sample() for each sample in turn.
+write_recording() {
+  awk -v cores="$1" '
+    function sample(ms, cpu_ms, queued_ms, written_bytes, megabytes) {
+      at_ms += ms
+      printf "{\"sample\":{\"at_ms\":%d,\"usage\":{\"cpu_ms\":%d,\"queued_ms\":%d,", at_ms, cpu_ms, queued_ms
+      printf "\"read_bytes\":0,\"written_bytes\":%d,\"memory_bytes\":%d000000,", written_bytes, megabytes
+      print "\"blocked_threads\":0,\"has_hidden_traffic\":false}}}"
+    }
+    BEGIN {
+      printf "{\"header\":{\"command\":\"solver\",\"started\":\"2027-01-01T00:00:00Z\","
+      printf "\"interval_ms\":1000,\"cores\":%d}}\n", cores
+      '"$2"'
+    }'
+}

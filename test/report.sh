@@ -1,18 +1,15 @@
 #!/bin/sh
 # Reports on a week of samples, one for each second, with noise and a brief checkpoint every minute.
 set -eu
+. "$(dirname "$0")/helpers.sh"
 
-awk 'BEGIN {
-  print "{\"header\":{\"command\":\"solver\",\"started\":\"2027-01-01T00:00:00Z\",\"interval_ms\":1000,\"cores\":16}}"
+write_recording 16 '
   for (second = 0; second < 7 * 86400; second++) {
     cpu = int(second / 86400) % 2 ? 14000 + second * 7919 % 2000 : 990
     written = 0
     if (second % 60 == 30) { cpu = 10; written = 80000000 }
-    printf "{\"sample\":{\"at_ms\":%d,\"usage\":{\"cpu_ms\":%d,\"queued_ms\":0,", (second + 1) * 1000, cpu
-    printf "\"read_bytes\":0,\"written_bytes\":%d,\"memory_bytes\":900000000,", written
-    print "\"blocked_threads\":0,\"has_hidden_traffic\":false}}}"
-  }
-}' > week
+    sample(1000, cpu, 0, written, 900)
+  }' > week
 
 for minimum in 2s 10s 12h; do
   "$PROGRAM" report week --min-phase $minimum > out
@@ -30,14 +27,7 @@ grep -q 'by more cores .* 1:58:00.0 (65.6%)$' out
 # report_quickly LEVEL: reports on four days in which memory follows a formula of the second, t.
 # It should take a second, though the minimum phase length is 115,200 samples.
 report_quickly() {
-  head -n 1 week > shape
-  awk 'BEGIN {
-    for (t = 0; t < 4 * 86400; t++) {
-      printf "{\"sample\":{\"at_ms\":%d,\"usage\":{\"cpu_ms\":990,\"queued_ms\":0,", (t + 1) * 1000
-      printf "\"read_bytes\":0,\"written_bytes\":0,\"memory_bytes\":%d000000,", 1 + ('"$1"')
-      print "\"blocked_threads\":0,\"has_hidden_traffic\":false}}}"
-    }
-  }' >> shape
+  write_recording 16 "for (t = 0; t < 4 * 86400; t++) sample(1000, 990, 0, 0, 1 + ($1))" > shape
   (ulimit -t 15; "$PROGRAM" report shape --min-phase 32h > out) || { echo "too slow: $1"; exit 1; }
 }
 
