@@ -14,6 +14,7 @@ import ./recording { Recording }
 import ./report
 import ./savings
 import ./speedup { Speedup }
+import ./watch
 import ./window { Window }
 
 // This tool never signals what it watches.
@@ -152,19 +153,20 @@ fn Chapters.estimate_file(self, file: cli.File, names: [Text]) -> u8 {
 
 fn Chapters.attach_to(self, pid: attach.Pid, sampling: Sampling) -> u8 {
   var exit_code: u8 = 0
-  watcher = attach.record(pid, sampling.out.path(), sampling.interval.ms(), saved => {
+  interval_ms = sampling.interval.ms()
+  outcome = watch.attach_and_record(pid, sampling.out.path(), interval_ms, saved => {
     io.with_stdout(add => add(@report_on(saved))) catch e { exit_code = complain(1, e.unquoted()) }
   }) catch attach.Refusal(e) {
     return complain(1, "process {pid}: {e.message}")
   }
 
-  if watcher.has_failed_to_save { 1 } else { exit_code }
+  if outcome.recorder.has_failed_to_save { 1 } else { exit_code }
 }
 
 // This reports on standard error, since standard output is the program's.
 fn Chapters.run_program(self, program: Str, arguments: [Text], sampling: Sampling) -> u8 {
   interval_ms = sampling.interval.ms()
-  outcome = launch.record(program, arguments, sampling.out.path(), interval_ms, saved => {
+  outcome = watch.start_and_record(program, arguments, sampling.out.path(), interval_ms, saved => {
     io.print_error("\n" + @report_on(saved).trim_end())
   }) catch e {
     return match e {
@@ -175,9 +177,9 @@ fn Chapters.run_program(self, program: Str, arguments: [Text], sampling: Samplin
     }
   }
 
-  if outcome.signal is some(signal) { return signal.exit_code() }
-  match outcome.watcher.recording.ending {
-    some(:exited(0)) => if outcome.watcher.has_failed_to_save { 1 } else { 0 }
+  if outcome.stopped_by is some(signal) { return signal.exit_code() }
+  match outcome.recorder.recording.ending {
+    some(:exited(0)) => if outcome.recorder.has_failed_to_save { 1 } else { 0 }
     some(:exited(code)) => u8(code)
     some(:killed(number)) => {
       // A shell only leaves its loop or script after Ctrl-C if the command died of it.

@@ -30,21 +30,13 @@ fn Subject.includes(self, stat: Stat, strangers: Strangers?) -> Bool {
 
 // Reaps the adopted orphans that have ended, each after a last look at its pid. Any that are missed
 // stay zombies, and are listed the next time.
-fn Subject.reap_orphans(self, look_at: fn(Int)) {
+pub fn Subject.reap_orphans(self, look_at: fn(Int)) {
   if @adopter is none { return }
   :ok(pids) = Exec.unreaped() else return
   for pid in pids {
     :ok(orphan) = Exec.take_adopted(pid) else continue
     look_at(pid)
     _ = exec.wait_for_end(orphan)
-  }
-}
-
-// Waits until `wait_for_end` returns true, whatever signals come. The orphans are still this tool's
-// to reap.
-pub fn Subject.outlast(self, signals: SignalQueue, wait_for_end: concurrent fn() -> Bool) {
-  while not tasks.race(() => wait_for_end(), () => signals.next()).0 {
-    @reap_orphans(_ => {})
   }
 }
 

@@ -1,7 +1,6 @@
 import exec { FakeExec, Orphan, Script, Scripts }
 import sim
 import system { FakeDisk, FakeLog }
-import tasks
 import unix { FakeProcess }
 import ./fake_proc { Fake, put }
 
@@ -45,7 +44,7 @@ fn record_solver(length: Duration, helpers: [Helper], interval_ms: IntervalMilli
   }
 
   tasks.all(
-    () => record("solver", [], "out", interval_ms, _ => {}),
+    () => start_and_record("solver", [], "out", interval_ms, _ => {}),
     () => {
       _ = tasks.sleep(5ms)
       put(Fake {
@@ -63,7 +62,7 @@ test "each orphan goes as soon as it ends, its work counts once, and samples kee
 ) {
   interval_ms = each(300, 1000, 3_600_000)
   outcome = record_solver(20_050ms, helpers, interval_ms)
-  slices = outcome.watcher.recording.run.slices
+  slices = outcome.recorder.recording.run.slices
   expect slices.map(slice => Int(slice.end))
     == List.filled_by(20_050 / interval_ms, at => (at + 1) * interval_ms) + [20_050]
 
@@ -75,7 +74,7 @@ test "each orphan goes as soon as it ends, its work counts once, and samples kee
 test "an orphan that can't be read still goes at once, and leaves a gap" {
   Fs.files["/proc/7000/task/7001/stat"] = "nonsense".bytes
   outcome = record_solver(2500ms, [Helper { pause: 11, life: 1, ticks: 9, pid: 7000 }], 1000)
-  expect outcome.watcher.recording.run.slices.map(slice => slice.is_sampled())
+  expect outcome.recorder.recording.run.slices.map(slice => slice.is_sampled())
     == [true, false, true]
 }
 
@@ -92,17 +91,17 @@ test "the tool reports when it's stopped, and only stays if it's a terminal's ow
 
   began = Clock.monotonic()
   var reports = List<(Duration, Ending?)>()
-  outcome = record("solver", [], "out", 1000, saved => {
+  outcome = start_and_record("solver", [], "out", 1000, saved => {
     reports.push((Clock.monotonic() - began, saved.ending))
   })
 
-  expect reports == [(2s, :left_running)] and outcome.signal == :term
+  expect reports == [(2s, :left_running)] and outcome.stopped_by == :term
   expect Clock.monotonic() - began == if stays { 1h } else { 2s }
 }
 
 test "an orphan that no sample sees counts toward the cores of the sample that has its work" {
   Fs.files["/proc/stat"] = fake_proc.machine_stat(16).bytes
   outcome = record_solver(2500ms, [Helper { pause: 11, life: 1, ticks: 200, pid: 7000 }], 1000)
-  expect outcome.watcher.recording.run.slices.map(slice => slice.seen?.usage.allowed_cores)
+  expect outcome.recorder.recording.run.slices.map(slice => slice.seen?.usage.allowed_cores)
     == [none, 4, none]
 }
