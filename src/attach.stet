@@ -1,7 +1,7 @@
 // Finds a process that's already running, for `attach`.
 import tasks
+import ./family { Subject }
 import ./procfs
-import ./recorder { Subject }
 
 pub type Pid = Int where it > 0
 
@@ -29,9 +29,7 @@ pub fn find(pid: Pid) -> Found {
   }
 }
 
-pub fn Found.started(self) -> Moment {
-  Clock.now() - Duration.from_ms(recorder.since_boot_ms() - @subject.started_ms)
-}
+pub fn Found.started(self) -> Moment { Clock.now() - Duration.from_ms(@subject.age_ms()) }
 
 pub fn Found.wait_for_end(self) -> Bool {
   if ProcessControl.wait_for_exit(@subject.pid, @start_time) is :exited { return true }

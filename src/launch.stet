@@ -1,19 +1,23 @@
-// Starts a program as a shell would, for `run`.
+// Starts a program as a shell would, for `run`, and reaps it and its orphans.
 import exec
 import system
 import unix
-import ./recorder { Recorder, Subject }
+import ./family { Strangers, Subject }
+import ./procfs
 import ./recording { Ending }
 
 pub type StartFailure = not_runnable | failed(system.FsError)
 
-pub fn start(program: Str, arguments: [Text], edit watcher: Recorder) -> (exec.ChildId, Subject) {
+pub fn start(program: Str, arguments: [Text]) -> (exec.ChildId, Subject) {
   // Adopting orphans keeps a worker in sight after the launcher that started it has gone.
   adopter = if Exec.adopt_orphans() is :done { some(Process.pid()) } else { none }
-  watcher.count_from_start()
-  started_ms = recorder.since_boot_ms()
+  strangers = Strangers.find()
+  started_ms = procfs.since_boot_ms()
   child = start_detached(program, arguments)
-  (child, Subject { pid: Exec.pid(child), started_ms, adopter })
+  (
+    child,
+    Subject { pid: Exec.pid(child), started_ms, is_seen_from_start: true, adopter, strangers },
+  )
 }
 
 // The child is detached, so that it runs on even if this tool crashes or is killed.
@@ -41,5 +45,16 @@ pub fn reap(child: exec.ChildId) -> Ending {
     :exited(code) => :exited(code)
     :killed(signal) => :killed(signal)
     :gone | :timed_out => panic("the child has ended, and nothing else reaps it")
+  }
+}
+
+// Reaps the adopted orphans that have ended, each after a last look at its pid. Any that are missed
+// stay zombies, and are listed the next time.
+pub fn reap_orphans(look_at: fn(Int)) {
+  :ok(pids) = Exec.unreaped() else return
+  for pid in pids {
+    :ok(orphan) = Exec.take_adopted(pid) else continue
+    look_at(pid)
+    _ = exec.wait_for_end(orphan)
   }
 }

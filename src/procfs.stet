@@ -1,5 +1,6 @@
 // Reads one process's counters from /proc. The formats are described in proc(5).
 import io
+import unix
 
 // USER_HZ is 100 on the processors that this builds for, however the kernel was configured.
 pub const tick_ms = 10
@@ -47,6 +48,10 @@ pub data Thread { id: Int, is_blocked: Bool, running_ns: Int, queued_ns: Int }
 
 // `traffic` is none if Linux won't show it.
 pub data Reading { stat: Stat, traffic: Traffic?, memory_bytes: Int, threads: List<Thread> }
+
+// The clock that a process's start is on. Unlike the monotonic clock, it counts the time that the
+// machine is suspended, which is a gap.
+pub fn since_boot_ms() -> Int { Process.read_clock(:since_boot) / 1_000_000 }
 
 pub fn every_stat() -> List<Stat> { numbers_in("/proc").filter_map(pid => stat_of(pid)) }
 

@@ -10,10 +10,12 @@ import sockets { SignalQueue }
 import tasks
 import unix { SignalKind }
 import ./attach
+import ./family { Subject }
 import ./launch
 import ./procfs
-import ./recorder { Recorder, Subject }
+import ./recorder { Recorder }
 import ./recording { Ending, Header, IntervalMillis, Recording }
+import ./sampler { Sampler }
 
 // `stopped_by` is the signal that stopped the watching, if the program was left running.
 pub data Outcome { recorder: Recorder, stopped_by: SignalKind? }
@@ -38,9 +40,9 @@ pub fn start_and_record(
     has_to_stay: is_tool_within_its_terminals_command(),
   }
 
-  plan.carry_out(report, (edit opened) => {
-    (child, subject) = launch.start(program, arguments, edit opened)
-    (Program.child(child), subject)
+  plan.carry_out(report, () => {
+    (child, subject) = launch.start(program, arguments)
+    Program { subject, link: :child(child) }
   })
 }
 
@@ -61,10 +63,7 @@ pub fn attach_and_record(
     has_to_stay: is_tool_itself_the_terminals_command_of(pid),
   }
 
-  plan.carry_out(report, (edit opened) => {
-    opened.sample(found.subject)
-    (Program.attached(found), found.subject)
-  })
+  plan.carry_out(report, () => Program { subject: found.subject, link: :attached(found) })
 }
 
 fn header_of(command: Str, started: Moment, interval_ms: IntervalMillis) -> Header {
@@ -82,11 +81,13 @@ fn is_tool_itself_the_terminals_command_of(pid: Int) -> Bool {
   procfs.terminal_leader_of(pid) == Process.pid()
 }
 
-type Program = child(exec.ChildId) | attached(attach.Found)
+// The program that's watched, and how this tool learns of its end.
+data Program { subject: Subject, link: Link }
+type Link = child(exec.ChildId) | attached(attach.Found)
 
 // Returns false if the wait was given up first.
 fn Program.wait_for_end(self) -> Bool {
-  match self {
+  match @link {
     :child(child) => launch.wait_for_end(child)
     :attached(found) => found.wait_for_end()
   }
@@ -94,10 +95,14 @@ fn Program.wait_for_end(self) -> Bool {
 
 // For a program that has ended.
 fn Program.ending(self) -> Ending {
-  match self {
+  match @link {
     :child(child) => launch.reap(child)
     :attached(_) => :ended
   }
+}
+
+fn Program.reap_orphans(self, look_at: fn(Int)) {
+  if @subject.adopter is not none { launch.reap_orphans(look_at) }
 }
 
 // From here on, `run` and `attach` only differ by their Plan and their Program.
@@ -109,13 +114,7 @@ data Plan {
   has_to_stay: Bool,
 }
 
-type Watch { program: Program, subject: Subject, recorder: Recorder }
-
-fn Plan.carry_out<E>(
-  self,
-  report: fn(Recording),
-  begin: fn(edit Recorder) -> (Program, Subject) fails E,
-) -> Outcome {
+fn Plan.carry_out<E>(self, report: fn(Recording), begin: fn() -> Program fails E) -> Outcome {
   // Signals stay caught through the report and after it, since one that ended the tool would hang
   // up on the program.
   if @has_to_stay {
@@ -155,27 +154,56 @@ fn stop_signals(has_to_stay: Bool) -> List<SignalKind> {
 }
 
 // The file comes first, so that no program is started without one. It's removed if the start fails.
-fn Plan.open<E>(self, begin: fn(edit Recorder) -> (Program, Subject) fails E) -> Watch {
-  var opened = Recorder.create(@out, @header)
-  (program, subject) = begin(edit opened) catch e {
+fn Plan.open<E>(self, begin: fn() -> Program fails E) -> Watch {
+  opened = Recorder.create(@out, @header)
+  program = begin() catch e {
     io.remove(@out)
     fail e
   }
 
-  Watch { program, subject, recorder: opened }
+  Watch { program, sampler: Sampler(program.subject, @header.interval_ms), recorder: opened }
 }
+
+type Watch { program: Program, sampler: Sampler, recorder: Recorder }
 
 // Makes the whole recording, and returns the signal that stopped it, if one did.
 fn Watch.record(edit self, signals: SignalQueue) -> SignalKind? {
-  program = @program
-  stopped_by = @recorder.follow(@subject, signals, () => program.wait_for_end())
+  // This ends the gap before an `attach`, and gives the next sample something to compare with.
+  if not @program.subject.is_seen_from_start { @sample() }
+
+  stopped_by = @follow(signals)
   @recorder.finish(if stopped_by is none { @program.ending() } else { :left_running })
   stopped_by
+}
+
+// Samples until the program ends or a signal comes, and returns that signal. A :chld only has
+// orphans reaped, since the program may be waiting for one to go.
+fn Watch.follow(edit self, signals: SignalQueue) -> SignalKind? {
+  interval = Duration.from_ms(@recorder.recording.header.interval_ms)
+  var due = Clock.monotonic() + interval
+  loop {
+    (has_ended, signal) =
+      tasks.race(() => @program.wait_for_end(), () => signals.next(wait: due - Clock.monotonic()))
+    @program.reap_orphans(pid => @sampler.count_orphan(pid))
+
+    is_stopped = signal is not none and signal != :chld
+    if has_ended or is_stopped or Clock.monotonic() >= due {
+      @sample()
+      due = Clock.monotonic() + interval
+    }
+
+    if has_ended { return none }
+    if is_stopped { return signal }
+  }
+}
+
+fn Watch.sample(edit self) {
+  if @sampler.sample() is some(sample) { @recorder.add(:sample(sample)) }
 }
 
 // Waits for the program's end, whatever signals come. Its orphans are still this tool's to reap.
 fn Watch.outlast_program(self, signals: SignalQueue) {
   while not tasks.race(() => @program.wait_for_end(), () => signals.next()).0 {
-    @subject.reap_orphans(_ => {})
+    @program.reap_orphans(_ => {})
   }
 }
