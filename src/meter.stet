@@ -1,4 +1,5 @@
 // Turns readings of Linux's running totals into what was used between two of them.
+import ./orphans { Orphans }
 import ./procfs { Effort, Reading, Stat, Thread, Traffic }
 import ./usage { Millis, Usage }
 
@@ -6,10 +7,6 @@ pub type Meter {
   // The last reading of each process and thread.
   processes: Map<Int, Account>,
   threads: Map<Int, Thread>,
-  // The orphans that this tool has reaped since. Those that the last reading had may have reaped
-  // others that it had, so they wait for the next. The rest can be any number, and are added up.
-  known_orphans: List<Reading> = [],
-  unseen_orphans: Gain = Gain {},
 }
 
 // `counted` is how much of the process's totals has been put in a Usage already. `lead_ns` is
@@ -56,7 +53,13 @@ fn Totals.catch_up(edit self, reading: Reading) -> Totals {
 }
 
 // What some processes have used since the last reading.
-data Gain { cpu_ns: i128 = 0, queued_ns: Int = 0, read: Int = 0, written: Int = 0 }
+pub data Gain { cpu_ns: i128 = 0, queued_ns: Int = 0, read: Int = 0, written: Int = 0 }
+
+// For a process that no reading had before this, its last.
+pub fn Gain.add_whole_life(edit self, last: Reading) {
+  var account = Account(last)
+  @collect(edit account, last, last.threads)
+}
 
 // Brings an account up to its reading. `threads` have only the times that they've gained.
 fn Gain.collect(edit self, edit account: Account, reading: Reading, threads: [Thread]) {
@@ -92,23 +95,29 @@ pub fn Meter.knows(self, stat: Stat) -> Bool {
   @processes.get(stat.pid) is some(account) and account.stat.is_same_process(stat)
 }
 
-// Whether the thread has been on a processor since the last reading.
-pub fn Meter.has_worked(self, thread: Thread) -> Bool { @since_last(thread).running_ns > 0 }
+// The ids of the threads that have been on a processor since the last reading.
+pub fn Meter.working_threads(self, readings: [Reading]) -> List<Int> {
+  readings.flat_map(reading => {
+    reading.threads.filter_map(thread => if @since_last(thread).running_ns > 0 {
+      thread.id
+    } else {
+      none
+    })
+  })
+}
 
 // Totals that ran backward, or grew by more than any machine could use.
 pub data ImpossibleCounters {}
 
-// Takes the last reading of an orphan that this tool reaps, whose work the next `advance` has.
-pub fn Meter.add_orphan(edit self, last: Reading) {
-  if @knows(last.stat) { return @known_orphans.push(last) }
-  var account = Account(last)
-  @unseen_orphans.collect(edit account, last, last.threads)
-}
-
-// `present` has all of the program's processes, `elapsed_ms` after the last call. Even if this
-// fails, the next call measures from them.
-pub fn Meter.advance(edit self, present: [Reading], elapsed_ms: Int) -> Usage {
-  readings = replace(edit @known_orphans, []) + present
+// `present` has all of the program's processes, `elapsed_ms` after the last call, and `reaped` has
+// the orphans that have gone since. Even if this fails, the next call measures from them.
+pub fn Meter.advance(
+  edit self,
+  present: [Reading],
+  elapsed_ms: Int,
+  reaped: Orphans = Orphans {},
+) -> Usage {
+  readings = reaped.known + present
 
   // A new process may have a reaped orphan's pid, so the accounts that go on are kept apart.
   var continued = Map<Int, Account>()
@@ -120,7 +129,7 @@ pub fn Meter.advance(edit self, present: [Reading], elapsed_ms: Int) -> Usage {
 
   is_consistent = @pass_on_reaped(edit continued)
 
-  var gain = replace(edit @unseen_orphans, Gain {}), accounts = Map<Int, Account>()
+  var gain = reaped.unseen, accounts = Map<Int, Account>()
   for reading in readings {
     pid = reading.stat.pid
     accounts[pid] = if @knows(reading.stat) { continued[pid] } else { Account(reading) }

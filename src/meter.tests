@@ -1,7 +1,14 @@
 import ./procfs { Traffic }
 
 // A model of Linux's accounts. The first process is the root, and stays.
-data Kernel { processes: List<Reading>, forks: Int = 0, work: Int = 0, fetched: Int = 0 }
+data Kernel {
+  processes: List<Reading>,
+  forks: Int = 0,
+  // These three are since the last sample.
+  work: Int = 0,
+  fetched: Int = 0,
+  reaped_by_tool: Orphans = Orphans {},
+}
 
 fn newborn(pid: Int, parent: Int, started_ms: Int = 0) -> Reading {
   total = Effort { cpu_ms: 0, page_faults: 5 }
@@ -52,7 +59,7 @@ fn Kernel.end(edit self, at: Int, is_reaped: Bool) {
 }
 
 fn Kernel.expect_sample(edit self, edit meter: Meter) {
-  used = meter.advance(@processes, 1000)
+  used = meter.advance(@processes, 1000, replace(edit @reaped_by_tool, Orphans {}))
   expect (used.cpu_ms, used.read_bytes, used.written_bytes)
     == (@work, @work * 2 + @fetched, @work * 3)
   expect used.memory_bytes == @processes.size * 100
@@ -61,7 +68,7 @@ fn Kernel.expect_sample(edit self, edit meter: Meter) {
 }
 
 // As `end`, but the tool, which is process 1, adopts the orphans and reaps each as it ends.
-fn Kernel.end_below_tool(edit self, edit meter: Meter, at: Int) {
+fn Kernel.end_below_tool(edit self, meter: Meter, at: Int) {
   if at == 0 { return }
   var last = Reading { ..@processes[at], memory_bytes: 0 }
   for edit process in @processes {
@@ -70,7 +77,7 @@ fn Kernel.end_below_tool(edit self, edit meter: Meter, at: Int) {
 
   @end(at, true)
   last.stat.state = :has_ended
-  if last.stat.parent == 1 { meter.add_orphan(last) }
+  if last.stat.parent == 1 { @reaped_by_tool.add(last, [], meter) }
 }
 
 type Event = work(u8) | fetch(u8) | fork(u8) | reap(u8) | vanish(u8) | sample
@@ -88,7 +95,7 @@ fn Kernel.play(edit self, events: [Event], adopter: Adopter) {
       }
       :fetch(who) => @fetch(Int(who) % count, 7)
       :fork(who) => @fork(Int(who) % count)
-      :reap(who) if adopter == :tool => @end_below_tool(edit meter, Int(who) % count)
+      :reap(who) if adopter == :tool => @end_below_tool(meter, Int(who) % count)
       :reap(who) => @end(Int(who) % count, true)
       // This gets an interval to itself. Linux keeps no trace of what such a process did after its
       // last sample, and if a lookalike is reaped meanwhile, no counter shows which of them it was.
@@ -380,9 +387,9 @@ test "workers that vanish from a running pool change nothing, whatever the other
 }
 
 test "an orphan that no sample saw still has its fractions of a tick, and its wait for a core" {
-  var meter = Meter()
-  for _ in 0..100 { meter.add_orphan(with_thread(3, 4)[0]) }
-  used = meter.advance([], 1000)
+  var meter = Meter(), reaped = Orphans {}
+  for _ in 0..100 { reaped.add(with_thread(3, 4)[0], [], meter) }
+  used = meter.advance([], 1000, reaped)
   expect (used.cpu_ms, used.queued_ms) == (300, 400)
   expect meter.advance([], 1000) == usage.idle
 }

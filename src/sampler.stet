@@ -3,6 +3,7 @@ import io
 import ./allowance { Allowance }
 import ./family { Subject }
 import ./meter { Meter }
+import ./orphans { Orphans }
 import ./procfs { Reading, Stat }
 import ./recording { IntervalMillis, Sample }
 import ./usage { Millis, Usage }
@@ -19,6 +20,7 @@ pub type Sampler {
   interval_ms: IntervalMillis,
   meter: Meter,
   allowance: Allowance,
+  orphans: Orphans = Orphans {},
   pending: Pending,
   has_warned: Bool = false,
 }
@@ -44,7 +46,14 @@ pub fn Sampler.sample(edit self) -> Sample? {
 
 // All of the program's processes, as they were read between two times since its start. There are
 // none if the reading failed.
-data Snapshot { began_ms: Int, ended_ms: Int, readings: List<Reading> }
+data Snapshot {
+  began_ms: Int,
+  ended_ms: Int,
+  readings: List<Reading>,
+  // The threads that have worked since the meter's last reading. They're noted here, since the
+  // meter can't tell any more once it has moved on to these readings.
+  working_threads: List<Int>,
+}
 
 // Nothing but the counters is read between the two times, which have to be close to them.
 fn Sampler.take_snapshot(edit self) -> Snapshot {
@@ -54,7 +63,8 @@ fn Sampler.take_snapshot(edit self) -> Snapshot {
     []
   }
 
-  Snapshot { began_ms, ended_ms: @subject.age_ms(), readings }
+  ended_ms = @subject.age_ms()
+  Snapshot { began_ms, ended_ms, working_threads: @meter.working_threads(readings), readings }
 }
 
 fn Sampler.read_family(edit self) -> List<Reading> {
@@ -68,13 +78,20 @@ fn Sampler.is_member(self, stat: Stat) -> Bool { @subject.includes(stat) or @met
 // What the counters have gained since the meter's last reading. It's none if the named process
 // wasn't there, or they make no sense.
 fn Sampler.measure(edit self, snapshot: Snapshot, length: Int) -> Usage? {
-  allowed_cores = @allowance.advance(snapshot.readings, @meter) catch e {
+  Snapshot { readings, working_threads, .. } = snapshot
+  reaped = replace(edit @orphans, Orphans {})
+  allowed_cores = @allowance.advance(readings, working_threads, reaped.cores) catch e {
     @leave_gap(e)
     none
   }
 
-  if not snapshot.readings.any(reading => reading.stat.pid == @subject.pid) { return none }
-  used = @meter.advance(snapshot.readings, length) catch meter.ImpossibleCounters(_) { return none }
+  if not readings.any(reading => reading.stat.pid == @subject.pid) {
+    // The meter stays at its last reading, so it still needs the orphans' work.
+    @orphans = Orphans { ..reaped, cores: Set() }
+    return none
+  }
+
+  used = @meter.advance(readings, length, reaped) catch meter.ImpossibleCounters(_) { return none }
   Usage { ..used, allowed_cores }
 }
 
@@ -102,8 +119,9 @@ pub fn Sampler.count_orphan(edit self, pid: Int) {
 fn Sampler.read_orphan(edit self, pid: Int) {
   last = procfs.reading_of(pid) else return
   if not @is_member(last.stat) { return }
-  @allowance.add_orphan(last, @meter)
-  @meter.add_orphan(last)
+  cores =
+    @meter.working_threads([last]).filter_map(id => procfs.cores_of(id)).flat_map(each => each)
+  @orphans.add(last, cores, @meter)
 }
 
 fn Sampler.leave_gap(edit self, failure: io.Error) {
