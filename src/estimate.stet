@@ -4,10 +4,11 @@ import ./advice
 import ./changes { MinPhase }
 import ./machines { Machine }
 import ./recording { Recording }
+import ./remarks
 import ./report
 import ./run
 import ./speedup { Speedup, Threads }
-import ./timeline { Chapter }
+import ./timeline { Chapter, time_in_gaps, time_in_phases }
 import ./units { clock }
 import ./usage { Activity }
 
@@ -29,7 +30,7 @@ pub fn write(saved: Recording, min_phase: MinPhase, candidates: [Candidate]) -> 
   eligible = candidates.filter(each => each.machine.has_room_for(peak))
   conclusions = Threads.all.map(threads => verdict(chapters, length, eligible, threads))
     + passed_over(candidates, peak)
-    + advice.caveats(saved.run.slices, chapters, saved.cores())
+    + remarks.lines(saved.run.slices, chapters, saved.cores())
 
   opening = "{report.heading(saved, min_phase)}\n{time_table(chapters, length, candidates)}\n"
   opening + conclusions.join("\n") + "\n"
@@ -47,10 +48,12 @@ fn time_table(chapters: [Chapter], length: Int, candidates: [Candidate]) -> Text
   var rows: List<List<Text>> = [titles + candidates.map(each => each.machine.name)]
   for activity in Activity.all {
     savings = candidates.map(each => each.speedup.saving_on(chapters, activity))
-    rows.push(row_of(activity.label, time_in_phases(chapters, activity), savings))
+    recorded = time_in_phases(chapters, slice => slice.shows(activity))
+    rows.push(row_of(activity.label, recorded, savings))
   }
 
-  rows.push(row_of("gaps", time_in_gaps(chapters), candidates.map(_ => 0)))
+  gaps = time_in_gaps(chapters, [:unsampled, :too_brief])
+  rows.push(row_of("gaps", gaps, candidates.map(_ => 0)))
   for threads in Threads.all {
     savings = candidates.map(each => each.speedup.saving(chapters, threads))
     rows.push(row_of("run with {threads.label}", length, savings))
@@ -62,16 +65,6 @@ fn time_table(chapters: [Chapter], length: Int, candidates: [Candidate]) -> Text
 fn row_of(title: Str, recorded: Int, savings: [Int]) -> List<Text> {
   opening: List<Text> = [title, clock(recorded)]
   opening + savings.map(saving => clock(recorded - saving))
-}
-
-fn time_in_phases(chapters: [Chapter], activity: Activity) -> Int {
-  chapters.sum(chapter => {
-    if chapter.kind is :phase(_) { run.time_on(chapter.slices, activity) } else { 0 }
-  })
-}
-
-fn time_in_gaps(chapters: [Chapter]) -> Int {
-  chapters.sum(chapter => if chapter.kind is :phase(_) { 0 } else { chapter.length() })
 }
 
 fn verdict(chapters: [Chapter], length: Int, candidates: [Candidate], threads: Threads) -> Text {

@@ -1,10 +1,9 @@
-// The remarks that follow a verdict, in the order that they're printed.
 import server/scenarios
 import ./main { output_of, with_tool }
 import ./run { Run }
 import ./sketches {
-  PlainSample, asleep, file_of, four_cores, four_threads, older_file_of, one_thread, recording_of,
-  repeated, run_from, run_of, samples_of, taking_turns, two_cores, writer,
+  PlainSample, asleep, chapters_of, file_of, four_cores, four_threads, older_file_of, one_thread,
+  recording_of, repeated, run_from, run_of, samples_of, sketch, taking_turns, two_cores, writer,
 }
 import ./usage { Usage, idle }
 
@@ -25,6 +24,25 @@ fn end_of_report(whole: Run, min_phase: Duration = 10s) -> Text {
   printed = output_of("report cone --min-phase {min_phase}", file_of(recording_of(whole, cores: 2)))
   start = printed.find_bytes("Most that could be saved") else panic("there are no bounds")
   printed[start..]
+}
+
+fn lines_for(letters: Str) -> List<Text> { lines(run_of(letters).slices, chapters_of(letters), 4) }
+
+test "the remarks say what the bounds count and leave out" {
+  expect lines_for("RRRQQQ") == []
+  expect lines_for("PPPQQQQQQQ")
+    == ["0:00:03.0 (30.0%) of parallel work didn't fill 4 cores. Try more threads first."]
+  expect lines_for("SSSQSSS??W") == [
+    "0:00:01.0 (10.0%) of parallel work came in bursts inside other phases, and is credited.",
+    "0:00:02.0 (20.0%) wasn't sampled, and the bounds leave it out.",
+    "0:00:01.0 (10.0%) was too brief to label. Try a shorter --min-phase.",
+  ]
+}
+
+test "a remark's share is of the slices that it's given, wherever they begin" {
+  later = run_of("??????SSSS?").slices[6..]
+  expect lines(later, timeline.divide(later, 3000), 4)
+    == ["0:00:01.0 (20.0%) wasn't sampled, and the bounds leave it out."]
 }
 
 // Cores that weren't filled
@@ -282,6 +300,13 @@ test "taking turns for exactly 1% of the run gets a remark" with scenarios {
 }
 
 // What the samples don't show
+
+test "hidden traffic is pointed out" {
+  whole = run_from(sketch("...") + samples_of([(1, Usage { ..idle, has_hidden_traffic: true })]))
+  expect lines(whole.slices, timeline.divide(whole.slices, 3000), 4) == [
+    "0:00:01.0 (25.0%) had storage traffic that Linux wouldn't show, so the disk may matter more.",
+  ]
+}
 
 test "hidden traffic gets a remark, though it looks like waiting" with scenarios {
   with_tool(() => {

@@ -6,6 +6,7 @@ import ./advice
 import ./changes { MinPhase }
 import ./chart
 import ./recording { Ending, Recording }
+import ./remarks
 import ./run { Slice, peak_memory }
 import ./savings { Factor }
 import ./timeline { Chapter, Kind }
@@ -45,8 +46,8 @@ pub fn write(saved: Recording, window: Window, min_phase: MinPhase, factors: [Fa
   var opening = heading(saved, min_phase)
   if window.has_limit() { opening += extent(slices) }
   opening += "\n{chart.draw(slices, chapters, chart_width)}\n"
-  caveats = advice.caveats(slices, chapters, saved.cores()).map(caveat => "\n{caveat}")
-  opening + findings.join("\n") + caveats.join("") + "\n"
+  closing = remarks.lines(slices, chapters, saved.cores()).map(remark => "\n{remark}")
+  opening + findings.join("\n") + closing.join("") + "\n"
 }
 
 pub fn without_samples(saved: Recording, min_phase: MinPhase) -> Text {

@@ -23,11 +23,16 @@ pub fn Slice.shows(self, activity: Activity) -> Bool {
 // From the start of the first slice to the end of the last. There has to be one.
 pub fn length_of(slices: [Slice]) -> Int { slices[slices.size - 1].end - slices[0].start }
 
+// The time of the slices that `is_counted` picks.
+pub inline fn time_where(slices: [Slice], is_counted: fn(Slice) -> Bool) -> Int {
+  slices.sum(slice => if is_counted(slice) { slice.length() } else { 0 })
+}
+
 // How long these slices spent on an activity.
 pub fn time_on(slices: [Slice], activity: Activity) -> Int {
   claim result == exact_time_on(slices, activity)
 
-  slices.sum(slice => if slice.shows(activity) { slice.length() } else { 0 })
+  time_where(slices, slice => slice.shows(activity))
 }
 
 pub spec fn exact_time_on(slices: [Slice], activity: Activity) -> Int {

@@ -1,7 +1,7 @@
 // Optimistic bounds on the time that better hardware could save.
 import ./changes { MinPhase, is_too_brief }
 import ./run { Run, Slice, exact_time_on }
-import ./timeline { Chapter }
+import ./timeline { Chapter, time_in_phases }
 import ./usage { shows_storage_wait }
 import ./window { Window, is_inside }
 
@@ -14,17 +14,14 @@ pub table Upgrade | label: Str {
 pub type Factor = Hundredths where 1 <= it <= 1_000_000
 pub type Hundredths = Decimal(2)
 
-// The time in a chapter that the upgrade might shorten.
-fn improvable_time(chapter: Chapter, upgrade: Upgrade) -> Int {
-  claim 0 <= result <= phase_time(chapter)
-  claim result == credit_due(chapter, upgrade)
-  claim if upgrade == :cores { result <= span(chapter) - serial_time(chapter) }
-  claim if upgrade == :disk { result <= span(chapter) - diskless_time(chapter) }
+// Whether the upgrade is credited with this sample, if it's in a phase.
+pub fn is_credited(upgrade: Upgrade, slice: Slice) -> Bool {
+  claim result == could_help(upgrade, slice)
 
-  if chapter.kind is not :phase(_) { return 0 }
   match upgrade {
-    :cores => run.time_on(chapter.slices, :parallel)
-    :disk => chapter.slices.sum(slice => if waited_for_storage(slice) { slice.length() } else { 0 })
+    :cores => slice.shows(:parallel)
+    :disk =>
+      slice.seen is some(seen) and seen.usage.waited_for_storage(slice.length(), seen.activity)
   }
 }
 
@@ -50,11 +47,7 @@ pub spec fn could_help(upgrade: Upgrade, slice: Slice) -> Bool {
   }
 }
 
-pub fn waited_for_storage(slice: Slice) -> Bool {
-  slice.seen is some(seen) and seen.usage.waited_for_storage(slice.length(), seen.activity)
-}
-
-// The milliseconds saved if all of the improvable time scaled perfectly, rounded up. With no
+// The milliseconds saved if all of the credited time scaled perfectly, rounded up. With no
 // factor, the hardware has no limit.
 pub fn bound(chapters: [Chapter], upgrade: Upgrade, factor: Factor?) -> Int {
   claim 0 <= result <= chapters.sum(chapter => phase_time(chapter))
@@ -72,22 +65,33 @@ pub fn bound(chapters: [Chapter], upgrade: Upgrade, factor: Factor?) -> Int {
     result <= chapters.sum(chapter => span(chapter) - diskless_time(chapter))
   }
 
-  var total = 0
-  for at, chapter in chapters {
-    invariant 0 <= total <= chapters[..at].sum(each => phase_time(each))
-    invariant total == full_credit(chapters[..at], upgrade)
-    invariant if upgrade == :cores {
-      total <= chapters[..at].sum(each => span(each) - serial_time(each))
-    }
-
-    invariant if upgrade == :disk {
-      total <= chapters[..at].sum(each => span(each) - diskless_time(each))
-    }
-
-    total += improvable_time(chapter, upgrade)
-  }
-
+  total = time_in_phases(chapters, slice => is_credited(upgrade, slice))
+  prove total == full_credit(chapters, upgrade)
+  proof credit_spares_other_time(chapters)
   if factor is some(times) { saved_of(total, times) } else { total }
+}
+
+proof fn credit_spares_other_time(chapters: [Chapter]) {
+  claim full_credit(chapters, :cores)
+    <= chapters.sum(chapter => span(chapter) - serial_time(chapter))
+  claim full_credit(chapters, :disk)
+    <= chapters.sum(chapter => span(chapter) - diskless_time(chapter))
+
+  if chapters.last() is some(last) {
+    credit_spares_other_time(chapters[..chapters.size - 1])
+    help_spares_other_time(last.slices)
+  }
+}
+
+proof fn help_spares_other_time(slices: [Slice]) {
+  spec whole = slices.sum(slice => slice.end - slice.start)
+  spec serial = exact_time_on(slices, :single_threaded) + exact_time_on(slices, :waiting)
+  spec diskless = slices.sum(slice => if is_diskless(slice) { slice.end - slice.start } else { 0 })
+
+  claim 0 <= helped_time(slices, :cores) <= whole - serial
+  claim 0 <= helped_time(slices, :disk) <= whole - diskless
+
+  if slices.size > 0 { help_spares_other_time(slices[..slices.size - 1]) }
 }
 
 // While no time is too brief to label, the samples alone decide a bound. So the minimum phase

@@ -3,7 +3,7 @@ part speedup_rules
 
 import ./machines { Machine, Problem }
 import ./run { Slice }
-import ./savings { Factor, Upgrade, could_help, full_credit, helped_time }
+import ./savings { Factor, Upgrade, could_help, full_credit, helped_time, is_credited }
 import ./timeline { Chapter }
 import ./usage { Activity, Cores, Usage }
 
@@ -88,7 +88,7 @@ fn Speedup.gain(self, slice: Slice, threads: Threads) -> i128 {
 
   seen = slice.seen else return 0
   by_cores = if seen.activity == :parallel { @core_gain(seen.usage, threads) } else { 0 }
-  by_disk = if savings.waited_for_storage(slice) { @by_disk } else { 0 }
+  by_disk = if is_credited(:disk, slice) { @by_disk } else { 0 }
   max(by_cores, by_disk)
 }
 

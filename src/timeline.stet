@@ -20,6 +20,29 @@ pub fn Chapter.end(self) -> Millis { @slices[@slices.size - 1].end }
 
 pub fn Chapter.length(self) -> Millis { @end() - @start() }
 
+// The time of the samples that `is_counted` picks, in phases of any label. Time that's too brief to
+// label has samples too, but it's a gap, and never counts.
+pub inline fn time_in_phases(chapters: [Chapter], is_counted: fn(Slice) -> Bool) -> Int {
+  time_in_phases_where(chapters, _ => true, is_counted)
+}
+
+// The same, in only the phases that `is_chosen` picks.
+pub inline fn time_in_phases_where(
+  chapters: [Chapter],
+  is_chosen: fn(Chapter) -> Bool,
+  is_counted: fn(Slice) -> Bool,
+) -> Int {
+  chapters.sum(chapter => {
+    is_searched = chapter.kind is :phase(_) and is_chosen(chapter)
+    if is_searched { run.time_where(chapter.slices, is_counted) } else { 0 }
+  })
+}
+
+// The whole length of the gaps of these kinds.
+pub fn time_in_gaps(chapters: [Chapter], kinds: [Kind]) -> Int {
+  chapters.sum(chapter => if kinds.has(chapter.kind) { chapter.length() } else { 0 })
+}
+
 // The chapters lead from `start` to `end`, and each begins where the one before it ends.
 spec fn covers(chapters: [Chapter], start: Int, end: Int) -> Bool {
   chapters.size > 0
