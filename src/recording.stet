@@ -1,7 +1,6 @@
 // A run as it's saved: one line of JSON for its header, one for each sample, and one for its end.
 import json { Json }
 import ./run { Run, Slice }
-import ./savings
 import ./usage { Cores, Millis, Usage }
 
 // `tool_cores` are those that this tool could use. The program's are `Recording.cores`.
@@ -59,8 +58,10 @@ pub fn Recording.cores(self) -> Cores {
 }
 
 fn parallel_cores(slice: Slice) -> Cores? {
+  // The claim on `Recording.cores` calls this too, so it wouldn't notice a slip here. The samples
+  // that have a say go by the same rule as those that an estimate divides by the core factor.
   claim result
-    == if savings.could_help(:cores, slice) { slice.seen?.usage.allowed_cores } else { none }
+    == if run.has_parallel_threads(slice) { slice.seen?.usage.allowed_cores } else { none }
 
   if slice.shows(:parallel) { slice.seen?.usage.allowed_cores } else { none }
 }

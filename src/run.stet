@@ -20,6 +20,12 @@ pub fn Slice.shows(self, activity: Activity) -> Bool {
   @seen is some(seen) and seen.activity == activity
 }
 
+// Parallel work by the rule in NOTES.md, with numbers of its own.
+pub spec fn has_parallel_threads(slice: Slice) -> Bool {
+  used = slice.seen?.usage else return false
+  2 * (used.cpu_ms + used.queued_ms) >= 3 * (slice.end - slice.start)
+}
+
 // From the start of the first slice to the end of the last. There has to be one.
 pub fn length_of(slices: [Slice]) -> Int { slices[slices.size - 1].end - slices[0].start }
 

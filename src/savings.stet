@@ -40,10 +40,9 @@ pub spec fn helped_time(slices: [Slice], upgrade: Upgrade) -> Int {
 
 pub spec fn could_help(upgrade: Upgrade, slice: Slice) -> Bool {
   seen = slice.seen else return false
-  ms = slice.end - slice.start
   match upgrade {
-    :cores => 2 * (seen.usage.cpu_ms + seen.usage.queued_ms) >= 3 * ms
-    :disk => shows_storage_wait(seen.usage, ms, seen.activity)
+    :cores => run.has_parallel_threads(slice)
+    :disk => shows_storage_wait(seen.usage, slice.end - slice.start, seen.activity)
   }
 }
 
