@@ -1,20 +1,20 @@
 // Finds where a sampled stretch changes from one activity to another.
 //
-// Of all the ways to divide it into parts that each have the minimum phase length of their own
-// activity, this picks the one with the best score. A slice scores its length if it's in a part of
-// its own activity, and each part has a cost.
+// Of all the ways to divide it into segments that each have the minimum phase length of their own
+// activity, this picks the one with the best score. A slice scores its length if it's in a segment
+// of its own activity, and each segment has a cost.
 import ./run { Slice, are_running_totals, exact_time_on }
 import ./usage { Activity, Millis }
 
 pub type MinPhase = Millis where it > 0
 
-// The slices `from..to`.
-pub data Part { from: Size, to: Size, activity: Activity }
+// A candidate for a phase: the slices `from..to`.
+pub data Segment { from: Size, to: Size, activity: Activity }
 
-// The part has the minimum phase length of its own activity.
-pub spec fn is_long_enough(part: Part, slices: [Slice], min_phase: Int) -> Bool {
-  part.from < part.to <= slices.size
-    and exact_time_on(slices[part.from..part.to], part.activity) >= min_phase
+// The segment has the minimum phase length of its own activity.
+pub spec fn is_long_enough(segment: Segment, slices: [Slice], min_phase: Int) -> Bool {
+  segment.from < segment.to <= slices.size
+    and exact_time_on(slices[segment.from..segment.to], segment.activity) >= min_phase
 }
 
 // No activity adds up to the minimum phase length.
@@ -22,39 +22,45 @@ pub spec fn is_too_brief(slices: [Slice], min_phase: Int) -> Bool {
   every activity: Activity { exact_time_on(slices, activity) < min_phase }
 }
 
-// The parts lead from slice `from` to slice `to`, and each is long enough to be a phase.
-pub spec fn are_phases(parts: [Part], from: Int, to: Int, slices: [Slice], min_phase: Int) -> Bool {
-  if parts.size == 0 { return from == to }
-  parts[0].from == from
-    and parts[parts.size - 1].to == to
-    and (every i in 1..parts.size { parts[i - 1].to == parts[i].from })
-    and every part in parts { is_long_enough(part, slices, min_phase) }
+// The segments lead from slice `from` to slice `to`, and each is long enough to be a phase.
+pub spec fn are_phases(
+  segments: [Segment],
+  from: Int,
+  to: Int,
+  slices: [Slice],
+  min_phase: Int,
+) -> Bool {
+  if segments.size == 0 { return from == to }
+  segments[0].from == from
+    and segments[segments.size - 1].to == to
+    and (every i in 1..segments.size { segments[i - 1].to == segments[i].from })
+    and every segment in segments { is_long_enough(segment, slices, min_phase) }
 }
 
 // An activity that goes on unbroken for the minimum length scores this many times over. That's
-// enough to always win a part, even if that has to take in a brief change on each side.
+// enough to always win a segment, even if that has to take in a brief change on each side.
 const steady_weight = 3
 
-// A change in the middle of a part adds two parts, so it has to gain the minimum length. Flicker
-// doesn't, and a lasting change with a few interruptions does.
-fn part_cost(min_phase: MinPhase) -> Int { min_phase.ceil_div(2) }
+// A change in the middle of a segment adds two segments, so it has to gain the minimum length.
+// Flicker doesn't, and a lasting change with a few interruptions does.
+fn segment_cost(min_phase: MinPhase) -> Int { min_phase.ceil_div(2) }
 
-// The best division that ends with `part`.
-data Division { score: Int, part: Part }
+// The best division that ends with `segment`.
+data Division { score: Int, segment: Segment }
 
-// The search for the best last part of one activity, as the end of that part moves forward.
+// The search for the best last segment of one activity, as the end of that segment moves forward.
 type Search {
   activity: Activity,
   time_before: List<Int>,   // by slice: the time spent on the activity before it
   score_before: List<Int>,  // the same, weighted
-  next_from: Size = 0,      // the first start that doesn't yet give the part enough time
+  next_from: Size = 0,      // the first start that doesn't yet give the segment enough time
   best_from: Start? = none,
 }
 
 // `lead` is the best score up to `from`, less `score_before[from]`.
 data Start { from: Size, lead: Int }
 
-// The best start so far follows a division, and gives a part that ends at `to` enough time.
+// The best start so far follows a division, and gives a segment that ends at `to` enough time.
 spec fn is_sound(search: Search, to: Int, best: [Division?], min_phase: Int) -> Bool {
   if not (search.next_from <= to < search.time_before.size and to <= best.size) { return false }
   start = search.best_from else return search.next_from == 0
@@ -88,7 +94,7 @@ fn Search.end_at(edit self, to: Size, best: [Division?], min_phase: MinPhase) ->
   claim @activity == old @activity and @time_before == old @time_before
   claim if result is some(division) {
     @best_from is some(start)
-      and division.part == Part { from: start.from, to, activity: @activity }
+      and division.segment == Segment { from: start.from, to, activity: @activity }
   } else {
     @time_before[to] - @time_before[0] < min_phase
   }
@@ -99,21 +105,21 @@ fn Search.end_at(edit self, to: Size, best: [Division?], min_phase: MinPhase) ->
     score = if from == 0 { 0 } else { best[from]?.score else continue }
     lead = score - @score_before[from]
 
-    // The later start wins a tie, so a brief change between two parts joins the earlier one.
+    // The later start wins a tie, so a brief change between two segments joins the earlier one.
     if @best_from is some(start) and start.lead > lead { continue }
     @best_from = Start { from, lead }
   }
 
   start = try @best_from
   Division {
-    score: start.lead + @score_before[to] - part_cost(min_phase),
-    part: Part { from: start.from, to, activity: @activity },
+    score: start.lead + @score_before[to] - segment_cost(min_phase),
+    segment: Segment { from: start.from, to, activity: @activity },
   }
 }
 
-// Returns parts that cover the slices in order, or no parts if no activity adds up to the minimum.
-// It takes linear time.
-pub fn by_activity(slices: [Slice], min_phase: MinPhase) -> List<Part> {
+// Returns segments that cover the slices in order, or no segments if no activity adds up to the
+// minimum. It takes linear time.
+pub fn by_activity(slices: [Slice], min_phase: MinPhase) -> List<Segment> {
   claim if result.size == 0 {
     is_too_brief(slices, min_phase)
   } else {
@@ -121,16 +127,16 @@ pub fn by_activity(slices: [Slice], min_phase: MinPhase) -> List<Part> {
   }
 
   best = best_divisions(slices, min_phase)
-  var parts = List<Part>(), end = slices.size
+  var segments = List<Segment>(), end = slices.size
   while best[end] is some(division) {
-    invariant parts.size == 0 or end == 0 or best[end] is not none
-    invariant are_phases(parts.reversed(), end, slices.size, slices, min_phase)
+    invariant segments.size == 0 or end == 0 or best[end] is not none
+    invariant are_phases(segments.reversed(), end, slices.size, slices, min_phase)
 
-    parts.push(division.part)
-    end = division.part.from
+    segments.push(division.segment)
+    end = division.segment.from
   }
 
-  parts.reversed()
+  segments.reversed()
 }
 
 // For each n, the best division of the first n slices, if there's one.
@@ -183,7 +189,7 @@ fn best_divisions(slices: [Slice], min_phase: MinPhase) -> List<Division?> {
   best
 }
 
-// The first `to` slices have a division unless they're too brief, and its last part follows
+// The first `to` slices have a division unless they're too brief, and its last segment follows
 // another.
 spec fn is_settled(
   division: Division?,
@@ -192,8 +198,9 @@ spec fn is_settled(
   slices: [Slice],
   min_phase: Int,
 ) -> Bool {
-  part = division?.part else return 0 <= to <= slices.size and is_too_brief(slices[..to], min_phase)
-  part.to == to
-    and is_long_enough(part, slices, min_phase)
-    and (part.from == 0 or (part.from < best.size and best[part.from] is not none))
+  segment =
+    division?.segment else return 0 <= to <= slices.size and is_too_brief(slices[..to], min_phase)
+  segment.to == to
+    and is_long_enough(segment, slices, min_phase)
+    and (segment.from == 0 or (segment.from < best.size and best[segment.from] is not none))
 }

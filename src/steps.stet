@@ -2,7 +2,7 @@
 //
 // It's a step only if every sample for the minimum phase length on one side is well above every
 // sample for that long on the other. Averages would let one tall spike pass for a lasting change.
-import ./changes { MinPhase, Part, are_phases, is_long_enough }
+import ./changes { MinPhase, Segment, are_phases, is_long_enough }
 import ./run { Slice, exact_time_on }
 import ./usage { Activity, Measure }
 
@@ -20,21 +20,21 @@ data Point { at: Size, levels: List<F64> }
 
 fn Point.level(self, measure: Measure) -> F64 { @levels[Int(measure)] }
 
-// Splits a part at its steps. No piece is left too short to be a phase.
-pub fn split(part: Part, slices: [Slice], min_phase: MinPhase) -> List<Part> {
-  proved require is_long_enough(part, slices, min_phase)
-  claim are_phases(result, part.from, part.to, slices, min_phase)
+// Splits a segment at its steps. No piece is left too short to be a phase.
+pub fn split(segment: Segment, slices: [Slice], min_phase: MinPhase) -> List<Segment> {
+  proved require is_long_enough(segment, slices, min_phase)
+  claim are_phases(result, segment.from, segment.to, slices, min_phase)
 
-  var pieces = List<Part>(), from = part.from
-  found = find(slices[part.from..part.to], part.activity, min_phase)
+  var pieces = List<Segment>(), from = segment.from
+  found = find(slices[segment.from..segment.to], segment.activity, min_phase)
   for i, step in found {
-    invariant from == part.from + if i == 0 { 0 } else { found[i - 1] }
+    invariant from == segment.from + if i == 0 { 0 } else { found[i - 1] }
 
-    pieces.push(Part { ..part, from, to: part.from + step })
-    from = part.from + step
+    pieces.push(Segment { ..segment, from, to: segment.from + step })
+    from = segment.from + step
   }
 
-  pieces.push(Part { ..part, from })
+  pieces.push(Segment { ..segment, from })
   pieces
 }
 

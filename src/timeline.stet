@@ -1,5 +1,5 @@
 // Divides a run, or a part of one, into chapters, each of which is a phase or a gap.
-import ./changes { MinPhase, Part, are_phases, is_too_brief }
+import ./changes { MinPhase, Segment, are_phases, is_too_brief }
 import ./run { Slice, are_adjacent, exact_time_on }
 import ./steps
 import ./usage { Activity, Millis }
@@ -125,38 +125,47 @@ fn divide_stretch(stretch: [Slice], min_phase: MinPhase) -> List<Chapter> {
   claim result.size == 1 or every chapter in result { chapter.kind is :phase(_) }
 
   if not stretch[0].is_sampled() { return [Chapter { kind: :unsampled, slices: stretch }] }
-  parts = find_phases(stretch, min_phase)
-  if parts.is_empty() { return [Chapter { kind: :too_brief, slices: stretch }] }
+  segments = find_phases(stretch, min_phase)
+  if segments.is_empty() { return [Chapter { kind: :too_brief, slices: stretch }] }
 
   var chapters = List<Chapter>()
-  for at, part in parts {
+  for at, segment in segments {
     invariant chapters.size == at and every chapter in chapters { chapter.kind is :phase(_) }
     invariant is_division_of(
       chapters,
-      stretch[..if at == 0 { 0 } else { parts[at - 1].to }],
+      stretch[..if at == 0 { 0 } else { segments[at - 1].to }],
       min_phase,
     )
 
-    proof run.time_fits_in_span(stretch[part.from..part.to], part.activity)
-    chapters.push(Chapter { kind: :phase(part.activity), slices: stretch[part.from..part.to] })
+    proof run.time_fits_in_span(stretch[segment.from..segment.to], segment.activity)
+    chapters.push(Chapter {
+      kind: :phase(segment.activity),
+      slices: stretch[segment.from..segment.to],
+    })
   }
 
   chapters
 }
 
-fn find_phases(stretch: [Slice], min_phase: MinPhase) -> List<Part> {
+fn find_phases(stretch: [Slice], min_phase: MinPhase) -> List<Segment> {
   claim if result.size == 0 {
     is_too_brief(stretch, min_phase)
   } else {
     are_phases(result, 0, stretch.size, stretch, min_phase)
   }
 
-  parts = changes.by_activity(stretch, min_phase)
-  var phases = List<Part>()
-  for at, part in parts {
-    invariant are_phases(phases, 0, if at == 0 { 0 } else { parts[at - 1].to }, stretch, min_phase)
+  segments = changes.by_activity(stretch, min_phase)
+  var phases = List<Segment>()
+  for at, segment in segments {
+    invariant are_phases(
+      phases,
+      0,
+      if at == 0 { 0 } else { segments[at - 1].to },
+      stretch,
+      min_phase,
+    )
 
-    phases.append(steps.split(part, stretch, min_phase))
+    phases.append(steps.split(segment, stretch, min_phase))
   }
 
   phases
