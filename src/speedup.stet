@@ -12,13 +12,13 @@ pub table Threads | label: Str {
   same            | "the same threads"
 }
 
-// Each upgrade saves so many of a millisecond's `parts`. Both factors divide those evenly, so with
-// more threads nothing is rounded until the end.
-pub type Speedup { parts: i128, by_cores: i128, by_disk: i128 }
-  where parts > 0 and 0 <= by_cores <= parts and 0 <= by_disk <= parts
+// A millisecond is cut into grains, and each upgrade saves so many of them. Both factors divide
+// their number evenly, so with more threads nothing is rounded until the end.
+pub type Speedup { grains_per_ms: i128, by_cores: i128, by_disk: i128 }
+  where grains_per_ms > 0 and 0 <= by_cores <= grains_per_ms and 0 <= by_disk <= grains_per_ms
 
-// The cap for the same threads is rounded to a part. This makes a part so small that the longest
-// run loses under a millisecond to that, while its parts still fit in an i128.
+// The cap for the same threads is rounded to a grain. This makes a grain so small that the longest
+// run loses under a millisecond to that, while its grains still fit in an i128.
 const fineness = 10_000_000_000
 
 // Fails if the machine has fewer cores than the recording.
@@ -31,7 +31,7 @@ pub fn Speedup.new(machine: Machine, recorded_cores: Cores) -> Speedup {
 
   disk = machine.disk?.units else 100
   Speedup {
-    parts: i128(cores) * disk * fineness,
+    grains_per_ms: i128(cores) * disk * fineness,
     by_cores: i128(cores - before) * disk * fineness,
     by_disk: i128(cores) * (disk - 100) * fineness,
   }
@@ -41,8 +41,8 @@ pub fn Speedup.new(machine: Machine, recorded_cores: Cores) -> Speedup {
 pub spec fn is_speedup_of(faster: Speedup, machine: Machine, recorded_cores: Int) -> Bool {
   cores = machine.cores else recorded_cores
   disk_percent = machine.disk?.units else 100
-  (faster.parts - faster.by_cores) * cores == faster.parts * recorded_cores
-    and (faster.parts - faster.by_disk) * disk_percent == faster.parts * 100
+  (faster.grains_per_ms - faster.by_cores) * cores == faster.grains_per_ms * recorded_cores
+    and (faster.grains_per_ms - faster.by_disk) * disk_percent == faster.grains_per_ms * 100
 }
 
 // The milliseconds saved, rounded up, so that what's left of the run is rounded down.
@@ -50,25 +50,25 @@ pub fn Speedup.saving(self, chapters: [Chapter], threads: Threads) -> Int {
   claim result >= 0
   claim result == ms_due(self, chapters, threads, none)
 
-  @to_ms(@parts_saved(chapters, threads, none))
+  @to_ms(@grains_saved(chapters, threads, none))
 }
 
 // The same for the samples of one activity, with more threads.
 pub fn Speedup.saving_on(self, chapters: [Chapter], activity: Activity) -> Int {
   claim result == ms_due(self, chapters, :more, activity)
 
-  @to_ms(@parts_saved(chapters, :more, activity))
+  @to_ms(@grains_saved(chapters, :more, activity))
 }
 
-fn Speedup.to_ms(self, parts: i128) -> Int {
-  proved require parts >= 0
-  claim result >= 0 and result == rounded_up(parts, @parts)
+fn Speedup.to_ms(self, grains: i128) -> Int {
+  proved require grains >= 0
+  claim result >= 0 and result == rounded_up(grains, @grains_per_ms)
 
-  Int((parts + @parts - 1) / @parts)
+  Int((grains + @grains_per_ms - 1) / @grains_per_ms)
 }
 
-fn Speedup.parts_saved(self, chapters: [Chapter], threads: Threads, only: Activity?) -> i128 {
-  claim result >= 0 and result == parts_due(self, chapters, threads, only)
+fn Speedup.grains_saved(self, chapters: [Chapter], threads: Threads, only: Activity?) -> i128 {
+  claim result >= 0 and result == grains_due(self, chapters, threads, only)
 
   var total: i128 = 0
   for chapter in chapters {
@@ -82,7 +82,7 @@ fn Speedup.parts_saved(self, chapters: [Chapter], threads: Threads, only: Activi
   total
 }
 
-// The parts saved of each millisecond of a sample in a phase. The larger factor saves more.
+// The grains saved of each millisecond of a sample in a phase. The larger factor saves more.
 fn Speedup.gain(self, slice: Slice, threads: Threads) -> i128 {
   claim result >= 0 and result == gain_due(self, slice, threads)
 
@@ -98,7 +98,7 @@ fn Speedup.core_gain(self, used: Usage, threads: Threads) -> i128 {
   match threads {
     :more => @by_cores
     // A factor of active threads over busy cores saves just the share spent waiting for a core.
-    :same => min(@by_cores, @parts * used.queued_ms / (used.cpu_ms + used.queued_ms))
+    :same => min(@by_cores, @grains_per_ms * used.queued_ms / (used.cpu_ms + used.queued_ms))
   }
 }
 
@@ -110,8 +110,8 @@ spec fn gain_due(faster: Speedup, slice: Slice, threads: Threads) -> Int {
   if threads == :more or used.cpu_ms == 0 { return max(faster.by_cores, by_disk) }
 
   active_ms = used.cpu_ms + used.queued_ms
-  left_at_cap = (faster.parts * used.cpu_ms + active_ms - 1) / active_ms
-  max(min(faster.by_cores, faster.parts - left_at_cap), by_disk)
+  left_at_cap = (faster.grains_per_ms * used.cpu_ms + active_ms - 1) / active_ms
+  max(min(faster.by_cores, faster.grains_per_ms - left_at_cap), by_disk)
 }
 
 spec fn slices_due(faster: Speedup, slices: [Slice], threads: Threads, only: Activity?) -> Int {
@@ -121,16 +121,16 @@ spec fn slices_due(faster: Speedup, slices: [Slice], threads: Threads, only: Act
   })
 }
 
-spec fn parts_due(faster: Speedup, chapters: [Chapter], threads: Threads, only: Activity?) -> Int {
+spec fn grains_due(faster: Speedup, chapters: [Chapter], threads: Threads, only: Activity?) -> Int {
   chapters.sum(chapter => {
     if chapter.kind is :phase(_) { slices_due(faster, chapter.slices, threads, only) } else { 0 }
   })
 }
 
 spec fn ms_due(faster: Speedup, chapters: [Chapter], threads: Threads, only: Activity?) -> Int {
-  rounded_up(parts_due(faster, chapters, threads, only), faster.parts)
+  rounded_up(grains_due(faster, chapters, threads, only), faster.grains_per_ms)
 }
 
-spec fn rounded_up(parts: Int, per_ms: Int) -> Int {
-  if per_ms > 0 { parts.ceil_div(per_ms) } else { 0 }
+spec fn rounded_up(grains: Int, per_ms: Int) -> Int {
+  if per_ms > 0 { grains.ceil_div(per_ms) } else { 0 }
 }

@@ -39,12 +39,12 @@ proof fn chapters_stay_in_bounds(
   threads: Threads,
   activity: Activity,
 ) {
-  spec due = parts_due(faster, chapters, threads, none)
+  spec due = grains_due(faster, chapters, threads, none)
 
-  claim due <= faster.parts * chapters.sum(chapter => explained_time(chapter))
-  claim if faster.by_disk == 0 { due <= faster.parts * full_credit(chapters, :cores) }
+  claim due <= faster.grains_per_ms * chapters.sum(chapter => explained_time(chapter))
+  claim if faster.by_disk == 0 { due <= faster.grains_per_ms * full_credit(chapters, :cores) }
   claim if activity == :waiting or (faster.by_disk == 0 and activity != :parallel) {
-    parts_due(faster, chapters, :more, activity) == 0
+    grains_due(faster, chapters, :more, activity) == 0
   }
 
   if chapters.last() is some(last) {
@@ -61,8 +61,8 @@ proof fn slices_stay_in_bounds(
 ) {
   spec due = slices_due(faster, slices, threads, none)
 
-  claim due <= faster.parts * working_time(slices)
-  claim if faster.by_disk == 0 { due <= faster.parts * helped_time(slices, :cores) }
+  claim due <= faster.grains_per_ms * working_time(slices)
+  claim if faster.by_disk == 0 { due <= faster.grains_per_ms * helped_time(slices, :cores) }
   claim if activity == :waiting or (faster.by_disk == 0 and activity != :parallel) {
     slices_due(faster, slices, :more, activity) == 0
   }
@@ -92,9 +92,9 @@ pub proof fn one_upgrade_saves_its_bound(
   claim faster.saving(chapters, :more) == savings.bound(chapters, upgrade, factor)
 
   spec credit = full_credit(chapters, upgrade)
-  spec due = parts_due(faster, chapters, :more, none)
+  spec due = grains_due(faster, chapters, :more, none)
   chapters_scale(faster, chapters, upgrade)
-  equal_ratios_round_alike(due, faster.parts, credit * (factor.units - 100), factor.units)
+  equal_ratios_round_alike(due, faster.grains_per_ms, credit * (factor.units - 100), factor.units)
 }
 
 spec fn has_only(faster: Speedup, upgrade: Upgrade) -> Bool {
@@ -103,7 +103,7 @@ spec fn has_only(faster: Speedup, upgrade: Upgrade) -> Bool {
 
 proof fn chapters_scale(faster: Speedup, chapters: [Chapter], upgrade: Upgrade) {
   require has_only(faster, upgrade)
-  claim parts_due(faster, chapters, :more, none)
+  claim grains_due(faster, chapters, :more, none)
     == (faster.by_cores + faster.by_disk) * full_credit(chapters, upgrade)
 
   if chapters.last() is some(last) {
@@ -141,27 +141,27 @@ pub proof fn both_save_no_more_than_the_sum(
     max(by_cores, by_disk) <= both.saving(chapters, :more) <= by_cores + by_disk
   }
 
-  // These save the same, but are counted in the same parts as `both`.
+  // These save the same, but are counted in the same grains as `both`.
   spec cores = Speedup { ..both, by_disk: 0 }
   spec disk = Speedup { ..both, by_cores: 0 }
   machine_decides_saving(without_disk, recorded_cores, cores_alone, cores, chapters)
   machine_decides_saving(without_cores, recorded_cores, disk_alone, disk, chapters)
   chapters_combine(both, cores, disk, chapters)
   rounding_keeps_order(
-    parts_due(cores, chapters, :more, none),
-    parts_due(disk, chapters, :more, none),
-    parts_due(both, chapters, :more, none),
-    both.parts,
+    grains_due(cores, chapters, :more, none),
+    grains_due(disk, chapters, :more, none),
+    grains_due(both, chapters, :more, none),
+    both.grains_per_ms,
   )
 }
 
 proof fn chapters_combine(both: Speedup, cores: Speedup, disk: Speedup, chapters: [Chapter]) {
-  spec by_cores = parts_due(cores, chapters, :more, none)
-  spec by_disk = parts_due(disk, chapters, :more, none)
+  spec by_cores = grains_due(cores, chapters, :more, none)
+  spec by_disk = grains_due(disk, chapters, :more, none)
 
   require cores == Speedup { ..both, by_disk: 0 } and disk == Speedup { ..both, by_cores: 0 }
 
-  claim max(by_cores, by_disk) <= parts_due(both, chapters, :more, none) <= by_cores + by_disk
+  claim max(by_cores, by_disk) <= grains_due(both, chapters, :more, none) <= by_cores + by_disk
 
   if chapters.last() is some(last) {
     chapters_combine(both, cores, disk, chapters[..chapters.size - 1])
@@ -192,7 +192,7 @@ proof fn rounding_keeps_order(a: Int, b: Int, both: Int, per_ms: Int) {
   claim both.ceil_div(per_ms) <= a.ceil_div(per_ms) + b.ceil_div(per_ms)
 }
 
-// With more threads, the number of parts in a millisecond makes no difference.
+// With more threads, the number of grains in a millisecond makes no difference.
 proof fn machine_decides_saving(
   machine: Machine,
   recorded_cores: Cores,
@@ -205,21 +205,22 @@ proof fn machine_decides_saving(
 
   chapters_keep_proportion(a, b, chapters)
   equal_ratios_round_alike(
-    parts_due(a, chapters, :more, none),
-    a.parts,
-    parts_due(b, chapters, :more, none),
-    b.parts,
+    grains_due(a, chapters, :more, none),
+    a.grains_per_ms,
+    grains_due(b, chapters, :more, none),
+    b.grains_per_ms,
   )
 }
 
 spec fn are_in_proportion(a: Speedup, b: Speedup) -> Bool {
-  a.by_cores * b.parts == b.by_cores * a.parts and a.by_disk * b.parts == b.by_disk * a.parts
+  a.by_cores * b.grains_per_ms == b.by_cores * a.grains_per_ms
+    and a.by_disk * b.grains_per_ms == b.by_disk * a.grains_per_ms
 }
 
 proof fn chapters_keep_proportion(a: Speedup, b: Speedup, chapters: [Chapter]) {
   require are_in_proportion(a, b)
-  claim parts_due(a, chapters, :more, none) * b.parts
-    == parts_due(b, chapters, :more, none) * a.parts
+  claim grains_due(a, chapters, :more, none) * b.grains_per_ms
+    == grains_due(b, chapters, :more, none) * a.grains_per_ms
 
   if chapters.last() is some(last) {
     chapters_keep_proportion(a, b, chapters[..chapters.size - 1])
@@ -229,11 +230,12 @@ proof fn chapters_keep_proportion(a: Speedup, b: Speedup, chapters: [Chapter]) {
 
 proof fn slices_keep_proportion(a: Speedup, b: Speedup, slices: [Slice]) {
   require are_in_proportion(a, b)
-  claim slices_due(a, slices, :more, none) * b.parts == slices_due(b, slices, :more, none) * a.parts
+  claim slices_due(a, slices, :more, none) * b.grains_per_ms
+    == slices_due(b, slices, :more, none) * a.grains_per_ms
 
   if slices.last() is some(last) {
     slices_keep_proportion(a, b, slices[..slices.size - 1])
-    prove gain_due(a, last, :more) * b.parts == gain_due(b, last, :more) * a.parts
+    prove gain_due(a, last, :more) * b.grains_per_ms == gain_due(b, last, :more) * a.grains_per_ms
   }
 }
 
