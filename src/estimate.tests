@@ -327,7 +327,8 @@ test "a recording that's cut short gets an estimate, though no machine helps it"
   })
 }
 
-// A choice of 0 leaves that part out. Some factors are close enough for their runs to print alike.
+// A choice of 0 leaves that setting out. Some factors are close enough for their runs to print
+// alike.
 data Wish { cores: Choice, disk: Choice, memory: Choice } where cores + disk + memory > 0
 type Wishes = List<Wish> where 1 <= it.size <= 4
 
@@ -336,11 +337,11 @@ fn Wish.offer(self) -> Offer {
   cores = [5, 5, 6, 7, 10, 16, 999, 1000][@cores]
   disk = [100, 100, 101, 140, 250, 251, 700, 100_000][@disk]
 
-  var parts = List<Text>()
-  if @disk > 0 { parts.push("disk={F64(disk) / 100.0}") }
-  if @memory > 0 { parts.push("memory={@memory}GB") }
-  if @cores > 0 { parts.push("cores={cores}") }
-  Offer { name: parts.join(","), cores, disk, memory: if @memory > 0 { @memory } else { none } }
+  var settings = List<Text>()
+  if @disk > 0 { settings.push("disk={F64(disk) / 100.0}") }
+  if @memory > 0 { settings.push("memory={@memory}GB") }
+  if @cores > 0 { settings.push("cores={cores}") }
+  Offer { name: settings.join(","), cores, disk, memory: if @memory > 0 { @memory } else { none } }
 }
 
 test "the printed estimate is that of a plain model" (

@@ -1,23 +1,23 @@
-test "a machine gives its parts in any order, and keeps its name as it was typed" {
+test "a machine gives its settings in any order, and keeps its name as it was typed" {
   name = each("cores=16,disk=2.5,memory=32GB", "memory=032GB,disk=2.50,cores=016")
   expect parse(name) == Machine { name, cores: 16, disk: 2.5, memory: 32 }
 }
 
-test "each part can stand alone, at either end of its range" {
+test "each setting can stand alone, at either end of its range" {
   n = each(1, 1_000_000)
   expect parse("cores={n}") == Machine { name: "cores={n}", cores: n }
   expect parse("disk={n}") == Machine { name: "disk={n}", disk: Factor(n) }
   expect parse("memory={n}GB") == Machine { name: "memory={n}GB", memory: n }
 }
 
-test "a part has to be one of the three" {
+test "a setting has to be one of the three" {
   name = each("", ",", "8", "cores", "=8", "gpu=1", "Cores=8", "cores=8,", "cores=8, disk=2")
-  expect parse(name) fails :unknown_part
+  expect parse(name) fails :unknown_setting
 }
 
-test "no part can be given twice, even with the same value" {
+test "no setting can be given twice, even with the same value" {
   name = each("cores=8,cores=8", "disk=1,cores=8,disk=3", "memory=1GB,memory=2GB")
-  expect parse(name) fails :repeated_part
+  expect parse(name) fails :repeated_setting
 }
 
 test "cores are a whole number" {

@@ -74,9 +74,9 @@ fn Gain.collect(edit self, edit account: Account, reading: Reading, threads: [Th
 // If its traffic is hidden, it takes all of the child's, which will be there when it shows again.
 fn Account.take_over(edit self, edit child: Totals) {
   moved = Totals {
-    cpu_ms: part_that_fits(child.cpu_ms, @counted.cpu_ms, @stat.total.cpu_ms),
-    read: part_that_fits(child.read, @counted.read, @traffic?.read),
-    written: part_that_fits(child.written, @counted.written, @traffic?.written),
+    cpu_ms: amount_that_fits(child.cpu_ms, @counted.cpu_ms, @stat.total.cpu_ms),
+    read: amount_that_fits(child.read, @counted.read, @traffic?.read),
+    written: amount_that_fits(child.written, @counted.written, @traffic?.written),
   }
 
   @counted.add(moved)
@@ -85,7 +85,7 @@ fn Account.take_over(edit self, edit child: Totals) {
   child.written -= moved.written
 }
 
-fn part_that_fits(amount: Int, counted: Int, total: Int?) -> Int {
+fn amount_that_fits(amount: Int, counted: Int, total: Int?) -> Int {
   if total is some(limit) { min(amount, max(limit - counted, 0)) } else { amount }
 }
 
@@ -198,13 +198,13 @@ fn explain(edit unexplained: Map<Int, Effort>, reapers: [Int], effort: Effort) -
   var left = effort
   for pid in reapers {
     edit reaped = unexplained[pid]
-    part = Effort {
+    taken = Effort {
       cpu_ms: min(left.cpu_ms, reaped.cpu_ms),
       page_faults: min(left.page_faults, reaped.page_faults),
     }
 
-    reaped = reaped.without(part) else panic("the part is no larger")
-    left = left.without(part) else panic("the part is no larger")
+    reaped = reaped.without(taken) else panic("no more is taken than there is")
+    left = left.without(taken) else panic("no more is taken than there is")
   }
 
   true

@@ -18,7 +18,7 @@ pub fn Effort.plus(self, other: Effort) -> Effort {
   Effort { cpu_ms: @cpu_ms + other.cpu_ms, page_faults: @page_faults + other.page_faults }
 }
 
-// None if `other` can't be a part of this.
+// None if `other` is more than this, in either count.
 pub fn Effort.without(self, other: Effort) -> Effort? {
   Effort {
     cpu_ms: try Size.of(@cpu_ms - other.cpu_ms),

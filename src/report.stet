@@ -108,14 +108,14 @@ fn row_of(chapter: Chapter) -> List<Text> {
 
   claim if chapter.kind is not :unsampled {
     result[5] == units.bytes(F64(peak_memory(chapter.slices)))
-      and result[6] == units.bytes(F64(traffic(chapter.slices).read))
-      and result[7] == units.bytes(F64(traffic(chapter.slices).written))
+      and result[6] == units.bytes(F64(total_traffic(chapter.slices).read))
+      and result[7] == units.bytes(F64(total_traffic(chapter.slices).written))
   }
 
   when: List<Text> = [clock(chapter.start()), clock(chapter.length()), label(chapter.kind)]
   if chapter.kind is :unsampled { return when }
 
-  totals = traffic(chapter.slices)
+  totals = total_traffic(chapter.slices)
   when + [
     run.mean(chapter.slices, :busy_cores).to_fixed(1),
     run.mean(chapter.slices, :active_threads).to_fixed(1),
@@ -134,13 +134,13 @@ fn label(kind: Kind) -> Text {
 }
 
 // In bytes. Many samples can add up to more than an Int.
-data Traffic { read: i128, written: i128 }
+data TotalTraffic { read: i128, written: i128 }
 
-fn traffic(slices: [Slice]) -> Traffic {
+fn total_traffic(slices: [Slice]) -> TotalTraffic {
   claim result.read == slices.sum(slice => slice.seen?.usage.read_bytes else 0)
   claim result.written == slices.sum(slice => slice.seen?.usage.written_bytes else 0)
 
-  var totals = Traffic { read: 0, written: 0 }
+  var totals = TotalTraffic { read: 0, written: 0 }
   for slice in slices {
     seen = slice.seen else continue
     totals.read += seen.usage.read_bytes

@@ -29,10 +29,10 @@ expect bytes(999.0) == "999 B"
 expect bytes(999_999.0) == "1.0 MB"
 expect bytes(2.5e15) == "2500.0 TB"
 
-pub fn percent(part: Int, whole: Int) -> Text {
+pub fn percent(amount: Int, whole: Int) -> Text {
   require whole > 0
 
-  "{(F64(part) * 100.0 / F64(whole)).to_fixed(1)}%"
+  "{(F64(amount) * 100.0 / F64(whole)).to_fixed(1)}%"
 }
 
 expect percent(2, 3) == "66.7%"
