@@ -1,5 +1,5 @@
-// A slow, plain model of an estimate, written from NOTES.md. It divides each sample by its factor,
-// where the program adds up savings, and it finds the gaps for itself.
+// A slow, plain model of an estimate, written from README.md and NOTES.md. It divides each sample
+// by its factor, where the program adds up savings, and it finds the gaps for itself.
 import ./plain_report { Judged, cells, clock, labels, share, time_where }
 import ./sketches { PlainSample }
 import ./units
