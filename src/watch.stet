@@ -4,6 +4,9 @@
 // tool then exits, unless that would kill the program. When a terminal's own command ends, Linux
 // hangs up on whatever still runs there. So if the tool's exit would end that command, the tool has
 // to stay until the program has ended.
+//
+// `run` and `attach` each fill in a Plan and a Program below, and share all the rest. Once stopped,
+// `run` exits with the signal's code and `attach` with 0, which is left to src/main.stet.
 import exec
 import io
 import sockets { SignalQueue }
@@ -105,7 +108,7 @@ fn Program.reap_orphans(self, look_at: fn(Int)) {
   if @subject.adopter is not none { launch.reap_orphans(look_at) }
 }
 
-// From here on, `run` and `attach` only differ by their Plan and their Program.
+// Where to record, and what to do about signals. `reaps_orphans` has SIGCHLD caught too.
 data Plan {
   out: Path,
   header: Header,

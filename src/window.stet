@@ -40,6 +40,7 @@ proof fn only_the_middle_is_kept(window: Window, slices: [Slice], from: Int, to:
   require every at, slice in slices { is_inside(slice, window) == (from <= at < to) }
   claim slices.filter(slice => is_inside(slice, window)) == slices[from..to]
 
+  // What comes before the middle is dropped, and all of the middle is kept.
   filter_none(slices[..from], slice => is_inside(slice, window))
   filter_all(slices[from..to], slice => is_inside(slice, window))
 
